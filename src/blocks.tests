@@ -1,0 +1,25 @@
+import server/scenarios { anonymous, kill, start }
+import ./main { log_in, with_server }
+
+with scenarios
+
+test "a block is registered once, and survives a crash" {
+  with_server(() => {
+    admin = log_in("root")
+    expect anonymous().post("/blocks", `{"block":"1212555"}`).status() == 401
+    expect admin.post("/blocks", `{"block":"1212555"}`).status() == 201
+
+    kill()
+    start([])
+    expect admin.post("/blocks", `{"block":"1212555"}`).status() == 409
+  })
+}
+
+test "a block has one spelling" {
+  with_server(() => {
+    admin = log_in("root")
+    for block in ["", "121", "1234567890123", "01212555", "+1212555", "1212 555", "١٢١٢"] {
+      expect admin.post("/blocks", json.object().put("block", block).finish()).status() == 400
+    }
+  })
+}
