@@ -36,8 +36,19 @@ fn Event.replaces(self, other: Event) -> Bool {
 
 // Returns those of one date's events that their carriers haven't replaced or withdrawn.
 fn standing(day: [Event]) -> List<Event> {
+  proved require every event in day { event.effective == day[0].effective }
+  claim every event in result { day.has(event) }
+  claim every event in day {
+    result.has(event) == not day.any(other => other.replaces(event))
+  }
+
   var latest = Map<Text, Event>()
-  for event in day {
+  for at, event in day {
+    invariant every carrier, top in latest { top.carrier == carrier and day.has(top) }
+    invariant every seen in day[..at] {
+      latest.get(seen.carrier) is some(top) and not seen.replaces(top)
+    }
+
     if not (latest.get(event.carrier) is some(other) and other.replaces(event)) {
       latest[event.carrier] = event
     }
@@ -46,8 +57,18 @@ fn standing(day: [Event]) -> List<Event> {
   day.filter(event => not latest[event.carrier].replaces(event))
 }
 
+spec fn is_lone_port(day: [Event]) -> Bool {
+  day.size > 0 and day[0].action is :port_in and every event in day { event == day[0] }
+}
+
 // Returns the service at the end of a date, given the events that stand for it.
 fn after_day(before: Service, day: [Event]) -> Service {
+  claim if result.carrier() is some(carrier) {
+    result == before or any event in day { event.carrier == carrier and event.action is :port_in }
+  }
+
+  claim if is_lone_port(day) { result == :served(day[0].carrier) }
+
   released = day.filter(event => event.action is :release).map(event => event.carrier)
   ported_in = day.filter(event => event.action is :port_in).map(event => event.carrier)
   kept = ported_in.filter(carrier => not released.has(carrier))
@@ -63,22 +84,122 @@ fn after_day(before: Service, day: [Event]) -> Service {
 
 fn latest_service(changes: [Change]) -> Service { changes.last()?.service else :unassigned }
 
-// Returns each change in the number's service, oldest first. It's unassigned before the first.
-pub fn history(events: [Event]) -> List<Change> {
-  // No two different events tie, so the order that they came in leaves no trace.
-  in_order = events.sorted_by(
-    event => (event.effective, event.carrier[..], event.version, Int(event.action))
-  )
+// No two different events tie, so the order that they came in leaves no trace.
+fn in_date_order(events: [Event]) -> List<Event> {
+  events.sorted_by(event => (event.effective, event.carrier[..], event.version, Int(event.action)))
+}
+
+// True unless the service names a carrier that hadn't ported the number in by that date.
+spec fn is_backed(service: Service, events: [Event], date: Date) -> Bool {
+  if service.carrier() is some(carrier) {
+    any event in events {
+      event.carrier == carrier and event.action is :port_in and event.effective <= date
+    }
+  } else {
+    true
+  }
+}
+
+// True if this is a port-in, and nothing else has happened to the number on its date or since.
+spec fn is_last_word(port: Event, events: [Event]) -> Bool {
+  port.action is :port_in
+    and every other in events { other == port or other.effective < port.effective }
+}
+
+fn replay(in_order: [Event]) -> List<Change> {
+  proved require every i in 0..in_order.size {
+    every j in i..in_order.size { in_order[i].effective <= in_order[j].effective }
+  }
+
+  claim every change in result { is_backed(change.service, in_order, change.from) }
+  claim every port in in_order {
+    if is_last_word(port, in_order) { latest_service(result) == :served(port.carrier) }
+  }
+
+  claim every i in 1..result.size { result[i - 1].from < result[i].from }
+
   var changes = List<Change>()
-  for day in in_order.chunks_by(event => event.effective) {
+  days = in_order.chunks_by(event => event.effective)
+  prove every i in 1..days.size { days[i - 1][0].effective < days[i][0].effective }
+  prove if days.size > 0 {
+    days[days.size - 1][0].effective == in_order[in_order.size - 1].effective
+  }
+
+  prove every port in in_order {
+    if is_last_word(port, in_order) {
+      days[days.size - 1][0] == port and is_lone_port(days[days.size - 1])
+    }
+  }
+
+  for at, day in days {
+    invariant every change in changes { is_backed(change.service, in_order, change.from) }
+    invariant every change in changes { at > 0 and change.from <= days[at - 1][0].effective }
+    invariant if at > 0 and is_lone_port(days[at - 1]) {
+      latest_service(changes) == :served(days[at - 1][0].carrier)
+    }
+
+    prove if is_lone_port(day) { not day.any(other => other.replaces(day[0])) }
     before = latest_service(changes)
-    service = after_day(before, standing(day))
+    stood = standing(day)
+    prove if is_lone_port(day) {
+      stood.has(day[0]) and is_lone_port(stood) and stood[0] == day[0]
+    }
+
+    service = after_day(before, stood)
+    prove service == before or is_backed(service, in_order, day[0].effective)
     if service != before { changes.push(Change { from: day[0].effective, service }) }
   }
 
   changes
 }
 
+// Returns each change in the number's service, oldest first. It's unassigned before the first.
+pub fn history(events: [Event]) -> List<Change> {
+  claim every change in result { is_backed(change.service, events, change.from) }
+  claim every port in events {
+    if is_last_word(port, events) { latest_service(result) == :served(port.carrier) }
+  }
+
+  claim every i in 1..result.size { result[i - 1].from < result[i].from }
+
+  replay(in_date_order(events))
+}
+
 pub fn service_on(events: [Event], date: Date) -> Service {
+  claim is_backed(result, events, date)
+  spec so_far = events.filter(event => event.effective <= date)
+  claim every port in so_far {
+    if is_last_word(port, so_far) { result == :served(port.carrier) }
+  }
+
   latest_service(history(events.filter(event => event.effective <= date)))
+}
+
+proof fn one_date_order(a: [Event], b: [Event]) {
+  require is_permutation(a, b)
+  claim identical(in_date_order(a), in_date_order(b))
+}
+
+pub proof fn arrival_order_is_ignored(a: [Event], b: [Event], date: Date) {
+  require is_permutation(a, b)
+  claim history(a) == history(b)
+  claim service_on(a, date) == service_on(b, date)
+
+  one_date_order(a, b)
+  permutation_filter(a, b, event => event.effective <= date)
+  one_date_order(
+    a.filter(event => event.effective <= date),
+    b.filter(event => event.effective <= date),
+  )
+}
+
+pub proof fn corrections_leave_earlier_dates_alone(
+  stored: [Event],
+  late: [Event],
+  corrected: [Event],
+  date: Date,
+) {
+  require corrected == stored + late
+  require every event in late { date < event.effective }
+  claim service_on(corrected, date) == service_on(stored, date)
 }
