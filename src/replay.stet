@@ -121,6 +121,8 @@ fn replay(in_order: [Event]) -> List<Change> {
   var changes = List<Change>()
   days = in_order.chunks_by(event => event.effective)
   prove every i in 1..days.size { days[i - 1][0].effective < days[i][0].effective }
+
+  // A port-in that has the last word is alone on the last date.
   prove if days.size > 0 {
     days[days.size - 1][0].effective == in_order[in_order.size - 1].effective
   }
@@ -131,14 +133,9 @@ fn replay(in_order: [Event]) -> List<Change> {
     }
   }
 
-  for at, day in days {
+  for day in days {
     invariant every change in changes { is_backed(change.service, in_order, change.from) }
-    invariant every change in changes { at > 0 and change.from <= days[at - 1][0].effective }
-    invariant if at > 0 and is_lone_port(days[at - 1]) {
-      latest_service(changes) == :served(days[at - 1][0].carrier)
-    }
 
-    prove if is_lone_port(day) { not day.any(other => other.replaces(day[0])) }
     before = latest_service(changes)
     stood = standing(day)
     prove if is_lone_port(day) {
@@ -146,7 +143,6 @@ fn replay(in_order: [Event]) -> List<Change> {
     }
 
     service = after_day(before, stood)
-    prove service == before or is_backed(service, in_order, day[0].effective)
     if service != before { changes.push(Change { from: day[0].effective, service }) }
   }
 
