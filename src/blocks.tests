@@ -23,3 +23,14 @@ test "a block has one spelling" {
     }
   })
 }
+
+test "an analyst can list the blocks, but not register one" {
+  with_server(() => {
+    admin = log_in("root")
+    ann = main.add_analyst(admin, "ann")
+    expect admin.post("/blocks", `{"block":"1212555"}`).status() == 201
+    expect ann.post("/blocks", `{"block":"1212556"}`).status() == 403
+    expect ann.get("/blocks").body == `{"items":[{"block":"1212555"}],"next":null}`
+    expect anonymous().get("/blocks").status() == 401
+  })
+}
