@@ -17,3 +17,10 @@ pub fn add_analyst(admin: TestClient, name: Str) -> TestClient {
   expect admin.post("/members", login).status() == 201
   log_in(name)
 }
+
+// Registers a carrier, and returns a client that has a key of its own.
+pub fn add_carrier(admin: TestClient, carrier: Str) -> TestClient {
+  expect admin.post("/carriers", json.object().put("carrier", carrier).finish()).status() == 201
+  key = admin.post("/carriers/{carrier}/keys", `{"label":"porting system"}`).text_at("key")
+  as_user(carrier).with_header("authorization", "Bearer {key}")
+}

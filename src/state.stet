@@ -7,7 +7,11 @@ pub const admin_role = 1
 
 pub data Registration { registered_at: Moment }
 
-pub type State { pub blocks: store.Table<Text, Registration> = store.Table() }
+pub type State {
+  pub blocks: store.Table<Text, Registration> = store.Table(),
+  pub carriers: store.Table<Text, Registration> = store.Table(),
+}
+
 pub State is store.Tables
 
 pub const database = saved_state.Database<State>.new()
@@ -17,10 +21,14 @@ pub State is saved_state.Stored {
 
   fn rules(before: State, after: State, edit tx: Tx) {
     // A new table won't compile until it's listed here.
-    State { blocks } = after
+    State { blocks, carriers } = after
 
     is_admin = tx.role >= admin_role
     blocks_by_admin = blocks.all_changes(before.blocks, (_, was, _) => is_admin and was is none)
     tx.guard_rule("a block is registered by an admin, and for good", blocks_by_admin)
+
+    carriers_by_admin =
+      carriers.all_changes(before.carriers, (_, was, _) => is_admin and was is none)
+    tx.guard_rule("a carrier is registered by an admin, and for good", carriers_by_admin)
   }
 }

@@ -4,10 +4,11 @@
 const registration = Registration { registered_at: Moment.epoch() }
 
 // Returns whether the rules let a member with this role make the edit, starting from a State that
-// has one block.
+// has one block and one carrier.
 fn is_allowed(role: Int, make_edit: fn(edit State)) -> Bool {
   var before = State {}
   before.blocks.insert("1212555", registration)
+  before.carriers.insert("acme", registration)
   var after = copy before, tx = saved_state.fake_tx("ann", Moment.epoch(), role: role)
   make_edit(edit after)
   saved_state.run_rules(before, after, edit tx)
@@ -18,4 +19,10 @@ test "a block is registered by an admin, and for good" {
   expect is_allowed(admin_role, state => state.blocks.insert("1212556", registration))
   expect not is_allowed(0, state => state.blocks.insert("1212556", registration))
   expect not is_allowed(admin_role, state => state.blocks.remove("1212555"))
+}
+
+test "a carrier is registered by an admin, and for good" {
+  expect is_allowed(admin_role, state => state.carriers.insert("bell", registration))
+  expect not is_allowed(0, state => state.carriers.insert("bell", registration))
+  expect not is_allowed(admin_role, state => state.carriers.remove("acme"))
 }

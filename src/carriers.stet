@@ -1,0 +1,75 @@
+// The register of carriers, and the keys that their systems submit events with. A carrier is a team
+// of server/api_keys, so its keys outlast the admin who issued them.
+import error
+import json { Json }
+import server/account
+import server/api_keys
+import server/http { Created, Reply, Request, Response, SignedIn, Staff }
+import server/members
+import server/verbs { Verbs }
+import ./paging { Wanted }
+import ./replay { Carrier }
+import ./state { database, Registration }
+
+pub fn add_routes(edit router: http.Router<Text>) {
+  router.write("POST /carriers", register)
+  router.read("GET /carriers", list)
+  router.with(members.slow, group => group.write("POST /carriers/:carrier/keys", issue_key))
+  router.read("GET /carriers/:carrier/keys", list_keys)
+  router.write("DELETE /carriers/:carrier/keys/:id", revoke_key)
+}
+
+data NamedCarrier is Json { carrier: Carrier }
+
+fn register(admin: Staff<Text>, request: Request, new: NamedCarrier) -> Response {
+  database.write(request, admin, (state, tx) => {
+    if state.carriers.has(new.carrier) {
+      fail error.conflict("that carrier is already registered", code: "taken")
+    }
+
+    state.carriers.insert(new.carrier, Registration { registered_at: tx.now })
+    Created(new).respond()
+  })
+}
+
+fn list(_: SignedIn<Text>, request: Request, wanted: Wanted) -> paging.Page<NamedCarrier> {
+  database.read(request, state => {
+    page =
+      state.carriers.all().page(wanted.from, wanted.limit, (carrier, _) => NamedCarrier { carrier })
+    paging.reply(page)
+  })
+}
+
+// Ten minutes after logging in, an admin has to send their password too.
+data NewKey is Json { label: Text, password: account.Password? = none }
+
+fn issue_key(admin: Staff<Text>, request: Request, carrier: Carrier, new: NewKey) -> Response {
+  api_keys.create(
+    request,
+    http.caller_of_staff(admin),
+    new.password,
+    new.label,
+    database,
+    password_grace: 10m,
+    (state, _, key) => {
+      _ = error.found(state.carriers.get(carrier))
+      Created(key).respond()
+    },
+    rights: :team(carrier),
+  )
+}
+
+data KeyList is Json { items: List<api_keys.Key> }
+
+fn list_keys(_: Staff<Text>, carrier: Carrier) -> KeyList {
+  _ = error.found(database.state().carriers.get(carrier))
+  KeyList { items: api_keys.list(database.members(), :team(carrier)) }
+}
+
+// A revoked key stays listed, so that an admin can tell which system sent its events.
+fn revoke_key(admin: Staff<Text>, request: Request, carrier: Carrier, id: Str) -> Response {
+  database.write(request, admin, (_, tx) => {
+    api_keys.revoke(edit tx, :team(carrier), id, keep_listed: true)
+    http.empty(204)
+  })
+}

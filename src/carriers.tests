@@ -1,0 +1,45 @@
+import server/scenarios { day, wait }
+import ./main { add_analyst, add_carrier, log_in, with_server }
+
+with scenarios
+
+test "an admin registers a carrier once, and an analyst can list it" {
+  with_server(() => {
+    admin = log_in("root")
+    ann = add_analyst(admin, "ann")
+    expect admin.post("/carriers", `{"carrier":"acme"}`).status() == 201
+    expect admin.post("/carriers", `{"carrier":"acme"}`).status() == 409
+    expect admin.post("/carriers", `{"carrier":"Acme"}`).status() == 400
+    expect ann.post("/carriers", `{"carrier":"bell"}`).status() == 403
+    expect ann.get("/carriers").body == `{"items":[{"carrier":"acme"}],"next":null}`
+  })
+}
+
+test "only an admin manages keys, and only a registered carrier's" {
+  with_server(() => {
+    admin = log_in("root")
+    ann = add_analyst(admin, "ann")
+    _ = add_carrier(admin, "acme")
+    id = admin.get("/carriers/acme/keys").text_at("items.0.id")
+    expect ann.post("/carriers/acme/keys", `{"label":"mine"}`).status() == 403
+    expect ann.get("/carriers/acme/keys").status() == 403
+    expect ann.delete("/carriers/acme/keys/{id}").status() == 403
+    expect admin.post("/carriers/bell/keys", `{"label":"typo"}`).status() == 404
+    expect admin.get("/carriers/bell/keys").status() == 404
+    expect admin.delete("/carriers/bell/keys/{id}").status() == 404
+
+    expect admin.delete("/carriers/acme/keys/{id}").status() == 204
+    expect admin.get("/carriers/acme/keys").json_at("items.0.revoked") == "true"
+  })
+}
+
+test "an old session needs the password to issue a key" {
+  with_server(() => {
+    admin = log_in("root")
+    _ = add_carrier(admin, "acme")
+    wait(day)
+    expect admin.post("/carriers/acme/keys", `{"label":"a"}`).status() == 403
+    expect admin.post("/carriers/acme/keys", `{"label":"a","password":"root password"}`).status()
+      == 201
+  })
+}
