@@ -12,12 +12,14 @@ import server/saved_state
 import ./accounts
 import ./blocks
 import ./carriers
+import ./events
 import ./state { admin_role, database }
 
 fn add_routes(edit router: http.Router<Text>) {
   accounts.add_routes(edit router)
   blocks.add_routes(edit router)
   carriers.add_routes(edit router)
+  events.add_routes(edit router)
   router.health("/healthz", () => true)
 }
 

@@ -1,6 +1,9 @@
 // The stored data, and the rules that every change to it has to pass.
+import error
 import server/saved_state { Tx }
 import server/store
+import ./ledger { Ledger }
+import ./numbering { Block }
 
 // Every other member is an analyst, with role 0.
 pub const admin_role = 1
@@ -10,18 +13,23 @@ pub data Registration { registered_at: Moment }
 pub type State {
   pub blocks: store.Table<Text, Registration> = store.Table(),
   pub carriers: store.Table<Text, Registration> = store.Table(),
+  pub ledger: Ledger = Ledger.empty(),
 }
 
 pub State is store.Tables
 
 pub const database = saved_state.Database<State>.new()
 
+pub fn State.check_registered(self, block: Block) {
+  if not @blocks.has(block) { fail error.not_found("that block isn't registered") }
+}
+
 pub State is saved_state.Stored {
   keeps_members = true
 
   fn rules(before: State, after: State, edit tx: Tx) {
     // A new table won't compile until it's listed here.
-    State { blocks, carriers } = after
+    State { blocks, carriers, ledger: _ } = after
 
     is_admin = tx.role >= admin_role
     blocks_by_admin = blocks.all_changes(before.blocks, (_, was, _) => is_admin and was is none)
@@ -30,5 +38,10 @@ pub State is saved_state.Stored {
     carriers_by_admin =
       carriers.all_changes(before.carriers, (_, was, _) => is_admin and was is none)
     tx.guard_rule("a carrier is registered by an admin, and for good", carriers_by_admin)
+
+    tx.guard_rule(
+      "an event is never edited or removed",
+      after.ledger.keeps_entries_of(before.ledger),
+    )
   }
 }

@@ -4,12 +4,13 @@
 const registration = Registration { registered_at: Moment.epoch() }
 
 // Returns whether the rules let a member with this role make the edit, starting from a State that
-// has one block and one carrier.
+// has one block, one carrier and one event.
 fn is_allowed(role: Int, make_edit: fn(edit State)) -> Bool {
-  var before = State {}
+  var before = State {}, tx = saved_state.fake_tx("ann", Moment.epoch(), role: role)
   before.blocks.insert("1212555", registration)
   before.carriers.insert("acme", registration)
-  var after = copy before, tx = saved_state.fake_tx("ann", Moment.epoch(), role: role)
+  _ = ledger.add_port_in(edit before.ledger, edit tx, "acme", "1212555", 0)
+  var after = copy before
   make_edit(edit after)
   saved_state.run_rules(before, after, edit tx)
   tx.broken_rule is none
@@ -25,4 +26,8 @@ test "a carrier is registered by an admin, and for good" {
   expect is_allowed(admin_role, state => state.carriers.insert("bell", registration))
   expect not is_allowed(0, state => state.carriers.insert("bell", registration))
   expect not is_allowed(admin_role, state => state.carriers.remove("acme"))
+}
+
+test "an event is never removed, even by an admin" {
+  expect not is_allowed(admin_role, state => state.ledger = Ledger.empty())
 }

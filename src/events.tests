@@ -1,0 +1,83 @@
+import tasks
+import server/scenarios { TestClient, anonymous }
+import ./main { event_json, set_up_exchange, with_server }
+
+with scenarios
+
+fn port(number: Str = "1212555007") -> Text { event_json(number, "port_in", "2026-03-05") }
+
+fn event_count(analyst: TestClient, number: Str = "1212555007") -> Int {
+  analyst.get("/numbers/{number}/events").int_at("items.size")
+}
+
+test "an event is stored once, under the carrier whose key sent it" {
+  with_server(() => {
+    exchange = set_up_exchange()
+    expect main.submit(exchange.bell, [port(), port()]).body == `{"stored":1,"duplicates":1}`
+    expect main.submit(exchange.bell, [port()]).body == `{"stored":0,"duplicates":1}`
+    expect main.submit(exchange.acme, [port()]).body == `{"stored":1,"duplicates":0}`
+
+    listed = exchange.analyst.get("/numbers/1212555007/events")
+    expect listed.int_at("items.size") == 2
+    expect listed.text_at("items.0.carrier") == "bell"
+      and listed.text_at("items.1.carrier") == "acme"
+    expect listed.text_at("items.0.key_id")
+      == exchange.admin.get("/carriers/bell/keys").text_at("items.0.id")
+  })
+}
+
+test "only a live key submits events, and a key can't read them" {
+  with_server(() => {
+    exchange = set_up_exchange()
+    id = exchange.admin.get("/carriers/bell/keys").text_at("items.0.id")
+    expect exchange.admin.delete("/carriers/bell/keys/{id}").status() == 204
+    for client in [anonymous(), exchange.analyst, exchange.admin, exchange.bell] {
+      expect main.submit(client, [port()]).status() == 401
+    }
+
+    expect event_count(exchange.analyst) == 0
+    expect exchange.acme.get("/numbers/1212555007/events").status() == 401
+  })
+}
+
+test "one bad event refuses its whole batch" {
+  with_server(() => {
+    exchange = set_up_exchange()
+    bad_events = [
+      port("1212556007"),
+      port("12125550007"),
+      port("+1212555007"),
+      event_json("1212555007", "port_in", "2026-02-30"),
+      event_json("1212555007", "port_out", "2026-03-05"),
+      event_json("1212555007", "port_in", "2026-03-05", version: 0),
+      port().replace(`"version":1`, `"carrier":"bell"`),
+    ]
+    for bad in bad_events {
+      expect main.submit(exchange.acme, [port(), bad]).status() == 400
+    }
+
+    expect main.submit(exchange.acme, []).status() == 400
+    expect main.submit(exchange.acme, List.filled(1001, port())).status() == 400
+    expect main.submit(exchange.acme, [port("1212556007")], block: "1212556").status() == 404
+    expect exchange.analyst.get("/numbers/1212556007/events").status() == 404
+    expect event_count(exchange.analyst) == 0
+  })
+}
+
+test "whatever fails, an acknowledged batch is kept whole, and a retry doesn't store it twice" {
+  with_server(() => {
+    exchange = set_up_exchange()
+    carriers = [exchange.acme, exchange.bell]
+    batch = [port(), port("1212555008")]
+    replies = simulate(() => tasks.map_index(2, i => main.submit(carriers[i], batch)))
+
+    kept = event_count(exchange.analyst)
+    expect event_count(exchange.analyst, "1212555008") == kept
+    for i, reply in replies {
+      retry = main.submit(carriers[i], batch)
+      if reply.end is :status(200) { expect retry.int_at("stored") == 0 }
+    }
+
+    expect event_count(exchange.analyst) == 2
+  })
+}

@@ -1,0 +1,89 @@
+// Every event that carriers have submitted. The table is private, so an event can only be added
+// under a carrier's key, and can't be edited or removed.
+import error
+import time { Date }
+import server/api_keys
+import server/http { SignedIn }
+import server/saved_state { Tx }
+import server/store
+import ./numbering { Block, Line }
+import ./replay { Action, Carrier, Event, Version }
+
+// This is for each carrier, so that one can't use up the room for another's corrections.
+pub const max_events_per_carrier_and_block = 100_000
+
+// Shows that a change is being made with one of this carrier's keys.
+pub check Submitter { carrier: Carrier, key_id: Text }
+
+pub fn submitter(tx: Tx, caller: SignedIn<Text>) -> Submitter {
+  carrier = api_keys.team_of(tx.members, caller) else fail error.forbidden()
+  Submitter { carrier, key_id: caller.id.trim_prefix("key:") }
+}
+
+// What a carrier says about a number. Its key says which carrier it is.
+pub data Report { line: Line, effective: Date, version: Version, action: Action }
+
+pub data Entry { event: Event, key_id: Text, received_at: Moment }
+
+// The block, the line, and an id that's in the order of arrival.
+type Key = (Text, Int, Text)
+
+data EntryIndexes {
+  content: store.Index<(Text, Int, Date, Text, Int, Text)>,
+  block_and_carrier: store.Index<(Text, Text)>,
+}
+
+EntryIndexes is store.Indexes<Key, Entry> {
+  fn add_keys(edit self, key: Key, entry: Entry) {
+    (block, line, _) = key
+    Event { effective, carrier, version, action } = entry.event
+    @content.add_unique((block, line, effective, carrier, version, action.name))
+    @block_and_carrier.add((block, carrier))
+  }
+}
+
+pub type Ledger { entries: store.Table<Key, Entry, store.InMemory, EntryIndexes> = store.Table() }
+pub Ledger is store.Tables
+
+pub fn Ledger.empty() -> Ledger { Ledger {} }
+
+// Stores the reports that aren't stored yet, and returns how many those were. One that contradicts
+// a stored event is stored too, since refusing it would make the answers depend on which came
+// first.
+pub fn Ledger.record(
+  edit self,
+  edit tx: Tx,
+  by: Submitter,
+  block: Block,
+  reports: [Report],
+  max_events: Int = max_events_per_carrier_and_block,
+) -> Int {
+  var stored = 0
+  for report in reports {
+    Report { line, effective, version, action } = report
+    event = Event { effective, carrier: by.carrier, version, action }
+    entry = Entry { event, key_id: by.key_id, received_at: tx.now }
+    key: Key = (block, line, tx.new_id())
+    if @entries.has_conflict(key, entry) { continue }
+    @entries.insert(key, entry)
+    stored += 1
+  }
+
+  if @entries.count_by(it => it.block_and_carrier, (block, by.carrier)) > max_events {
+    fail error.conflict(
+      "a carrier may store {max_events} events in one block",
+      code: "too_many_events",
+    )
+  }
+
+  stored
+}
+
+// Returns some of a number's entries, in the order that they arrived.
+pub fn Ledger.page(self, block: Block, line: Line, cursor: Str, limit: Int) -> store.Page<Entry> {
+  @entries.all().under((block, line)).page(cursor, limit, (_, entry) => entry)
+}
+
+pub fn Ledger.keeps_entries_of(self, before: Ledger) -> Bool {
+  @entries.all_old_rows(before.entries, _ => false)
+}

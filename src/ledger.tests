@@ -1,0 +1,40 @@
+fn port_in(line: Line) -> Report {
+  Report { line, effective: time.date(Moment.epoch()), version: 1, action: :port_in }
+}
+
+// Stores one port-in without a key, and with room for two events from each carrier in each block.
+pub fn add_port_in(
+  edit ledger: Ledger,
+  edit tx: Tx,
+  carrier: Carrier,
+  block: Block,
+  line: Line,
+) -> Int {
+  ledger.record(edit tx, Submitter { carrier, key_id: "k" }, block, [port_in(line)], max_events: 2)
+}
+
+test "a carrier that fills its room in a block takes none from another carrier or block" {
+  var ledger = Ledger {}, tx = saved_state.fake_tx("key:k", Moment.epoch())
+  for line in 0..2 {
+    expect add_port_in(edit ledger, edit tx, "acme", "1212555", line) == 1
+  }
+
+  expect add_port_in(edit ledger, edit tx, "acme", "1212555", 1) == 0
+  expect add_port_in(edit ledger, edit tx, "bell", "1212555", 2) == 1
+  expect add_port_in(edit ledger, edit tx, "acme", "1212556", 2) == 1
+  expect add_port_in(edit ledger, edit tx, "acme", "1212555", 2) fails error.Error {
+    status: 409,
+    ..,
+  }
+}
+
+test "editing an entry counts as not keeping it" {
+  var before = Ledger {}, tx = saved_state.fake_tx("key:k", Moment.epoch())
+  _ = add_port_in(edit before, edit tx, "acme", "1212555", 0)
+  var after = copy before
+  _ = after.entries.update(before.entries.all().keys()[0], entry => {
+    entry.event.carrier = "bell"
+  })
+
+  expect not after.keeps_entries_of(before)
+}
