@@ -79,6 +79,10 @@ pub fn Ledger.record(
   stored
 }
 
+pub fn Ledger.events_of(self, block: Block, line: Line) -> List<Event> {
+  @entries.all().under((block, line)).values().map(entry => entry.event)
+}
+
 // Returns some of a number's entries, in the order that they arrived.
 pub fn Ledger.page(self, block: Block, line: Line, cursor: Str, limit: Int) -> store.Page<Entry> {
   @entries.all().under((block, line)).page(cursor, limit, (_, entry) => entry)

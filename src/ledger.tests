@@ -1,3 +1,5 @@
+pub fn fake_submitter(carrier: Carrier) -> Submitter { Submitter { carrier, key_id: "k" } }
+
 fn port_in(line: Line) -> Report {
   Report { line, effective: time.date(Moment.epoch()), version: 1, action: :port_in }
 }
@@ -10,7 +12,7 @@ pub fn add_port_in(
   block: Block,
   line: Line,
 ) -> Int {
-  ledger.record(edit tx, Submitter { carrier, key_id: "k" }, block, [port_in(line)], max_events: 2)
+  ledger.record(edit tx, fake_submitter(carrier), block, [port_in(line)], max_events: 2)
 }
 
 test "a carrier that fills its room in a block takes none from another carrier or block" {

@@ -13,6 +13,7 @@ import ./accounts
 import ./blocks
 import ./carriers
 import ./events
+import ./queries
 import ./state { admin_role, database }
 
 fn add_routes(edit router: http.Router<Text>) {
@@ -20,6 +21,7 @@ fn add_routes(edit router: http.Router<Text>) {
   blocks.add_routes(edit router)
   carriers.add_routes(edit router)
   events.add_routes(edit router)
+  queries.add_routes(edit router)
   router.health("/healthz", () => true)
 }
 

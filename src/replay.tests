@@ -1,6 +1,6 @@
 import random
 
-fn march(day: Int) -> Date { Date.of(2026, 3, day) else panic("March has that day") }
+pub fn march(day: Int) -> Date { Date.of(2026, 3, day) else panic("March has that day") }
 
 fn said(carrier: Carrier, action: Action, day: Int, version: Version = 1) -> Event {
   Event { effective: march(day), carrier, version, action }
