@@ -79,6 +79,10 @@ pub fn Ledger.record(
   stored
 }
 
+// Entries are only ever added, so two states with the same revision have the same events for the
+// block.
+pub fn Ledger.revision(self, block: Block) -> Int { @entries.count_under(block) }
+
 pub fn Ledger.events_of(self, block: Block, line: Line) -> List<Event> {
   @entries.all().under((block, line)).values().map(entry => entry.event)
 }

@@ -1,4 +1,5 @@
-import server/scenarios { Reply, TestClient, anonymous }
+import tasks
+import server/scenarios { Reply, TestClient, anonymous, checkpoint, kill, start }
 import ./main { event_json, set_up_exchange, submit, with_server }
 
 with scenarios
@@ -92,5 +93,76 @@ test "a question needs a member, a registered block and a real date" {
     for date in ["", "2026-02-29", "5/3/2026"] {
       expect block_on(exchange.analyst, date).status() == 400
     }
+  })
+}
+
+fn is_replayed(analyst: TestClient, date: Str) -> Bool {
+  since = checkpoint()
+  expect block_on(analyst, date).status() == 200
+  since.was_logged("replay block")
+}
+
+test "an answer is remembered until its own block gets a new event" {
+  with_server(() => {
+    exchange = set_up_exchange()
+    send(exchange.acme, "port_in", "2026-03-01")
+    expect is_replayed(exchange.analyst, "2026-03-05")
+    expect not is_replayed(exchange.admin, "2026-03-05")
+    expect is_replayed(exchange.analyst, "2026-03-06")
+
+    expect exchange.admin.post("/blocks", `{"block":"1212556"}`).status() == 201
+    elsewhere = event_json("1212556007", "port_in", "2026-03-01")
+    expect submit(exchange.bell, [elsewhere], block: "1212556").status() == 200
+    send(exchange.acme, "port_in", "2026-03-01")
+    expect not is_replayed(exchange.analyst, "2026-03-05")
+
+    // The other block is at the same revision, and doesn't get this one's answer.
+    expect exchange.analyst.get("/blocks/1212556/serving?on=2026-03-05")
+        .text_at("numbers.7.carrier")
+      == "bell"
+
+    // Even the answers that a correction leaves as they were are worked out again.
+    send(exchange.bell, "port_in", "2026-03-06")
+    expect is_replayed(exchange.analyst, "2026-03-05")
+    expect is_replayed(exchange.analyst, "2026-03-06")
+
+    kill()
+    start([])
+    expect carrier_on(exchange.analyst, "2026-03-06") == "bell"
+  })
+}
+
+test "a replay that overlaps a correction is never served after it" {
+  with_server(() => {
+    exchange = set_up_exchange()
+    send(exchange.acme, "port_in", "2026-01-01")
+    corrections = [("2026-02-01", exchange.bell), ("2026-02-02", exchange.acme)]
+    simulate(only: [], () => {
+      _ = tasks.all(
+        () => tasks.map_index(3, _ => carrier_on(exchange.analyst, "2026-03-05")),
+        () => for (effective, carrier) in corrections {
+          send(carrier, "port_in", effective)
+          expect carrier_on(exchange.analyst, "2026-03-05") == carrier.name
+        },
+      )
+    })
+
+    expect carrier_on(exchange.analyst, "2026-03-05") == "acme"
+  })
+}
+
+test "whatever fails, the answer agrees with the events that were stored" {
+  with_server(() => {
+    exchange = set_up_exchange()
+    send(exchange.acme, "port_in", "2026-01-01")
+    _ = simulate(
+      () => tasks.all(
+        () => submit(exchange.bell, [event_json(number, "port_in", "2026-02-01")]),
+        () => block_on(exchange.analyst, "2026-03-05"),
+      )
+    )
+
+    is_stored = exchange.analyst.get("/numbers/{number}/events").contains("bell")
+    expect carrier_on(exchange.analyst, "2026-03-05") == if is_stored { "bell" } else { "acme" }
   })
 }
