@@ -1,4 +1,5 @@
 // The answers that analysts are sent, worked out from the ledger.
+import csv
 import json { Json }
 import time { Date }
 import ./ledger { Ledger }
@@ -69,4 +70,26 @@ pub fn number_history(ledger: Ledger, number: Number) -> NumberHistory {
     i => period(changes[i].from, changes.get(i + 1)?.from, changes[i].service),
   )
   NumberHistory { number, periods: [first] + later }
+}
+
+fn date_cell(date: Date?) -> Text { date.map(it => "{it}") else "" }
+
+// Returns a row for each period of each of the block's numbers.
+pub fn history_sheet(ledger: Ledger, block: Block) -> csv.Writer {
+  var sheet = csv.Writer.for_people(',', [:codes, :general, :general, :words, :codes])
+  sheet.write_row(["number", "from", "until", "status", "carrier"])
+  for line in 0..block_size {
+    number = numbering.join(block, line)
+    for row in number_history(ledger, number).periods {
+      sheet.write_row([
+        number,
+        date_cell(row.from),
+        date_cell(row.until),
+        row.status.name,
+        row.carrier else "",
+      ])
+    }
+  }
+
+  sheet
 }

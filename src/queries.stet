@@ -3,7 +3,8 @@ import json { Json }
 import logging
 import time { Date }
 import server/cached
-import server/http { Request, SignedIn }
+import server/http { Request, Response, SignedIn }
+import server/sheets
 import server/verbs { Verbs }
 import ./answers { BlockOnDate, NumberHistory }
 import ./numbering { Block, Number }
@@ -12,6 +13,7 @@ import ./state { database }
 pub fn add_routes(edit router: http.Router<Text>) {
   router.read("GET /blocks/:block/serving", serving)
   router.read("GET /numbers/:number/history", history)
+  router.read("GET /blocks/:block/history.csv", export_history)
 }
 
 data OnDate is http.Query { on: Date }
@@ -38,5 +40,12 @@ fn history(_: SignedIn<Text>, request: Request, number: Number) -> NumberHistory
   database.read(request, state => {
     state.check_registered(numbering.split(number).0)
     answers.number_history(state.ledger, number)
+  })
+}
+
+fn export_history(_: SignedIn<Text>, request: Request, block: Block) -> Response {
+  database.read(request, state => {
+    state.check_registered(block)
+    sheets.download("{block}-history.csv", answers.history_sheet(state.ledger, block))
   })
 }

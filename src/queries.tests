@@ -1,3 +1,4 @@
+import csv
 import tasks
 import server/scenarios { Reply, TestClient, anonymous, checkpoint, kill, start }
 import ./main { event_json, set_up_exchange, submit, with_server }
@@ -84,7 +85,11 @@ test "a block whose digits begin another's keeps its own numbers" {
 test "a question needs a member, a registered block and a real date" {
   with_server(() => {
     exchange = set_up_exchange()
-    for path in ["/blocks/1212555/serving?on=2026-03-05", "/numbers/{number}/history"] {
+    for path in [
+      "/blocks/1212555/serving?on=2026-03-05",
+      "/numbers/{number}/history",
+      "/blocks/1212555/history.csv",
+    ] {
       for client in [anonymous(), exchange.acme] { expect client.get(path).status() == 401 }
       expect exchange.admin.get(path).status() == 200
       expect exchange.analyst.get(path.replace("1212555", "1212556")).status() == 404
@@ -164,5 +169,42 @@ test "whatever fails, the answer agrees with the events that were stored" {
 
     is_stored = exchange.analyst.get("/numbers/{number}/events").contains("bell")
     expect carrier_on(exchange.analyst, "2026-03-05") == if is_stored { "bell" } else { "acme" }
+  })
+}
+
+fn exported_rows(analyst: TestClient) -> List<Text> {
+  reply = analyst.get("/blocks/1212555/history.csv")
+  expect reply.header("content-type") == "text/csv; charset=utf-8"
+  expect reply.header("content-disposition").contains("1212555-history.csv")
+  csv.rows(reply.body, ',').map(cells => cells.join("|"))
+}
+
+test "the sheet has every period of every number" {
+  with_server(() => {
+    exchange = set_up_exchange()
+    expect exported_rows(exchange.analyst).size == 1001
+
+    send(exchange.bell, "port_in", "2026-03-05")
+    send(exchange.acme, "port_in", "2026-01-01")
+    rows = exported_rows(exchange.analyst)
+    expect rows.size == 1003
+    expect rows[0] == "number|from|until|status|carrier"
+    expect rows[7..12] == [
+      "1212555006|||unassigned|",
+      "1212555007||2026-01-01|unassigned|",
+      "1212555007|2026-01-01|2026-03-05|served|acme",
+      "1212555007|2026-03-05||served|bell",
+      "1212555008|||unassigned|",
+    ]
+  })
+}
+
+test "a spreadsheet can't take a carrier's code for a formula or a number" {
+  with_server(() => {
+    exchange = set_up_exchange()
+    send(main.add_carrier(exchange.admin, "-a1"), "port_in", "2026-01-01")
+    send(main.add_carrier(exchange.admin, "0042"), "port_in", "2026-02-01")
+    rows = exported_rows(exchange.analyst)
+    expect rows[9].ends_with("|'-a1") and rows[10].ends_with("|'0042")
   })
 }
