@@ -1,6 +1,8 @@
-// The steps that every module's scenes share. A scene runs the real server on a simulated network,
-// disk and clock.
+// The steps that every module's scenes share, and the tests that cover every route. A scene runs
+// the real server on a simulated network, disk and clock.
 import json
+import server/access_test { Customer }
+import server/request_search
 import server/scenarios { Reply, TestClient, anonymous, as_user }
 
 pub fn with_server(scene: fn()) {
@@ -21,8 +23,8 @@ pub fn add_analyst(admin: TestClient, name: Str) -> TestClient {
 // Registers a carrier, and returns a client that has a key of its own.
 pub fn add_carrier(admin: TestClient, carrier: Str) -> TestClient {
   expect admin.post("/carriers", json.object().put("carrier", carrier).finish()).status() == 201
-  key = admin.post("/carriers/{carrier}/keys", `{"label":"porting system"}`).text_at("key")
-  as_user(carrier).with_header("authorization", "Bearer {key}")
+  issued = admin.post("/carriers/{carrier}/keys", `{"label":"porting system"}`)
+  as_user(carrier).with_login(issued, token_at: "key")
 }
 
 // A server with the block 1212555, an analyst and two carriers.
@@ -50,4 +52,41 @@ pub fn event_json(number: Str, action: Str, effective: Str, version: Int = 1) ->
 
 pub fn submit(carrier: TestClient, events: [Text], block: Str = "1212555") -> Reply {
   carrier.post("/blocks/{block}/events", "\{\"events\":[{events.join(",")}]}")
+}
+
+// A customer here is an analyst and a carrier, who have one event in a block of their own.
+fn set_up_customer(name: Str) -> Customer {
+  admin = log_in("root")
+  block: Text = "1212{name.size}55"
+  expect admin.post("/blocks", json.object().put("block", block).finish()).status() == 201
+  (analyst, carrier) = (add_analyst(admin, name), add_carrier(admin, name))
+  expect submit(carrier, [event_json("{block}007", "port_in", "2026-03-05")], block).status() == 200
+  for path in [
+    "/blocks/{block}/serving?on=2026-03-05",
+    "/blocks/{block}/history.csv",
+    "/numbers/{block}007/history",
+    "/numbers/{block}007/events",
+  ] {
+    expect analyst.get(path).status() == 200
+  }
+
+  Customer {
+    people: [analyst, carrier],
+    staff: [admin],
+    staff_only: ["/members/*", "/carriers/:carrier/keys/*", "POST /carriers", "POST /blocks"],
+    refused: [
+      (carrier, "/* except /blocks/:block/events /login /healthz"),
+      (analyst, "/blocks/:block/events"),
+    ],
+  }
+}
+
+// Every analyst may read every block, so this tests the roles, on each route that there is.
+test "each route refuses those who may not use it" with scenarios {
+  set_time_limit(5m)
+  access_test.run(with_server, set_up_customer, [:shared("/*")])
+}
+
+test "no sequence of requests breaks a rule" (seed: request_search.Seed) with scenarios {
+  request_search.run(with_server, seed, set_up_customer)
 }
