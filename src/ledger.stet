@@ -16,6 +16,8 @@ pub const max_events_per_carrier_and_block = 100_000
 pub check Submitter { carrier: Carrier, key_id: Text }
 
 pub fn submitter(tx: Tx, caller: SignedIn<Text>) -> Submitter {
+  claim if succeeds { api_keys.team_of(tx.members, caller) == result.carrier }
+
   carrier = api_keys.team_of(tx.members, caller) else fail error.forbidden()
   Submitter { carrier, key_id: caller.id.trim_prefix("key:") }
 }
@@ -28,17 +30,20 @@ pub data Entry { event: Event, key_id: Text, received_at: Moment }
 // The block, the line, and an id that's in the order of arrival.
 type Key = (Text, Int, Text)
 
-data EntryIndexes {
-  content: store.Index<(Text, Int, Date, Text, Int, Text)>,
-  block_and_carrier: store.Index<(Text, Text)>,
+// An event that's sent again has the same content, and isn't stored twice.
+type Content = (Text, Int, Date, Text, Int, Text)
+
+fn content_of(block: Str, line: Int, event: Event) -> Content {
+  (block, line, event.effective, event.carrier, event.version, event.action.name)
 }
+
+data EntryIndexes { content: store.Index<Content>, block_and_carrier: store.Index<(Text, Text)> }
 
 EntryIndexes is store.Indexes<Key, Entry> {
   fn add_keys(edit self, key: Key, entry: Entry) {
     (block, line, _) = key
-    Event { effective, carrier, version, action } = entry.event
-    @content.add_unique((block, line, effective, carrier, version, action.name))
-    @block_and_carrier.add((block, carrier))
+    @content.add_unique(content_of(block, line, entry.event))
+    @block_and_carrier.add((block, entry.event.carrier))
   }
 }
 
@@ -46,6 +51,18 @@ pub type Ledger { entries: store.Table<Key, Entry, store.InMemory, EntryIndexes>
 pub Ledger is store.Tables
 
 pub fn Ledger.empty() -> Ledger { Ledger {} }
+
+spec fn Ledger.has(self, carrier: Carrier, block: Block, report: Report) -> Bool {
+  any key: Key {
+    key.0 == block
+      and key.1 == report.line
+      and @entries.row(key) is some(entry)
+      and entry.event.carrier == carrier
+      and entry.event.effective == report.effective
+      and entry.event.version == report.version
+      and entry.event.action == report.action
+  }
+}
 
 // Stores the reports that aren't stored yet, and returns how many those were. One that contradicts
 // a stored event is stored too, since refusing it would make the answers depend on which came
@@ -58,14 +75,41 @@ pub fn Ledger.record(
   reports: [Report],
   max_events: Int = max_events_per_carrier_and_block,
 ) -> Int {
+  // Every report is stored, nothing is lost, and what's new is this carrier's and in this block.
+  claim if succeeds {
+    every report in reports { @has(by.carrier, block, report) }
+  }
+
+  claim every key: Key {
+    if (old @entries).row(key) is some(entry) { @entries.row(key) == entry }
+  }
+
+  claim every key: Key {
+    if (old @entries).row(key) is none and @entries.row(key) is some(entry) {
+      key.0 == block and entry.event.carrier == by.carrier
+    }
+  }
+
+  // The block's revision stays the same only if its events do.
+  claim if succeeds { @revision(block) == (old self).revision(block) + result }
+  claim if succeeds and result == 0 {
+    every key: Key { @entries.row(key) == (old @entries).row(key) }
+  }
+
   var stored = 0
-  for report in reports {
+  for at, report in reports {
+    invariant every done in reports[..at] { @has(by.carrier, block, done) }
+    invariant @entries.count_in(:under(block)) == (old @entries).count_in(:under(block)) + stored
+
     Report { line, effective, version, action } = report
     event = Event { effective, carrier: by.carrier, version, action }
-    entry = Entry { event, key_id: by.key_id, received_at: tx.now }
-    key: Key = (block, line, tx.new_id())
-    if @entries.has_conflict(key, entry) { continue }
-    @entries.insert(key, entry)
+    if @entries.find(it => it.content, content_of(block, line, event)) is not none { continue }
+    @entries.insert((block, line, tx.new_id()), Entry {
+      event,
+      key_id: by.key_id,
+      received_at: tx.now,
+    })
+
     stored += 1
   }
 

@@ -59,7 +59,7 @@ fn set_up_customer(name: Str) -> Customer {
   admin = log_in("root")
   block: Text = "1212{name.size}55"
   expect admin.post("/blocks", json.object().put("block", block).finish()).status() == 201
-  (analyst, carrier) = (add_analyst(admin, name), add_carrier(admin, name))
+  (analyst, carrier) = (add_analyst(admin, "{name}-analyst"), add_carrier(admin, name))
   expect submit(carrier, [event_json("{block}007", "port_in", "2026-03-05")], block).status() == 200
   for path in [
     "/blocks/{block}/serving?on=2026-03-05",
