@@ -1,0 +1,134 @@
+#!/usr/bin/env python3
+"""Runs the built server with a block that three carriers have filled to their limits."""
+import csv
+import io
+import json
+import os
+import subprocess
+import time
+import urllib.error
+import urllib.request
+from concurrent.futures import ThreadPoolExecutor
+from datetime import date, timedelta
+
+# The longest names make the largest requests and replies.
+BLOCK = "999999999999"
+ACME, BELL, CORA = (name.ljust(32, "x") for name in ("acme", "bell", "cora"))
+MAX_BATCH = 1000
+MAX_EVENTS = 100_000
+
+
+def start():
+    admin = {"ADMIN_NAME": "root", "ADMIN_PASSWORD": "a long password"}
+    server = subprocess.Popen([os.environ["PROGRAM"]], env=os.environ | admin, stdout=subprocess.PIPE)
+    assert server.stdout.readline(), "the server didn't start"
+    return server
+
+
+def call(token, path, body=None):
+    headers = {"content-type": "application/json"}
+    if token:
+        headers["authorization"] = f"Bearer {token}"
+    data = None if body is None else json.dumps(body, indent=4).encode()
+    request = urllib.request.Request(os.environ["URL"] + path, data, headers)
+    with urllib.request.urlopen(request, timeout=60) as reply:
+        text = reply.read().decode("utf-8-sig")
+    return list(csv.reader(io.StringIO(text))) if path.endswith(".csv") else json.loads(text)
+
+
+def timed_get(token, path):
+    began = time.monotonic()
+    reply = call(token, path)
+    print(f"{time.monotonic() - began:6.3f} s  GET {path}")
+    return reply
+
+
+def add_carrier(admin, carrier):
+    call(admin, "/carriers", {"carrier": carrier})
+    return call(admin, f"/carriers/{carrier}/keys", {"label": "porting system"})["key"]
+
+
+def day(offset):
+    return str(date(2000, 1, 1) + timedelta(offset))
+
+
+def event(line, offset, action="port_in", version=1):
+    return {"number": f"{BLOCK}{line:03}", "effective": day(offset), "action": action, "version": version}
+
+
+def submit(key, events, block=BLOCK):
+    for at in range(0, len(events), MAX_BATCH):
+        batch = events[at:at + MAX_BATCH]
+        assert call(key, f"/blocks/{block}/events", {"events": batch})["stored"] == len(batch)
+
+
+def check_corrections_race_readers(admin, keys):
+    """On real cores, the answer after each correction has it, while others fill the cache."""
+    call(admin, "/blocks", {"block": "1212555"})
+    path = "/blocks/1212555/serving?on=2030-01-01"
+    with ThreadPoolExecutor(4) as pool:
+        for offset in range(60):
+            carrier = (ACME, BELL)[offset % 2]
+            readers = [pool.submit(call, admin, path) for _ in range(4)]
+            submit(keys[carrier], [event(0, offset) | {"number": "1212555000"}], "1212555")
+            assert call(admin, path)["numbers"][0]["carrier"] == carrier
+            for reader in readers:
+                reader.result()
+
+
+def fill_block(keys):
+    """Acme and Bell swap every number daily for 200 days, and report the newest first. Then Cora
+    gains and releases the last number on alternate days, and restates one port 50,000 times."""
+    events = {
+        ACME: [event(line, offset) for offset in range(198, -1, -2) for line in range(1000)],
+        BELL: [event(line, offset) for offset in range(199, 0, -2) for line in range(1000)],
+        CORA: [event(999, 200 + i, ("port_in", "release")[i % 2]) for i in range(50_000)]
+        + [event(999, 200, version=2 + i) for i in range(50_000)],
+    }
+    assert all(len(own) == MAX_EVENTS for own in events.values())
+    with ThreadPoolExecutor(3) as pool:
+        list(pool.map(lambda carrier: submit(keys[carrier], events[carrier]), events))
+    try:
+        submit(keys[ACME], [event(0, 500)])
+        raise AssertionError("an event past the limit was stored")
+    except urllib.error.HTTPError as refusal:
+        assert (refusal.code, json.load(refusal)["error"]) == (409, "too_many_events")
+
+
+def check_full_block(admin):
+    def carriers_on(on):
+        return [row["carrier"] for row in timed_get(admin, f"/blocks/{BLOCK}/serving?on={on}")["numbers"]]
+
+    assert carriers_on(day(100)) == [ACME] * 1000
+    for _ in range(2):  # The second answer is remembered.
+        assert carriers_on("9999-12-31") == [BELL] * 999 + [None]
+    assert len(timed_get(admin, f"/numbers/{BLOCK}999/history")["periods"]) == 1 + 200 + 50_000
+    assert len(timed_get(admin, f"/numbers/{BLOCK}999/events?limit=1000")["items"]) == 1000
+    rows = timed_get(admin, f"/blocks/{BLOCK}/history.csv")
+    assert len(rows) == 1 + 1000 * 201 + 50_000
+    assert rows[2] == [f"'{BLOCK}000", day(0), day(1), "served", ACME]
+
+    # Four of the largest reads at once are all answered. More may get the library's 429.
+    paths = [f"/blocks/{BLOCK}/serving?on={day(60_000 + i)}" for i in range(2)]
+    with ThreadPoolExecutor(4) as pool:
+        list(pool.map(lambda path: call(admin, path), paths + [f"/blocks/{BLOCK}/history.csv"] * 2))
+
+
+server = start()
+try:
+    admin = call(None, "/login", {"name": "root", "password": "a long password"})["token"]
+    keys = {carrier: add_carrier(admin, carrier) for carrier in (ACME, BELL, CORA)}
+    check_corrections_race_readers(admin, keys)
+    call(admin, "/blocks", {"block": BLOCK})
+    fill_block(keys)
+
+    # The events are really on the disk.
+    server.kill()
+    server.wait()
+    server = start()
+    check_full_block(admin)
+
+    server.terminate()
+    assert server.wait(30) == 0, "the server didn't stop cleanly"
+finally:
+    server.kill()
