@@ -81,3 +81,12 @@ test "whatever fails, an acknowledged batch is kept whole, and a retry doesn't s
     expect event_count(exchange.analyst) == 2
   })
 }
+
+test "the log says which block a submission was for" {
+  with_server(() => {
+    exchange = set_up_exchange()
+    since = scenarios.checkpoint()
+    expect main.submit(exchange.acme, [port()]).status() == 200
+    expect since.was_logged("1212555")
+  })
+}
