@@ -19,3 +19,22 @@
 5. No carrier is said to have served a number unless it said so itself, under its own key.
 6. An event that was acknowledged is never lost or rewritten.
 7. Only analysts and admins can read who served a number.
+
+## Other rules
+- A number is 7 to 15 digits, with no plus sign or leading 0. Its block is all but the last three.
+- A carrier's code is 1 to 32 lower-case letters, digits or hyphens.
+- A block that isn't registered gets 404. A registered block or carrier can't be removed.
+- Any date from 0000-01-01 to 9999-12-31 is accepted, so a port can be submitted ahead of its date.
+  Dates have no time or zone, and an answer describes the end of its date.
+- An event is never refused for contradicting another, since that would depend on which came first.
+- A carrier that ports a number in and releases it on the same date, at the same version, doesn't
+  serve it on that date, and nor does the carrier before it.
+- A number stays `disputed` until a later port-in, its serving carrier's release, or a correction
+  for the disputed date. A later release by the rival doesn't settle it, and one by the serving
+  carrier doesn't hand the number to the rival.
+- A carrier may store 100,000 events in one block. A batch that goes past that gets 409.
+- Every member can read every block. A carrier's key can submit for any registered block, and can't
+  read anything. Its events still count after it's revoked.
+- An admin who logged in over ten minutes ago has to send their `password` to issue a key.
+- The sheet is for spreadsheets: it begins with a byte-order mark, and puts a ' before a number or a
+  code that a spreadsheet would change or run. An empty date in it, like a null one, means no limit.

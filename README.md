@@ -1,3 +1,74 @@
 # Block Ownership History
 
-An HTTP service that stores carriers' porting events, and answers who served each number in a block on a date. SPEC.md describes it.
+An HTTP service that stores carriers' porting events, and answers who served each number in a block on a date. It works an answer out by replaying events in effective-date order, and remembers it until that block gets another event.
+
+## Running it
+
+    stet build
+    ADMIN_NAME=root ADMIN_PASSWORD='a long password' tmp/main
+
+It listens on `HOST` (127.0.0.1) and `PORT` (8080), and saves its data in the folder `DATA` (data). Set `HOSTS` to its names if it's called by one. It also keeps every event in memory, at about 350 bytes each.
+
+In another shell, register a block and a carrier, submit an event with the carrier's key, and ask:
+
+    url=127.0.0.1:8080
+    field() { python3 -c "import json, sys; print(json.load(sys.stdin)['$1'])"; }
+    admin="Authorization: Bearer $(curl -s $url/login --json '{"name": "root", "password": "a long password"}' | field token)"
+    curl $url/blocks -H "$admin" --json '{"block": "1212555"}'
+    curl $url/carriers -H "$admin" --json '{"carrier": "acme"}'
+    acme="Authorization: Bearer $(curl -s $url/carriers/acme/keys -H "$admin" --json '{"label": "porting system"}' | field key)"
+    curl $url/blocks/1212555/events -H "$acme" --json '{"events": [{"number": "1212555007", "effective": "2026-03-05", "action": "port_in"}]}'
+    curl "$url/blocks/1212555/serving?on=2026-03-05" -H "$admin"
+    curl $url/numbers/1212555007/history -H "$admin"
+    curl $url/blocks/1212555/history.csv -H "$admin"
+
+## Routes
+
+A member is an analyst or an admin. A list takes `?limit=` and `?from=`, which is the `next` of the page before.
+
+| Route | Who | What it does |
+|-|-|-|
+| `POST /blocks/:block/events` | a carrier's key | Stores 1 to 1,000 `events`, all or none, and counts those `stored` and the `duplicates` |
+| `GET /blocks/:block/serving?on=DATE` | member | Gives the `status` and `carrier` of each of the block's 1,000 numbers |
+| `GET /numbers/:number/history` | member | Gives the number's `periods`, each `from` a date and `until` the next one begins |
+| `GET /blocks/:block/history.csv` | member | Exports those periods for every number in the block |
+| `GET /numbers/:number/events` | member | Lists what was submitted, with which key and when |
+| `GET /blocks`, `GET /carriers` | member | Lists what's registered |
+| `POST /blocks`, `POST /carriers` | admin | Registers a `block` or a `carrier` |
+| `POST`, `GET /carriers/:carrier/keys`, `DELETE /carriers/:carrier/keys/:id` | admin | Issues a key with a `label`, shows them all, or revokes one |
+| `POST`, `GET /members`, `DELETE /members/:id` | admin | Adds an analyst with a `name` and `password`, lists members, or removes one |
+| `POST /login`, `GET /healthz` | anyone | Gives a `token` for a `name` and `password`, or says that the server is up |
+| `POST /logout`, `POST /password` | member | Ends the session, or changes `password` to `new_password` |
+
+## Events and corrections
+
+An event has a `number`, an `effective` date, an `action` and a `version`, which is 1 if it's left out.
+
+- `port_in`: the carrier serves the number from that date.
+- `release`: it stops on that date, which leaves the number `unassigned`. This is ignored if it isn't the serving carrier.
+- `withdraw`: it takes back its events for that number and date, up to this version.
+
+Of one carrier's events for a number and a date, only the highest version counts. A correction is just another event. To move a port from March 5 to March 9, send a `withdraw` for the 5th and a `port_in` for the 9th in one batch.
+
+If two carriers port a number in on the same date, the one whose code sorts first serves it, and the status is `disputed` and not `served`.
+
+## What's proved, and what's tested
+
+Proved, of the replay of a number's events:
+- Its answer for a date, and its history, are the same in whatever order it's given the events.
+- Adding events changes no answer for a date before all of their effective dates.
+- It names a carrier only if that carrier has a port-in on or before the date. A port-in is honored for as long as no other event is dated with it or after it.
+
+Proved, of the answers and of storing a batch, trusting the store and the key library:
+- A block's answer has 1,000 rows, each with one carrier or marked unassigned. A history's periods cover every date exactly once.
+- A batch that's accepted is stored whole, under the carrier whose key sent it, and alters no stored event. If it adds anything, the block's revision rises.
+
+Checked on every write: no event is edited or removed, and only an admin registers a block or a carrier.
+
+Only tested:
+- Finding a number's events for the replay, and putting its result under the right number, in JSON and in the sheet.
+- The outcome of releases, withdrawals and disputes, and that a history agrees with each date's answer. These are compared with a separate model.
+- That answers are remembered under the block's revision, so that none is served after a correction, even one that races with it.
+- Who may call each route, and that acknowledged events survive crashes and disk faults.
+
+With 300,000 events in one block, a replay took about 0.13 s, a remembered answer 2 ms and the sheet 1 s (test/run.py).
