@@ -1,6 +1,11 @@
 // Works out who served one number, by replaying its events in effective-date order. Nothing here
 // knows when an event arrived.
+part proofs/replay
+
 import time { Date }
+import ./porting_rules {
+  has_rival, holds_number, in_force, is_contender, is_outcome, is_right, overrides,
+}
 
 pub type Carrier = Text
   where 1 <= it.size <= 32 and it.bytes.all(byte => byte is 'a'..='z' | '0'..='9' | '-'),
@@ -39,7 +44,7 @@ fn standing(day: [Event]) -> List<Event> {
   proved require every event in day { event.effective == day[0].effective }
   claim every event in result { day.has(event) }
   claim every event in day {
-    result.has(event) == not day.any(other => other.replaces(event))
+    result.has(event) == every other in day { not overrides(other, event) }
   }
 
   var latest = Map<Text, Event>()
@@ -57,22 +62,34 @@ fn standing(day: [Event]) -> List<Event> {
   day.filter(event => not latest[event.carrier].replaces(event))
 }
 
-spec fn is_lone_port(day: [Event]) -> Bool {
-  day.size > 0 and day[0].action is :port_in and every event in day { event == day[0] }
-}
-
 // Returns the service at the end of a date, given the events that stand for it.
 fn after_day(before: Service, day: [Event]) -> Service {
-  claim if result.carrier() is some(carrier) {
-    result == before or any event in day { event.carrier == carrier and event.action is :port_in }
-  }
-
-  claim if is_lone_port(day) { result == :served(day[0].carrier) }
+  proved require every event in day { event.effective == day[0].effective }
+  claim is_next(before, day, result)
 
   released = day.filter(event => event.action is :release).map(event => event.carrier)
   ported_in = day.filter(event => event.action is :port_in).map(event => event.carrier)
   kept = ported_in.filter(carrier => not released.has(carrier))
+  prove every port in day {
+    if is_contender(port, day) { kept.has(port.carrier) }
+  }
+
+  prove every event in day {
+    if event.action is :release { released.has(event.carrier) }
+  }
+
+  prove every carrier in kept {
+    any port in day { port.carrier == carrier and is_contender(port, day) }
+  }
+
   if kept.min() is some(first) {
+    prove every port in day {
+      if port.carrier == first and is_contender(port, day) {
+        holds_number(port, day)
+          and has_rival(port, day) == not kept.all(carrier => carrier == first)
+      }
+    }
+
     return if kept.all(carrier => carrier == first) { :served(first) } else { :disputed(first) }
   }
 
@@ -83,6 +100,16 @@ fn after_day(before: Service, day: [Event]) -> Service {
 }
 
 fn latest_service(changes: [Change]) -> Service { changes.last()?.service else :unassigned }
+
+// What a history says about a date.
+pub spec fn service_at(changes: [Change], date: Date) -> Service {
+  last = changes.last() else return :unassigned
+  if last.from <= date { last.service } else { service_at(changes[..changes.size - 1], date) }
+}
+
+pub spec fn is_in_order(changes: [Change]) -> Bool {
+  every i in 1..changes.size { changes[i - 1].from < changes[i].from }
+}
 
 // No two different events tie, so the order that they came in leaves no trace.
 fn in_date_order(events: [Event]) -> List<Event> {
@@ -111,39 +138,48 @@ fn replay(in_order: [Event]) -> List<Change> {
     every j in i..in_order.size { in_order[i].effective <= in_order[j].effective }
   }
 
-  claim every change in result { is_backed(change.service, in_order, change.from) }
-  claim every port in in_order {
-    if is_last_word(port, in_order) { latest_service(result) == :served(port.carrier) }
+  claim every date: Date { is_right(service_at(result, date), in_order, date) }
+  claim every change in result {
+    any event in in_order { event.effective == change.from }
   }
 
-  claim every i in 1..result.size { result[i - 1].from < result[i].from }
+  claim is_in_order(result)
 
   var changes = List<Change>()
   days = in_order.chunks_by(event => event.effective)
   prove every i in 1..days.size { days[i - 1][0].effective < days[i][0].effective }
-
-  // A port-in that has the last word is alone on the last date.
-  prove if days.size > 0 {
-    days[days.size - 1][0].effective == in_order[in_order.size - 1].effective
-  }
-
-  prove every port in in_order {
-    if is_last_word(port, in_order) {
-      days[days.size - 1][0] == port and is_lone_port(days[days.size - 1])
+  spec var done: [Event] = []
+  for at, day in days {
+    // The changes so far are right for the events so far.
+    invariant every date: Date { is_right(service_at(changes, date), done, date) }
+    invariant identical(done, days[..at].flat_map(it => it))
+    invariant if at < days.size {
+      every event in done { event.effective < days[at][0].effective }
     }
-  }
 
-  for day in days {
-    invariant every change in changes { is_backed(change.service, in_order, change.from) }
+    invariant if at < days.size {
+      every change in changes { change.from < days[at][0].effective }
+    }
+
+    invariant every change in changes {
+      any event in in_order { event.effective == change.from }
+    }
 
     before = latest_service(changes)
     stood = standing(day)
-    prove if is_lone_port(day) {
-      stood.has(day[0]) and is_lone_port(stood) and stood[0] == day[0]
+    service = after_day(before, stood)
+    spec was = changes
+    spec after = service
+    if service != before { changes.push(Change { from: day[0].effective, service }) }
+    prove every date: Date { is_right(service_at(changes, date), done + day, date) } by {
+      if date < day[0].effective {
+        porting_rules.stays_right(service_at(was, date), done, done + day, date)
+      } else {
+        one_more_day(before, after, done, day, stood, day[0].effective, date)
+      }
     }
 
-    service = after_day(before, stood)
-    if service != before { changes.push(Change { from: day[0].effective, service }) }
+    spec done = done + day
   }
 
   changes
@@ -151,24 +187,48 @@ fn replay(in_order: [Event]) -> List<Change> {
 
 // Returns each change in the number's service, oldest first. It's unassigned before the first.
 pub fn history(events: [Event]) -> List<Change> {
-  claim every change in result { is_backed(change.service, events, change.from) }
-  claim every port in events {
-    if is_last_word(port, events) { latest_service(result) == :served(port.carrier) }
+  claim every date: Date { is_right(service_at(result, date), events, date) } by {
+    porting_rules.stays_right(service_at(result, date), in_date_order(events), events, date)
   }
 
-  claim every i in 1..result.size { result[i - 1].from < result[i].from }
+  claim every change in result {
+    any event in events { event.effective == change.from }
+  }
+
+  claim is_in_order(result)
+  claim every change in result { is_backed(change.service, events, change.from) } by {
+    starts_its_period(result, change)
+    porting_rules.named_carrier_has_the_number(change.service, events, change.from)
+  }
+
+  claim every port in events {
+    if is_last_word(port, events) { latest_service(result) == :served(port.carrier) }
+  } by {
+    porting_rules.only_a_port_in_takes_a_number(
+      port,
+      service_at(result, port.effective),
+      events,
+      port.effective,
+    )
+  }
 
   replay(in_date_order(events))
 }
 
 pub fn service_on(events: [Event], date: Date) -> Service {
-  claim is_backed(result, events, date)
   spec so_far = events.filter(event => event.effective <= date)
+  claim is_right(result, events, date) by {
+    porting_rules.stays_right(result, so_far, events, date)
+  }
+
+  claim is_backed(result, events, date)
+
   claim every port in so_far {
     if is_last_word(port, so_far) { result == :served(port.carrier) }
   }
 
-  latest_service(history(events.filter(event => event.effective <= date)))
+  changes = history(events.filter(event => event.effective <= date))
+  latest_service(changes)
 }
 
 proof fn one_date_order(a: [Event], b: [Event]) {

@@ -1,0 +1,170 @@
+// Who serves a number, as README.md and NOTES.md define it. The replay is proved against these
+// definitions, so they mustn't call its code. They only ask which events there are, and never in
+// what order or how many times.
+import time { Date }
+import ./replay { Event, Service }
+
+// Of one carrier's events for a date, the highest version counts, and a withdrawal wins a tie.
+pub spec fn overrides(newer: Event, older: Event) -> Bool {
+  if newer.carrier != older.carrier or newer.effective != older.effective { return false }
+  if newer.action is :withdraw and older.action is not :withdraw {
+    newer.version >= older.version
+  } else {
+    newer.version > older.version
+  }
+}
+
+// The events that have taken effect by this date, and haven't been replaced or withdrawn.
+pub spec fn in_force(events: [Event], date: Date) -> [Event] {
+  opaque
+
+  claim every event: Event {
+    result.has(event)
+      == (events.has(event)
+        and event.effective <= date
+        and every other in events { not overrides(other, event) })
+  }
+
+  events.filter(event => event.effective <= date and not events.any(it => overrides(it, event)))
+}
+
+// True if this is a port-in that its carrier didn't release on the same date.
+pub spec fn is_contender(port: Event, live: [Event]) -> Bool {
+  port.action is :port_in and every event in live {
+    not (event.action is :release
+      and event.carrier == port.carrier
+      and event.effective == port.effective)
+  }
+}
+
+// True if this port-in gives its carrier the number, where `live` is the events in force. Nobody
+// has ported it in on a later date, no contender on the same date sorts first, and the carrier
+// hasn't released it since.
+pub spec fn holds_number(port: Event, live: [Event]) -> Bool {
+  port.action is :port_in
+    and (every event in live {
+      if event.action is :port_in { event.effective <= port.effective }
+    })
+    and (every rival in live {
+      if rival.effective == port.effective and is_contender(rival, live) {
+        port.carrier <= rival.carrier
+      }
+    })
+    and every event in live {
+      if event.action is :release and event.carrier == port.carrier {
+        event.effective < port.effective
+      }
+    }
+}
+
+pub spec fn has_rival(port: Event, live: [Event]) -> Bool {
+  any rival in live {
+    rival.effective == port.effective
+      and rival.carrier != port.carrier
+      and is_contender(rival, live)
+  }
+}
+
+// True if this is the service that the events in force give the number.
+pub spec fn is_outcome(service: Service, live: [Event]) -> Bool {
+  match service {
+    :unassigned => every port in live { not holds_number(port, live) }
+    :served(carrier) => any port in live {
+      port.carrier == carrier and holds_number(port, live) and not has_rival(port, live)
+    }
+    :disputed(carrier) => any port in live {
+      port.carrier == carrier and holds_number(port, live) and has_rival(port, live)
+    }
+  }
+}
+
+// True if this is the right answer for the date, given all of the number's events.
+pub spec fn is_right(service: Service, events: [Event], date: Date) -> Bool {
+  opaque
+  is_outcome(service, in_force(events, date))
+}
+
+pub spec fn agree_through(a: [Event], b: [Event], date: Date) -> Bool {
+  every event: Event {
+    if event.effective <= date { a.has(event) == b.has(event) }
+  }
+}
+
+pub proof fn same_events_same_outcome(service: Service, a: [Event], b: [Event]) {
+  require every event: Event { a.has(event) == b.has(event) }
+  require is_outcome(service, a)
+  claim is_outcome(service, b)
+
+  prove every port: Event { is_contender(port, a) == is_contender(port, b) }
+  prove every port: Event { holds_number(port, a) == holds_number(port, b) }
+}
+
+// An answer depends only on which events are dated on or before its date.
+pub proof fn stays_right(service: Service, a: [Event], b: [Event], date: Date) {
+  require is_right(service, a, date), agree_through(a, b, date)
+  claim is_right(service, b, date)
+
+  same_events_same_outcome(service, in_force(a, date), in_force(b, date))
+}
+
+// The rules never allow two answers.
+pub proof fn only_one_is_right(a: Service, b: Service, events: [Event], date: Date) {
+  require is_right(a, events, date), is_right(b, events, date)
+  claim a == b
+}
+
+// The next two are the harms that the rules are there to prevent, in words of their own.
+
+// True if its carrier has sent nothing else for this date, at this version or a higher one.
+spec fn is_unchallenged(event: Event, events: [Event]) -> Bool {
+  every other in events {
+    other == event
+      or other.carrier != event.carrier
+      or other.effective != event.effective
+      or other.version < event.version
+  }
+}
+
+// No carrier is named for a port-in that it withdrew or replaced, or after it has released the
+// number, or after another carrier has ported it in.
+pub proof fn named_carrier_has_the_number(service: Service, events: [Event], date: Date) {
+  require is_right(service, events, date)
+  claim if service is :served(carrier) | :disputed(carrier) {
+    any port in events {
+      port.carrier == carrier
+        and port.action is :port_in
+        and port.effective <= date
+        and (every own in events {
+          if own.carrier == carrier and own.effective == port.effective {
+            own.version < port.version or (own.version == port.version and own.action is :port_in)
+          }
+        })
+        and every later in events {
+          if port.effective < later.effective <= date and is_unchallenged(later, events) {
+            later.action is :withdraw or (later.action is :release and later.carrier != carrier)
+          }
+        }
+    }
+  }
+}
+
+// A carrier doesn't lose a number because of another's release, withdrawal or earlier port-in.
+pub proof fn only_a_port_in_takes_a_number(
+  port: Event,
+  service: Service,
+  events: [Event],
+  date: Date,
+) {
+  require is_right(service, events, date)
+  require events.has(port), port.action is :port_in, port.effective <= date
+  require every other in events {
+    if other != port and port.effective <= other.effective <= date {
+      other.carrier != port.carrier and other.action is not :port_in
+    }
+  }
+
+  claim service == :served(port.carrier)
+
+  live = in_force(events, date)
+  prove live.has(port) and holds_number(port, live) and not has_rival(port, live)
+}
