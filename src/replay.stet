@@ -111,6 +111,22 @@ pub spec fn is_in_order(changes: [Change]) -> Bool {
   every i in 1..changes.size { changes[i - 1].from < changes[i].from }
 }
 
+// The service once the first `count` changes have happened.
+pub spec fn service_after(changes: [Change], count: Int) -> Service {
+  if 0 < count <= changes.size { changes[count - 1].service } else { :unassigned }
+}
+
+spec fn has_only_real_changes(changes: [Change]) -> Bool {
+  every i, change in changes { change.service != service_after(changes, i) }
+}
+
+// True if these changes give the right answer for every date, and none of them could be left out.
+pub spec fn is_history_of(changes: [Change], events: [Event]) -> Bool {
+  is_in_order(changes)
+    and has_only_real_changes(changes)
+    and every date: Date { is_right(service_at(changes, date), events, date) }
+}
+
 // No two different events tie, so the order that they came in leaves no trace.
 fn in_date_order(events: [Event]) -> List<Event> {
   events.sorted_by(event => (event.effective, event.carrier[..], event.version, Int(event.action)))
@@ -143,7 +159,7 @@ fn replay(in_order: [Event]) -> List<Change> {
     any event in in_order { event.effective == change.from }
   }
 
-  claim is_in_order(result)
+  claim is_in_order(result) and has_only_real_changes(result)
 
   var changes = List<Change>()
   days = in_order.chunks_by(event => event.effective)
@@ -187,15 +203,17 @@ fn replay(in_order: [Event]) -> List<Change> {
 
 // Returns each change in the number's service, oldest first. It's unassigned before the first.
 pub fn history(events: [Event]) -> List<Change> {
-  claim every date: Date { is_right(service_at(result, date), events, date) } by {
-    porting_rules.stays_right(service_at(result, date), in_date_order(events), events, date)
+  claim is_history_of(result, events) by {
+    prove every date: Date { is_right(service_at(result, date), events, date) } by {
+      porting_rules.stays_right(service_at(result, date), in_date_order(events), events, date)
+    }
   }
 
   claim every change in result {
     any event in events { event.effective == change.from }
   }
 
-  claim is_in_order(result)
+  claim every i in 1..result.size { result[i - 1].from < result[i].from }
   claim every change in result { is_backed(change.service, events, change.from) } by {
     starts_its_period(result, change)
     porting_rules.named_carrier_has_the_number(change.service, events, change.from)
@@ -258,4 +276,42 @@ pub proof fn corrections_leave_earlier_dates_alone(
   require corrected == stored + late
   require every event in late { date < event.effective }
   claim service_on(corrected, date) == service_on(stored, date)
+}
+
+pub proof fn history_agrees_with_each_date(events: [Event], date: Date) {
+  claim service_at(history(events), date) == service_on(events, date)
+
+  porting_rules.only_one_is_right(
+    service_at(history(events), date),
+    service_on(events, date),
+    events,
+    date,
+  )
+}
+
+// True if `now` begins with all of the changes that `was` has up to this date.
+spec fn begins_with(now: [Change], was: [Change], date: Date) -> Bool {
+  every i, change in was {
+    if change.from <= date { now.get(i) == change }
+  }
+}
+
+// Events that are dated later leave a history as it was up to this date, change for change.
+pub proof fn corrections_leave_earlier_history_alone(
+  stored: [Event],
+  corrected: [Event],
+  date: Date,
+) {
+  require porting_rules.agree_through(stored, corrected, date)
+  claim begins_with(history(corrected), history(stored), date)
+
+  histories_agree(history(stored), history(corrected), stored, corrected, date)
+}
+
+// This goes further than `arrival_order_is_ignored`, since an event may also be repeated.
+pub proof fn same_events_same_history(a: [Event], b: [Event]) {
+  require every event: Event { a.has(event) == b.has(event) }
+  claim history(a) == history(b)
+
+  only_one_history(history(a), history(b), a, b)
 }

@@ -84,3 +84,77 @@ proof fn starts_its_period(changes: [Change], change: Change) {
   require is_in_order(changes), changes.has(change)
   claim service_at(changes, change.from) == change.service
 }
+
+// A date that's after the first `count` changes, and before the rest, has the service that they
+// left.
+pub proof fn between_changes(changes: [Change], count: Int, date: Date) {
+  require is_in_order(changes), 0 <= count <= changes.size
+  require count == 0 or changes[count - 1].from <= date
+  require count == changes.size or date < changes[count].from
+  claim service_at(changes, date) == service_after(changes, count)
+
+  if count < changes.size {
+    prove changes[count].from <= changes[changes.size - 1].from
+    between_changes(changes[..changes.size - 1], count, date)
+  }
+}
+
+// There's only one way to write a history.
+proof fn same_answers_same_change(a: [Change], b: [Change], through: Date, i: Int) {
+  require is_in_order(a), has_only_real_changes(a), is_in_order(b), has_only_real_changes(b)
+  require every date: Date {
+    if date <= through { service_at(a, date) == service_at(b, date) }
+  }
+
+  require 0 <= i < a.size, a[i].from <= through
+  decreases i
+  claim i < b.size and b[i] == a[i]
+
+  if i > 0 { same_answers_same_change(a, b, through, i - 1) }
+  between_changes(a, i + 1, a[i].from)
+  if i == b.size or a[i].from < b[i].from {
+    between_changes(b, i, a[i].from)
+  } else {
+    between_changes(b, i + 1, b[i].from)
+    if b[i].from < a[i].from { between_changes(a, i, b[i].from) }
+  }
+}
+
+proof fn histories_agree(
+  was: [Change],
+  now: [Change],
+  stored: [Event],
+  corrected: [Event],
+  through: Date,
+) {
+  require is_history_of(was, stored), is_history_of(now, corrected)
+  require porting_rules.agree_through(stored, corrected, through)
+  claim begins_with(now, was, through)
+
+  prove every date: Date {
+    if date <= through { service_at(was, date) == service_at(now, date) }
+  } by {
+    porting_rules.stays_right(service_at(was, date), stored, corrected, date)
+    porting_rules.only_one_is_right(service_at(was, date), service_at(now, date), corrected, date)
+  }
+
+  prove every i in 0..was.size {
+    if was[i].from <= through { now.get(i) == was[i] }
+  } by {
+    same_answers_same_change(was, now, through, i)
+  }
+}
+
+proof fn only_one_history(first: [Change], second: [Change], a: [Event], b: [Event]) {
+  require is_history_of(first, a), is_history_of(second, b)
+  require every event: Event { a.has(event) == b.has(event) }
+  claim first == second
+
+  prove every i in 0..first.size { second.get(i) == first[i] } by {
+    histories_agree(first, second, a, b, first[i].from)
+  }
+
+  prove every i in 0..second.size { first.get(i) == second[i] } by {
+    histories_agree(second, first, b, a, second[i].from)
+  }
+}
