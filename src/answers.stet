@@ -3,8 +3,9 @@ import csv
 import json { Json }
 import time { Date }
 import ./ledger { Ledger }
-import ./numbering { Block, Number, block_size }
-import ./replay { Carrier, Change, Service }
+import ./numbering { Block, Line, Number, block_size }
+import ./porting_rules { is_right }
+import ./replay { Carrier, Change, Event, Service }
 
 pub type Status = unassigned | served | disputed
 
@@ -14,25 +15,47 @@ table status_of(service: Service) -> Status {
   :disputed(_) => :disputed
 }
 
+// True if a row with this status and carrier is the right answer for the date.
+pub spec fn is_right_row(status: Status, carrier: Carrier?, events: [Event], date: Date) -> Bool {
+  match (status, carrier) {
+    (:unassigned, none) => is_right(:unassigned, events, date)
+    (:served, some(named)) => is_right(:served(named), events, date)
+    (:disputed, some(named)) => is_right(:disputed(named), events, date)
+    else => false
+  }
+}
+
 pub data NumberOnDate { number: Number, status: Status, carrier: Carrier? }
 pub NumberOnDate is Json { writes_null = true }
 
 pub data BlockOnDate is Json { block: Block, on: Date, numbers: List<NumberOnDate> }
 
+fn number_on(ledger: Ledger, block: Block, line: Line, on: Date) -> NumberOnDate {
+  claim result.number == numbering.join(block, line)
+  claim is_right_row(result.status, result.carrier, ledger.stored(block, line), on)
+
+  events = ledger.events_of(block, line)
+  service = replay.service_on(events, on)
+  proof porting_rules.stays_right(service, events, ledger.stored(block, line), on)
+  NumberOnDate {
+    number: numbering.join(block, line),
+    status: status_of(service),
+    carrier: service.carrier(),
+  }
+}
+
 pub fn block_on(ledger: Ledger, block: Block, on: Date) -> BlockOnDate {
   claim result.numbers.size == 1000
   claim every line in 0..1000 { result.numbers[line].number == numbering.join(block, line) }
   claim every row in result.numbers { (row.carrier is none) == (row.status is :unassigned) }
+  claim result.block == block and result.on == on
 
-  numbers = List.filled_by(block_size, line => {
-    service = replay.service_on(ledger.events_of(block, line), on)
-    NumberOnDate {
-      number: numbering.join(block, line),
-      status: status_of(service),
-      carrier: service.carrier(),
-    }
-  })
+  // Each row is what the porting rules make of that number's stored events.
+  claim every line, row in result.numbers {
+    is_right_row(row.status, row.carrier, ledger.stored(block, line), on)
+  }
 
+  numbers = List.filled_by(block_size, line => number_on(ledger, block, line, on))
   BlockOnDate { block, on, numbers }
 }
 
@@ -58,18 +81,68 @@ spec fn cover_all_time(periods: [Period]) -> Bool {
     }
 }
 
-pub fn number_history(ledger: Ledger, number: Number) -> NumberHistory {
-  claim cover_all_time(result.periods)
-  claim every row in result.periods { (row.carrier is none) == (row.status is :unassigned) }
+pub spec fn Period.covers(self, date: Date) -> Bool {
+  (@from else date) <= date and if @until is some(until) { date < until } else { true }
+}
 
-  (block, line) = numbering.split(number)
-  changes = replay.history(ledger.events_of(block, line))
+fn periods_of(changes: [Change]) -> List<Period> {
+  proved require replay.is_in_order(changes)
+  claim cover_all_time(result)
+  claim result.size == changes.size + 1
+  claim every i, row in result {
+    row == period(changes.get(i - 1)?.from, changes.get(i)?.from, replay.service_after(changes, i))
+  }
+
   first = period(none, changes.first()?.from, :unassigned)
   later = List.filled_by(
     changes.size,
     i => period(changes[i].from, changes.get(i + 1)?.from, changes[i].service),
   )
-  NumberHistory { number, periods: [first] + later }
+  [first] + later
+}
+
+pub fn number_history(ledger: Ledger, number: Number) -> NumberHistory {
+  claim cover_all_time(result.periods)
+  claim every row in result.periods { (row.carrier is none) == (row.status is :unassigned) }
+  claim result.number == number
+
+  // On each of its dates, a period is what the porting rules make of the number's stored events.
+  spec place = numbering.split(number)
+  claim every row in result.periods {
+    every date: Date {
+      if row.covers(date) {
+        is_right_row(row.status, row.carrier, ledger.stored(place.0, place.1), date)
+      }
+    }
+  }
+
+  // A period only ends when the answer changes.
+  claim every i in 1..result.periods.size {
+    result.periods[i].status != result.periods[i - 1].status
+      or result.periods[i].carrier != result.periods[i - 1].carrier
+  }
+
+  (block, line) = numbering.split(number)
+  events = ledger.events_of(block, line)
+  changes = replay.history(events)
+  periods = periods_of(changes)
+  prove every i, row in periods {
+    every date: Date {
+      if row.covers(date) {
+        is_right(replay.service_after(changes, i), ledger.stored(block, line), date)
+      }
+    }
+  } by {
+    replay.between_changes(changes, i, date)
+    porting_rules.stays_right(
+      replay.service_at(changes, date),
+      events,
+      ledger.stored(block, line),
+      date,
+    )
+  }
+
+  NumberHistory { number, periods }
 }
 
 fn date_cell(date: Date?) -> Text { date.map(it => "{it}") else "" }

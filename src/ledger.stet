@@ -52,6 +52,21 @@ pub Ledger is store.Tables
 
 pub fn Ledger.empty() -> Ledger { Ledger {} }
 
+// The events that are stored for a number.
+pub spec fn Ledger.stored(self, block: Block, line: Line) -> [Event] {
+  opaque
+
+  claim every event: Event {
+    result.has(event) == any key: Key {
+      key.0 == block and key.1 == line and @entries.row(key) is some(entry) and entry.event == event
+    }
+  }
+
+  @entries.entries()
+    .filter(((key, _)) => key.0 == block and key.1 == line)
+    .map(((_, entry)) => entry.event)
+}
+
 spec fn Ledger.has(self, carrier: Carrier, block: Block, report: Report) -> Bool {
   any key: Key {
     key.0 == block
@@ -128,6 +143,8 @@ pub fn Ledger.record(
 pub fn Ledger.revision(self, block: Block) -> Int { @entries.count_under(block) }
 
 pub fn Ledger.events_of(self, block: Block, line: Line) -> List<Event> {
+  claim every event: Event { result.has(event) == @stored(block, line).has(event) }
+
   @entries.all().under((block, line)).values().map(entry => entry.event)
 }
 

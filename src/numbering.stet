@@ -19,11 +19,17 @@ pub const block_size = 1000
 pub type Line = Int where 0 <= it < block_size
 
 pub fn split(number: Number) -> (Block, Line) {
+  claim join(result.0, result.1) == number
+
   at = number.size - 3
   (number[..at], number[at..].to_int() else panic("a Number has only digits"))
 }
 
 pub fn join(block: Block, line: Line) -> Number { "{block}{line.zero_pad(3)}" }
+
+pub proof fn split_undoes_join(block: Block, line: Line) {
+  claim split(join(block, line)) == (block, line)
+}
 
 test "a number splits into the block and the line that it was joined from" {
   block: Block = each("1000", "1212555", "999999999999")
