@@ -15,14 +15,18 @@ table status_of(service: Service) -> Status {
   :disputed(_) => :disputed
 }
 
-// True if a row with this status and carrier is the right answer for the date.
-pub spec fn is_right_row(status: Status, carrier: Carrier?, events: [Event], date: Date) -> Bool {
+// What a reader takes a row's status and carrier to mean. It's none if they contradict each other.
+pub spec fn service_in(status: Status, carrier: Carrier?) -> Service? {
   match (status, carrier) {
-    (:unassigned, none) => is_right(:unassigned, events, date)
-    (:served, some(named)) => is_right(:served(named), events, date)
-    (:disputed, some(named)) => is_right(:disputed(named), events, date)
-    else => false
+    (:unassigned, none) => :unassigned
+    (:served, some(named)) => :served(named)
+    (:disputed, some(named)) => :disputed(named)
+    else => none
   }
+}
+
+pub spec fn is_right_row(status: Status, carrier: Carrier?, events: [Event], date: Date) -> Bool {
+  service_in(status, carrier) is some(service) and is_right(service, events, date)
 }
 
 pub data NumberOnDate { number: Number, status: Status, carrier: Carrier? }

@@ -1,0 +1,124 @@
+// The rules in NOTES.md that compare two answers, proved of the replies that analysts are sent.
+// Nothing calls this code.
+import time { Date }
+import ./answers { Period, block_on, number_history }
+import ./ledger { Ledger }
+import ./numbering { Block, Line }
+import ./porting_rules { agree_through }
+import ./replay { Event }
+
+// Rules 2 and 3. A block's answer depends only on which of its events are dated on or before the
+// date. It doesn't matter in what order they came, or what else is stored.
+pub proof fn same_events_same_block_answer(a: Ledger, b: Ledger, block: Block, on: Date) {
+  require every line in 0..1000 {
+    agree_through(a.stored(block, line), b.stored(block, line), on)
+  }
+
+  claim block_on(a, block, on) == block_on(b, block, on)
+
+  (first, second) = (block_on(a, block, on).numbers, block_on(b, block, on).numbers)
+  prove every line in 0..1000 { first[line] == second[line] } by {
+    rows_agree(
+      first[line].status,
+      first[line].carrier,
+      second[line].status,
+      second[line].carrier,
+      a.stored(block, line),
+      b.stored(block, line),
+      on,
+    )
+  }
+}
+
+// Rule 2, for a number's history.
+pub proof fn same_events_same_periods(a: Ledger, b: Ledger, block: Block, line: Line) {
+  number = numbering.join(block, line)
+
+  require every event: Event {
+    a.stored(block, line).has(event) == b.stored(block, line).has(event)
+  }
+
+  claim number_history(a, number) == number_history(b, number)
+
+  numbering.split_undoes_join(block, line)
+  replay.same_events_same_history(a.events_of(block, line), b.events_of(block, line))
+}
+
+// Rule 3, for a number's history. A period that has begun by this date stays as it was, except that
+// it may end on another date if it's still running then.
+pub proof fn corrections_leave_earlier_periods_alone(
+  before: Ledger,
+  after: Ledger,
+  block: Block,
+  line: Line,
+  date: Date,
+) {
+  number = numbering.join(block, line)
+
+  require agree_through(before.stored(block, line), after.stored(block, line), date)
+
+  claim every i, was in number_history(before, number).periods {
+    if (was.from else date) <= date {
+      number_history(after, number).periods.get(i) is some(now)
+        and if was.covers(date) {
+          now.covers(date) and now == Period { ..was, until: now.until }
+        } else {
+          now == was
+        }
+    }
+  }
+
+  numbering.split_undoes_join(block, line)
+  replay.corrections_leave_earlier_history_alone(
+    before.events_of(block, line),
+    after.events_of(block, line),
+    date,
+  )
+  replay.corrections_leave_earlier_history_alone(
+    after.events_of(block, line),
+    before.events_of(block, line),
+    date,
+  )
+}
+
+// A number's history and its block's answer never contradict each other.
+pub proof fn periods_agree_with_block_answers(ledger: Ledger, block: Block, line: Line, on: Date) {
+  row = block_on(ledger, block, on).numbers[line]
+  periods = number_history(ledger, row.number).periods
+  claim every period in periods {
+    if period.covers(on) {
+      period.status == row.status and period.carrier == row.carrier
+    }
+  }
+
+  numbering.split_undoes_join(block, line)
+  events = ledger.stored(block, line)
+  prove every period in periods {
+    if period.covers(on) {
+      period.status == row.status and period.carrier == row.carrier
+    }
+  } by {
+    rows_agree(period.status, period.carrier, row.status, row.carrier, events, events, on)
+  }
+}
+
+proof fn rows_agree(
+  status: answers.Status,
+  carrier: replay.Carrier?,
+  other_status: answers.Status,
+  other_carrier: replay.Carrier?,
+  a: [Event],
+  b: [Event],
+  on: Date,
+) {
+  require answers.is_right_row(status, carrier, a, on),
+    answers.is_right_row(other_status, other_carrier, b, on)
+  require agree_through(a, b, on)
+  claim status == other_status and carrier == other_carrier
+
+  if answers.service_in(status, carrier) is some(one)
+      and answers.service_in(other_status, other_carrier) is some(other) {
+    porting_rules.stays_right(one, a, b, on)
+    porting_rules.only_one_is_right(one, other, b, on)
+  }
+}
