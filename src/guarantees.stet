@@ -81,6 +81,20 @@ pub proof fn corrections_leave_earlier_periods_alone(
   )
 }
 
+// Rule 4. An answer that was worked out at the block's current revision is still its answer.
+pub proof fn same_revision_same_answer(earlier: Ledger, later: Ledger, block: Block, on: Date) {
+  require later.follows(earlier), later.revision(block) == earlier.revision(block)
+  claim block_on(earlier, block, on) == block_on(later, block, on)
+
+  prove every line in 0..1000 {
+    agree_through(earlier.stored(block, line), later.stored(block, line), on)
+  } by {
+    ledger.same_revision_same_events(earlier, later, block, line)
+  }
+
+  same_events_same_block_answer(earlier, later, block, on)
+}
+
 // A number's history and its block's answer never contradict each other.
 pub proof fn periods_agree_with_block_answers(ledger: Ledger, block: Block, line: Line, on: Date) {
   row = block_on(ledger, block, on).numbers[line]

@@ -106,6 +106,7 @@ pub fn Ledger.record(
   }
 
   // The block's revision stays the same only if its events do.
+  claim @follows(old self)
   claim if succeeds { @revision(block) == (old self).revision(block) + result }
   claim if succeeds and result == 0 {
     every key: Key { @entries.row(key) == (old @entries).row(key) }
@@ -113,6 +114,7 @@ pub fn Ledger.record(
 
   var stored = 0
   for at, report in reports {
+    invariant @follows(old self)
     invariant every done in reports[..at] { @has(by.carrier, block, done) }
     invariant @entries.count_in(:under(block)) == (old @entries).count_in(:under(block)) + stored
 
@@ -138,9 +140,36 @@ pub fn Ledger.record(
   stored
 }
 
-// Entries are only ever added, so two states with the same revision have the same events for the
-// block.
 pub fn Ledger.revision(self, block: Block) -> Int { @entries.count_under(block) }
+
+// True if this ledger has every entry of the earlier one, and each block that has gained an entry
+// has a higher revision. State.rules proves that of every change.
+pub spec fn Ledger.follows(self, earlier: Ledger) -> Bool {
+  (every key: Key {
+    if earlier.entries.row(key) is some(entry) { @entries.row(key) == entry }
+  })
+    and (every block: Text {
+      @entries.count_in(:under(block)) >= earlier.entries.count_in(:under(block))
+    })
+    and every key: Key {
+      if earlier.entries.row(key) is none and @entries.row(key) is not none {
+        @entries.count_in(:under(key.0)) > earlier.entries.count_in(:under(key.0))
+      }
+    }
+}
+
+// So it holds between any two states that the server has been in.
+pub proof fn follows_through_many_changes(first: Ledger, second: Ledger, third: Ledger) {
+  require second.follows(first), third.follows(second)
+  claim third.follows(first)
+}
+
+pub proof fn same_revision_same_events(earlier: Ledger, later: Ledger, block: Block, line: Line) {
+  require later.follows(earlier), later.revision(block) == earlier.revision(block)
+  claim every event: Event {
+    earlier.stored(block, line).has(event) == later.stored(block, line).has(event)
+  }
+}
 
 pub fn Ledger.events_of(self, block: Block, line: Line) -> List<Event> {
   claim every event: Event { result.has(event) == @stored(block, line).has(event) }

@@ -33,15 +33,23 @@ pub State is saved_state.Stored {
 
     is_admin = tx.role >= admin_role
     blocks_by_admin = blocks.all_changes(before.blocks, (_, was, _) => is_admin and was is none)
-    tx.guard_rule("a block is registered by an admin, and for good", blocks_by_admin)
+    kept_blocks_by_admin =
+      tx.keeps_rule("a block is registered by an admin, and for good", blocks_by_admin)
+    proved require kept_blocks_by_admin
 
     carriers_by_admin =
       carriers.all_changes(before.carriers, (_, was, _) => is_admin and was is none)
-    tx.guard_rule("a carrier is registered by an admin, and for good", carriers_by_admin)
+    kept_carriers_by_admin =
+      tx.keeps_rule("a carrier is registered by an admin, and for good", carriers_by_admin)
+    proved require kept_carriers_by_admin
 
-    tx.guard_rule(
-      "an event is never edited or removed",
-      after.ledger.keeps_entries_of(before.ledger),
-    )
+    only_added = after.ledger.keeps_entries_of(before.ledger)
+    kept_only_added = tx.keeps_rule("an event is never edited or removed", only_added)
+    proved require kept_only_added
+
+    // This is what makes it safe to remember answers under a block's revision.
+    if not tx.skips_proof {
+      proved require after.ledger.follows(before.ledger)
+    }
   }
 }
