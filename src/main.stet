@@ -5,6 +5,7 @@ import cores
 import settings
 import system
 import server/auth
+import server/cached
 import server/config
 import server/http
 import server/members
@@ -15,6 +16,9 @@ import ./carriers
 import ./events
 import ./queries
 import ./state { admin_role, database }
+
+// Only the route whose claims tie an answer to its block's revision may remember one.
+claim never uses cached.any_answer except [queries.serving]
 
 fn add_routes(edit router: http.Router<Text>) {
   accounts.add_routes(edit router)

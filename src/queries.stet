@@ -4,11 +4,12 @@ import logging
 import time { Date }
 import server/cached
 import server/http { Request, Response, SignedIn }
+import server/saved_state
 import server/sheets
 import server/verbs { Verbs }
 import ./answers { BlockOnDate, NumberHistory }
 import ./numbering { Block, Number }
-import ./state { database }
+import ./state { State, database }
 
 pub fn add_routes(edit router: http.Router<Text>) {
   router.read("GET /blocks/:block/serving", serving)
@@ -23,6 +24,27 @@ data OnDate is http.Query { on: Date }
 data Question is Json { block: Block, revision: Int, on: Date }
 
 fn serving(_: SignedIn<Text>, request: Request, block: Block, wanted: OnDate) -> BlockOnDate {
+  // The reply is the cache's answer for this block, this date and the block's revision now.
+  claim saved_state.Database.state.calls.size <= 1
+  claim before cached.any_answer<Question, BlockOnDate>(_, _, asked, _) {
+    any saved_state.Database<State>.state(_) returned now {
+      asked.block == block
+        and asked.on == wanted.on
+        and asked.revision == now.ledger.revision(block)
+    }
+  }
+
+  claim if succeeds {
+    any cached.any_answer<Question, BlockOnDate>(_, _, _, _) returned answer { answer == result }
+  }
+
+  // What's remembered under that revision is worked out from the same state.
+  claim before answers.block_on(ledger, replayed, on) {
+    any saved_state.Database<State>.state(_) returned now {
+      identical(ledger, now.ledger) and replayed == block and on == wanted.on
+    }
+  }
+
   // The revision and the events come from one state, so a correction that's stored during a replay
   // can't leave an old answer under the new revision.
   state = database.state()
@@ -31,13 +53,23 @@ fn serving(_: SignedIn<Text>, request: Request, block: Block, wanted: OnDate) ->
 
   // `any_answer` gives everyone the same answer, which is right since every member may see it.
   cached.any_answer("block_on_date", 24h, question, () => {
+    claim if succeeds {
+      any answers.block_on(_, _, _) returned answer { answer == result }
+    }
+
     logging.info("replay block", [("block", "{block}"), ("revision", "{question.revision}")])
     request.compute(() => answers.block_on(state.ledger, block, wanted.on))
   })
 }
 
 fn history(_: SignedIn<Text>, request: Request, number: Number) -> NumberHistory {
+  claim if succeeds {
+    any answers.number_history(_, asked) returned answer { asked == number and answer == result }
+  }
+
   database.read(request, state => {
+    claim if succeeds { result == answers.number_history(state.ledger, number) }
+
     state.check_registered(numbering.split(number).0)
     answers.number_history(state.ledger, number)
   })
