@@ -24,14 +24,40 @@ type SentEvents = List<SentEvent> where 1 <= it.size <= 1000, "must have 1 to 1,
 data Batch is Json { events: SentEvents }
 data Receipt is Json { stored: Int, duplicates: Int }
 
+spec fn SentEvent.is_reported_as(self, block: Block, report: Report) -> Bool {
+  numbering.split(@number) == (block, report.line)
+    and report.effective == @effective
+    and report.version == @version
+    and report.action == @action
+}
+
+spec fn Batch.is_reported_as(self, block: Block, reports: [Report]) -> Bool {
+  reports.size == @events.size
+    and every i, sent in @events { sent.is_reported_as(block, reports[i]) }
+}
+
 fn SentEvent.to_report(self, block: Block) -> Report {
+  claim succeeds == (numbering.split(@number).0 == block)
+  claim if succeeds { @is_reported_as(block, result) }
+
   (its_block, line) = numbering.split(@number)
   error.check(its_block == block, "a number isn't in this block", code: "wrong_block")
   Report { line, effective: @effective, version: @version, action: @action }
 }
 
 fn submit(caller: SignedIn<Text>, request: Request, block: Block, batch: Batch) -> Response {
+  // What's recorded is what was sent, under the carrier whose key the caller has.
+  claim before ledger.Ledger.record(_, _, by, into, reports, _) {
+    into == block
+      and batch.is_reported_as(block, reports)
+      and any ledger.submitter(_, asked) returned found {
+        identical(asked, caller) and identical(found, by)
+      }
+  }
+
   database.write(request, caller, (state, tx) => {
+    claim if succeeds { ledger.Ledger.record returned _ }
+
     state.check_registered(block)
     reports = batch.events.map(event => event.to_report(block))
     submitter = ledger.submitter(tx, caller)

@@ -79,6 +79,19 @@ spec fn Ledger.has(self, carrier: Carrier, block: Block, report: Report) -> Bool
   }
 }
 
+spec fn is_reported(line: Int, event: Event, carrier: Carrier, reports: [Report]) -> Bool {
+  event.carrier == carrier and any report in reports {
+    report.line == line
+      and report.effective == event.effective
+      and report.version == event.version
+      and report.action == event.action
+  }
+}
+
+spec fn Ledger.count_from(self, carrier: Carrier, block: Block) -> Int {
+  @entries.rows_with(it => it.block_and_carrier, (block, carrier)).size()
+}
+
 // Stores the reports that aren't stored yet, and returns how many those were. One that contradicts
 // a stored event is stored too, since refusing it would make the answers depend on which came
 // first.
@@ -101,9 +114,27 @@ pub fn Ledger.record(
 
   claim every key: Key {
     if (old @entries).row(key) is none and @entries.row(key) is some(entry) {
-      key.0 == block and entry.event.carrier == by.carrier
+      key.0 == block
+        and is_reported(key.1, entry.event, by.carrier, reports)
+        and entry.key_id == by.key_id
     }
   }
+
+  // A number gains just the events that were reported for it, as this carrier's.
+  claim if succeeds {
+    every other: Block {
+      every line: Line {
+        every event: Event {
+          @stored(other, line).has(event)
+            == ((old self).stored(other, line).has(event)
+              or (other == block and is_reported(line, event, by.carrier, reports)))
+        }
+      }
+    }
+  }
+
+  // A batch is only refused if the carrier has too little room for it.
+  claim if (old self).count_from(by.carrier, block) + reports.size <= max_events { succeeds }
 
   // The block's revision stays the same only if its events do.
   claim @follows(old self)
@@ -115,6 +146,7 @@ pub fn Ledger.record(
   var stored = 0
   for at, report in reports {
     invariant @follows(old self)
+    invariant @count_from(by.carrier, block) <= (old self).count_from(by.carrier, block) + at
     invariant every done in reports[..at] { @has(by.carrier, block, done) }
     invariant @entries.count_in(:under(block)) == (old @entries).count_in(:under(block)) + stored
 
