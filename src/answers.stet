@@ -151,21 +151,34 @@ pub fn number_history(ledger: Ledger, number: Number) -> NumberHistory {
 
 fn date_cell(date: Date?) -> Text { date.map(it => "{it}") else "" }
 
+fn cells_of(number: Number, row: Period) -> [Text; 5] {
+  [number, date_cell(row.from), date_cell(row.until), row.status.name, row.carrier else ""]
+}
+
+fn write_history(edit sheet: csv.Writer, history: NumberHistory) {
+  // Each period gets one row, in order.
+  claim csv.Writer.write_row.calls.size == history.periods.size
+  claim before csv.Writer.write_row(_, cells) {
+    history.periods.get(csv.Writer.write_row.calls.size) is some(row)
+      and cells == cells_of(history.number, row)
+  }
+
+  for row in history.periods { sheet.write_row(cells_of(history.number, row)) }
+}
+
 // Returns a row for each period of each of the block's numbers.
 pub fn history_sheet(ledger: Ledger, block: Block) -> csv.Writer {
+  // Each number's history is written once, in order, and is the one that it has by itself.
+  claim write_history.calls.size == 1000
+  claim before write_history(_, history) {
+    Line.of(write_history.calls.size) is some(line)
+      and history == number_history(ledger, numbering.join(block, line))
+  }
+
   var sheet = csv.Writer.for_people(',', [:codes, :general, :general, :words, :codes])
   sheet.write_row(["number", "from", "until", "status", "carrier"])
   for line in 0..block_size {
-    number = numbering.join(block, line)
-    for row in number_history(ledger, number).periods {
-      sheet.write_row([
-        number,
-        date_cell(row.from),
-        date_cell(row.until),
-        row.status.name,
-        row.carrier else "",
-      ])
-    }
+    write_history(edit sheet, number_history(ledger, numbering.join(block, line)))
   }
 
   sheet

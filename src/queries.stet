@@ -77,6 +77,10 @@ fn history(_: SignedIn<Text>, request: Request, number: Number) -> NumberHistory
 
 fn export_history(_: SignedIn<Text>, request: Request, block: Block) -> Response {
   database.read(request, state => {
+    claim before answers.history_sheet(ledger, exported) {
+      identical(ledger, state.ledger) and exported == block
+    }
+
     state.check_registered(block)
     sheets.download("{block}-history.csv", answers.history_sheet(state.ledger, block))
   })
