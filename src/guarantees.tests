@@ -1,0 +1,125 @@
+// Compares all that the server sends with the replay's model. That covers what the proofs leave
+// out: reading requests, writing JSON and CSV, the cache, and saving.
+import csv
+import json
+import server/scenarios { TestClient, kill, start }
+import ./main { add_carrier, event_json, set_up_exchange, submit, with_server }
+import ./replay { Action, Sample, SampleCarrier, SampleDay, SampleVersion, model }
+
+with scenarios
+
+// The second block's name begins with the first's.
+table SampleBlock | digits: Str {
+  short           | "1212555"
+  long            | "12125550"
+}
+
+table SampleLine | line: Line {
+  first          | 0
+  last           | 999
+}
+
+data Said { line: SampleLine, action: Action, day: SampleDay, version: SampleVersion }
+type Saying = List<Said> where 1 <= it.size <= 6
+data Batch { carrier: SampleCarrier, block: SampleBlock, said: Saying, is_followed_by_crash: Bool }
+type Batches = List<Batch> where it.size <= 6
+
+fn date_text(day: Int) -> Text { "2026-03-0{day}" }
+fn number_text(block: SampleBlock, line: Int) -> Text { "{block.digits}{line.zero_pad(3)}" }
+
+fn samples_of(sent: [Batch], block: SampleBlock, line: Int) -> List<Sample> {
+  sent.filter(batch => batch.block == block).flat_map(batch => {
+    batch.said.filter(said => said.line.line == line).map(said => {
+      Sample { carrier: batch.carrier, action: said.action, day: said.day, version: said.version }
+    })
+  })
+}
+
+// A status and a carrier, as they're written.
+table words_for(service: replay.Service) -> (Text, Text) {
+  :unassigned        => ("unassigned", "")
+  :served(carrier)   => ("served", carrier)
+  :disputed(carrier) => ("disputed", carrier)
+}
+
+// Each period's first date, end, status and carrier, with "" for none.
+fn model_periods(samples: [Sample]) -> List<[Text; 4]> {
+  starts = [0, 1, 2, 3, 4].filter(day => day == 0 or model(samples, day) != model(samples, day - 1))
+  List.filled_by(starts.size, i => {
+    (status, carrier) = words_for(model(samples, starts[i]))
+    from = if i == 0 { "" } else { date_text(starts[i]) }
+    [from, starts.get(i + 1).map(day => date_text(day)) else "", status, carrier]
+  })
+}
+
+fn quoted_or_null(text: Str) -> Text {
+  if text.is_empty() { "null" } else { json.quote(text) }
+}
+
+fn check_answer(analyst: TestClient, sent: [Batch], block: SampleBlock, day: Int) {
+  rows = List.filled_by(1000, line => {
+    (status, carrier) = words_for(model(samples_of(sent, block, line), day))
+    "\{\"number\":\"{number_text(block, line)}\",\"status\":\"{status}\",\"carrier\":{quoted_or_null(carrier)}}"
+  })
+
+  expect analyst.get("/blocks/{block.digits}/serving?on={date_text(day)}").body
+    == "\{\"block\":\"{block.digits}\",\"on\":\"{date_text(day)}\",\"numbers\":[{rows.join(",")}]}"
+}
+
+fn check_history(analyst: TestClient, sent: [Batch], block: SampleBlock, line: Int) {
+  periods = model_periods(samples_of(sent, block, line)).map(period => {
+    [from, until, status, carrier] =
+      period.map(cell => quoted_or_null(cell)) else panic("a period has four cells")
+    "\{\"from\":{from},\"until\":{until},\"status\":{status},\"carrier\":{carrier}}"
+  })
+
+  number = number_text(block, line)
+  expect analyst.get("/numbers/{number}/history").body
+    == "\{\"number\":\"{number}\",\"periods\":[{periods.join(",")}]}"
+}
+
+fn check_sheet(analyst: TestClient, sent: [Batch], block: SampleBlock) {
+  var expected: List<Text> = ["number|from|until|status|carrier"]
+  for line in 0..1000 {
+    for period in model_periods(samples_of(sent, block, line)) {
+      expected.push("{number_text(block, line)}|{period.join("|")}")
+    }
+  }
+
+  sheet = analyst.get("/blocks/{block.digits}/history.csv").body
+  expect csv.rows(sheet, ',').map(cells => cells.join("|")) == expected
+}
+
+test "each answer, history and sheet agrees with the model" (batches: Batches, watched: SampleDay) {
+  set_time_limit(120s)
+  with_server(() => {
+    exchange = set_up_exchange()
+    expect exchange.admin.post("/blocks", `{"block":"12125550"}`).status() == 201
+    carriers = [exchange.acme, exchange.bell, add_carrier(exchange.admin, "cora")]
+    for at, batch in batches {
+      events = batch.said.map(said => {
+        event_json(
+          number_text(batch.block, said.line.line),
+          said.action.name,
+          date_text(said.day),
+          said.version,
+        )
+      })
+
+      expect submit(carriers[Int(batch.carrier)], events, batch.block.digits).status() == 200
+      if batch.is_followed_by_crash {
+        kill()
+        start([])
+      }
+
+      // The same date is asked for each time, so there's usually an older answer in the cache.
+      check_answer(exchange.analyst, batches[..at + 1], batch.block, watched)
+    }
+
+    for block in SampleBlock.all {
+      check_answer(exchange.analyst, batches, block, watched)
+      check_sheet(exchange.analyst, batches, block)
+      for it in SampleLine.all { check_history(exchange.analyst, batches, block, it.line) }
+    }
+  })
+}
