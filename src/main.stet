@@ -25,6 +25,13 @@ claim never uses cached.any_answer except [queries.serving]
 claim never uses ledger.Ledger.record except [events.submit]
 
 fn add_routes(edit router: http.Router<Text>) {
+  // Every other route needs a session or a key.
+  claim before http.Router.adds(_, route, _) {
+    route.entry is :credential | :staff
+      or route.text == "POST /login"
+      or route.text == "GET /healthz"
+  }
+
   accounts.add_routes(edit router)
   blocks.add_routes(edit router)
   carriers.add_routes(edit router)

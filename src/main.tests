@@ -4,6 +4,7 @@ import json
 import server/access_test { Customer }
 import server/request_search
 import server/scenarios { Reply, TestClient, anonymous, as_user }
+import server/two_worlds
 
 pub fn with_server(scene: fn()) {
   scenarios.run(main, settings: ["ADMIN_NAME=root", "ADMIN_PASSWORD=root password"], scene)
@@ -89,4 +90,31 @@ test "each route refuses those who may not use it" with scenarios {
 
 test "no sequence of requests breaks a rule" (seed: request_search.Seed) with scenarios {
   request_search.run(with_server, seed, set_up_customer)
+}
+
+// The outsiders try every route, and then each write, so a count or a refusal would show too.
+test "a carrier or a stranger can't tell what another carrier has reported" with scenarios {
+  set_time_limit(120s)
+  two_worlds.run(with_server, worlds => {
+    exchange = set_up_exchange()
+    port = event_json("1212555007", "port_in", "2026-03-05")
+    marker = event_json("1212555008", "withdraw", "2026-03-05")
+    _ = worlds.secretly(
+      owner: exchange.acme,
+      outsiders: [exchange.bell, anonymous()],
+      () => submit(exchange.acme, [port, marker]),
+    )
+
+    // Acme can tell the worlds apart, since this is a duplicate in one. An analyst could too, but
+    // the test can't hold so many replies of 1,000 rows.
+    // Storing it takes longer than skipping it, so wait until both worlds' clocks agree again.
+    resume_at = Clock.now() + 1s
+    _ = submit(exchange.acme, [marker])
+    scenarios.wait(resume_at - Clock.now())
+
+    // Bell's receipts are compared too. It contradicts the secret, repeats itself, and releases.
+    release = event_json("1212555007", "release", "2026-03-06")
+    for events in [[port, port], [port, release]] { _ = submit(exchange.bell, events) }
+    worlds.also_get(["/blocks/1212555/serving?on=2026-03-05"])
+  })
 }
