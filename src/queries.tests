@@ -156,6 +156,47 @@ test "a replay that overlaps a correction is never served after it" {
   })
 }
 
+// This is shorter than the test above, so it's run in more orders.
+test "one replay that overlaps one correction is never served after it" {
+  with_server(() => {
+    exchange = set_up_exchange()
+    simulate(only: [], () => {
+      _ = tasks.all(
+        () => block_on(exchange.analyst, "2026-03-05"),
+        () => send(exchange.bell, "port_in", "2026-02-01"),
+      )
+    })
+
+    expect carrier_on(exchange.analyst, "2026-03-05") == "bell"
+  })
+}
+
+test "a browser or a proxy may not keep an answer, since it wouldn't hear of a correction" {
+  with_server(() => {
+    exchange = set_up_exchange()
+    for path in ["/blocks/1212555/serving?on=2026-03-05", "/numbers/{number}/history"] {
+      expect exchange.analyst.get(path).header("cache-control") == "no-store"
+    }
+
+    sheet = exchange.analyst.get("/blocks/1212555/history.csv")
+    expect sheet.header("cache-control") == "private, no-store"
+  })
+}
+
+test "a revoked key's events still count, and the carrier's next key can correct them" {
+  with_server(() => {
+    exchange = set_up_exchange()
+    send(exchange.acme, "port_in", "2026-03-05")
+    id = exchange.admin.get("/carriers/acme/keys").text_at("items.0.id")
+    expect exchange.admin.delete("/carriers/acme/keys/{id}").status() == 204
+    expect carrier_on(exchange.analyst, "2026-03-05") == "acme"
+
+    issued = exchange.admin.post("/carriers/acme/keys", `{"label":"replacement"}`)
+    send(scenarios.as_user("acme").with_login(issued, token_at: "key"), "withdraw", "2026-03-05")
+    expect block_on(exchange.analyst, "2026-03-05").text_at("numbers.7.status") == "unassigned"
+  })
+}
+
 test "whatever fails, the answer agrees with the events that were stored" {
   with_server(() => {
     exchange = set_up_exchange()
