@@ -40,7 +40,6 @@ pub proof fn same_events_same_periods(a: Ledger, b: Ledger, block: Block, line: 
 
   claim number_history(a, number) == number_history(b, number)
 
-  numbering.split_undoes_join(block, line)
   replay.same_events_same_history(a.events_of(block, line), b.events_of(block, line))
 }
 
@@ -86,6 +85,7 @@ pub proof fn same_revision_same_answer(earlier: Ledger, later: Ledger, block: Bl
   require later.follows(earlier), later.revision(block) == earlier.revision(block)
   claim block_on(earlier, block, on) == block_on(later, block, on)
 
+  // The block has gained no event, so rules 2 and 3 apply.
   prove every line in 0..1000 {
     agree_through(earlier.stored(block, line), later.stored(block, line), on)
   } by {
@@ -105,7 +105,6 @@ pub proof fn periods_agree_with_block_answers(ledger: Ledger, block: Block, line
     }
   }
 
-  numbering.split_undoes_join(block, line)
   events = ledger.stored(block, line)
   prove every period in periods {
     if period.covers(on) {
@@ -132,6 +131,7 @@ proof fn rows_agree(
 
   if answers.service_in(status, carrier) is some(one)
       and answers.service_in(other_status, other_carrier) is some(other) {
+    // Both are right for `b`, and only one answer can be.
     porting_rules.stays_right(one, a, b, on)
     porting_rules.only_one_is_right(one, other, b, on)
   }

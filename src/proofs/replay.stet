@@ -93,10 +93,7 @@ pub proof fn between_changes(changes: [Change], count: Int, date: Date) {
   require count == changes.size or date < changes[count].from
   claim service_at(changes, date) == service_after(changes, count)
 
-  if count < changes.size {
-    prove changes[count].from <= changes[changes.size - 1].from
-    between_changes(changes[..changes.size - 1], count, date)
-  }
+  if count < changes.size { between_changes(changes[..changes.size - 1], count, date) }
 }
 
 // There's only one way to write a history.
