@@ -54,21 +54,32 @@ If two carriers port a number in on the same date, the one whose code sorts firs
 
 ## What's proved, and what's tested
 
-Proved, of the replay of a number's events:
-- Its answer for a date, and its history, are the same in whatever order it's given the events.
-- Adding events changes no answer for a date before all of their effective dates.
-- It names a carrier only if that carrier has a port-in on or before the date. A port-in is honored for as long as no other event is dated with it or after it.
+src/porting_rules.stet defines who serves a number, apart from the code that works it out. The proofs trust the store, the cache and the key library, and cover the calls that return.
 
-Proved, of the answers and of storing a batch, trusting the store and the key library:
-- A block's answer has 1,000 rows, each with one carrier or marked unassigned. A history's periods cover every date exactly once.
-- A batch that's accepted is stored whole, under the carrier whose key sent it, and alters no stored event. If it adds anything, the block's revision rises.
+Proved, of a block's answer and a number's history, up to where they're written as JSON:
+- A block's answer has each of its 1,000 numbers, with one carrier or marked unassigned. A history's periods cover every date exactly once.
+- Each row, and each period on all of its dates, is the one answer that the rules give for that number's stored events. That includes releases, withdrawals, versions and disputes. So a history never contradicts a block's answer.
+- No carrier is named for a port-in that it didn't make, or that it withdrew or replaced, or once its release or a later port-in has taken effect. Another carrier's release or withdrawal never takes a number from it.
+- The same events give the same answers and histories, in whatever order they were stored.
+- A correction changes no answer for an earlier date. It can move the end of the period that it falls in, and leaves the periods before that as they were.
 
-Checked on every write: no event is edited or removed, and only an admin registers a block or a carrier.
+Proved, of remembered answers:
+- Any change that adds an event to a block raises its revision, and a block whose revision is unchanged has unchanged answers.
+- The route asks the cache under the block's current revision, and fills it from the same state that it read the revision from. No other code puts an answer there.
+
+Proved, of what's stored:
+- A batch that's accepted adds just the events that were sent, under their own numbers and the carrier whose key sent them. The ledger takes any batch that the carrier has room for, whatever it contradicts.
+- No route edits or removes an event, and only an admin registers a block or a carrier. These are also checked on every write.
+
+Also proved:
+- The sheet is given a row for each period of each number's history, in order.
+- Every route but `POST /login` and `GET /healthz` needs a session or a key.
 
 Only tested:
-- Finding a number's events for the replay, and putting its result under the right number, in JSON and in the sheet.
-- The outcome of releases, withdrawals and disputes, and that a history agrees with each date's answer. These are compared with a separate model.
-- That answers are remembered under the block's revision, so that none is served after a correction, even one that races with it.
-- Who may call each route, and that acknowledged events survive crashes and disk faults.
+- Reading requests, writing JSON, and the sheet's cells and download. Whole replies are compared with a separate model, on generated batches with crashes between them.
+- That a valid request is accepted, and the counts in its receipt.
+- That the cache keeps different questions apart, and that a read sees every acknowledged event. Corrections are raced against readers, in simulation and on real cores.
+- Which members and keys may call each route, and that nothing a carrier or a stranger is sent depends on another carrier's events. How long a reply takes isn't compared.
+- That acknowledged events survive crashes and disk faults, and the list of a number's events.
 
 With 300,000 events in one block, a replay took about 0.13 s, a remembered answer 2 ms and the sheet 1 s (test/run.py).

@@ -21,7 +21,7 @@ import ./state { admin_role, database }
 // Only the route whose claims tie an answer to its block's revision may remember one.
 claim never uses cached.any_answer except [queries.serving]
 
-// Only the route whose claims tie an event to its request and its key may store one.
+// Only the route whose claims tie a batch to its request and its key may record one.
 claim never uses ledger.Ledger.record except [events.submit]
 
 fn add_routes(edit router: http.Router<Text>) {
