@@ -59,9 +59,9 @@ src/porting_rules.stet defines who serves a number, apart from the code that wor
 Proved, of a block's answer and a number's history, up to where they're written as JSON:
 - A block's answer has each of its 1,000 numbers, with one carrier or marked unassigned. A history's periods cover every date exactly once.
 - Each row, and each period on all of its dates, is the one answer that the rules give for that number's stored events. That includes releases, withdrawals, versions and disputes. So a history never contradicts a block's answer.
-- No carrier is named for a port-in that it didn't make, or that it withdrew or replaced, or once its release or a later port-in has taken effect. Another carrier's release or withdrawal never takes a number from it.
+- No carrier is named for a port-in that it didn't make, or that it withdrew or replaced, or once its release or a later port-in has taken effect. A carrier that has said nothing more keeps the number until another ports it in, whatever others release or withdraw.
 - The same events give the same answers and histories, in whatever order they were stored.
-- A correction changes no answer for an earlier date. It can move the end of the period that it falls in, and leaves the periods before that as they were.
+- A correction changes no answer for an earlier date. In a history, the period that covers the day before it may get another end, and earlier periods stay as they were.
 
 Proved, of remembered answers:
 - Any change that adds an event to a block raises its revision, and a block whose revision is unchanged has unchanged answers.
