@@ -1,65 +1,12 @@
 #!/usr/bin/env python3
 """Runs the built server with a block that three carriers have filled to their limits."""
-import csv
-import io
 import json
-import os
-import subprocess
-import time
 import urllib.error
-import urllib.request
 from concurrent.futures import ThreadPoolExecutor
-from datetime import date, timedelta
 
-# The longest names make the largest requests and replies.
-BLOCK = "999999999999"
+from client import BLOCK, MAX_EVENTS, add_carrier, call, day, event, start, submit, timed_get
+
 ACME, BELL, CORA = (name.ljust(32, "x") for name in ("acme", "bell", "cora"))
-MAX_BATCH = 1000
-MAX_EVENTS = 100_000
-
-
-def start():
-    admin = {"ADMIN_NAME": "root", "ADMIN_PASSWORD": "a long password"}
-    server = subprocess.Popen([os.environ["PROGRAM"]], env=os.environ | admin, stdout=subprocess.PIPE)
-    assert server.stdout.readline(), "the server didn't start"
-    return server
-
-
-def call(token, path, body=None):
-    headers = {"content-type": "application/json"}
-    if token:
-        headers["authorization"] = f"Bearer {token}"
-    data = None if body is None else json.dumps(body, indent=4).encode()
-    request = urllib.request.Request(os.environ["URL"] + path, data, headers)
-    with urllib.request.urlopen(request, timeout=60) as reply:
-        text = reply.read().decode("utf-8-sig")
-    return list(csv.reader(io.StringIO(text))) if path.endswith(".csv") else json.loads(text)
-
-
-def timed_get(token, path):
-    began = time.monotonic()
-    reply = call(token, path)
-    print(f"{time.monotonic() - began:6.3f} s  GET {path}")
-    return reply
-
-
-def add_carrier(admin, carrier):
-    call(admin, "/carriers", {"carrier": carrier})
-    return call(admin, f"/carriers/{carrier}/keys", {"label": "porting system"})["key"]
-
-
-def day(offset):
-    return str(date(2000, 1, 1) + timedelta(offset))
-
-
-def event(line, offset, action="port_in", version=1):
-    return {"number": f"{BLOCK}{line:03}", "effective": day(offset), "action": action, "version": version}
-
-
-def submit(key, events, block=BLOCK):
-    for at in range(0, len(events), MAX_BATCH):
-        batch = events[at:at + MAX_BATCH]
-        assert call(key, f"/blocks/{block}/events", {"events": batch})["stored"] == len(batch)
 
 
 def check_corrections_race_readers(admin, keys):
