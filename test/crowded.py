@@ -1,10 +1,11 @@
 #!/usr/bin/env python3
-"""Runs the built server with a number that many carriers have spent their whole limits on."""
+"""Whatever the server accepts, it has to answer for. Many carriers spend their whole limits on one
+number, which is the costliest place, and then each route that reads events must give its whole reply."""
 from concurrent.futures import ThreadPoolExecutor
 
 from client import BLOCK, MAX_EVENTS, add_carrier, call, day, event, start, submit, timed_get
 
-CARRIERS = [f"carrier-{i}".ljust(32, "x") for i in range(6)]
+CARRIERS = [f"carrier-{i}".ljust(32, "x") for i in range(12)]
 DAYS = len(CARRIERS) * MAX_EVENTS
 LINE = 7
 
@@ -30,11 +31,46 @@ def check_answer(admin, offset):
     assert [row["carrier"] for row in rows] == expected
 
 
+def expected_periods():
+    days = [day(offset) for offset in range(DAYS)] + [None]
+    yield (None, days[0], "unassigned", None)
+    for offset in range(DAYS):
+        yield (days[offset], days[offset + 1], "served", carrier_on(offset))
+
+
+def check_history(admin):
+    periods = timed_get(admin, f"/numbers/{BLOCK}{LINE:03}/history")["periods"]
+    for period, expected in zip(periods, expected_periods(), strict=True):
+        assert tuple(period.values()) == expected
+
+
+def expected_rows():
+    yield ["number", "from", "until", "status", "carrier"]
+    for line in range(1000):
+        for period in expected_periods() if line == LINE else [(None, None, "unassigned", None)]:
+            # Every code here has a digit, so the sheet marks it as text.
+            *cells, carrier = period
+            yield [f"'{BLOCK}{line:03}", *(cell or "" for cell in cells), f"'{carrier}" if carrier else ""]
+
+
+def check_sheet(admin):
+    for row, expected in zip(timed_get(admin, f"/blocks/{BLOCK}/history.csv"), expected_rows(), strict=True):
+        assert row == expected
+
+
+def check_events(admin):
+    items = timed_get(admin, f"/numbers/{BLOCK}{LINE:03}/events?limit=1000")["items"]
+    assert len(items) == 1000
+
+
 server = start()
 try:
     admin = call(None, "/login", {"name": "root", "password": "a long password"})["token"]
     call(admin, "/blocks", {"block": BLOCK})
     crowd_number(admin)
     check_answer(admin, DAYS - 1)
+    check_history(admin)
+    check_sheet(admin)
+    check_events(admin)
 finally:
     server.kill()
