@@ -7,7 +7,7 @@ An HTTP service that stores carriers' porting events, and answers who served eac
     stet build
     ADMIN_NAME=root ADMIN_PASSWORD='a long password' tmp/main
 
-It listens on `HOST` (127.0.0.1) and `PORT` (8080), and saves its data in the folder `DATA` (data). Set `HOSTS` to its names if it's called by one. It also keeps every event in memory, at about 350 bytes each.
+It listens on `HOST` (127.0.0.1) and `PORT` (8080), and saves its data in the folder `DATA` (data). Set `HOSTS` to its names if it's called by one. It also keeps every event in memory, at about 350 bytes each. While it answers, it needs up to 500 bytes more for each event in the block, and `STET_MEMORY` is the only limit on that.
 
 In another shell, register a block and a carrier, submit an event with the carrier's key, and ask:
 
@@ -81,5 +81,6 @@ Only tested:
 - That the cache keeps different questions apart, and that a read sees every acknowledged event. Corrections are raced against readers, in simulation and on real cores.
 - Which members and keys may call each route, and that nothing a carrier or a stranger is sent depends on another carrier's events. How long a reply takes isn't compared.
 - That acknowledged events survive crashes and disk faults, and the list of a number's events.
+- That a very large block can still be read, with 1,200,000 events for one number (test/crowded.py).
 
 With 300,000 events in one block, a replay took about 0.13 s, a remembered answer 2 ms and the sheet 1 s (test/run.py).

@@ -1,6 +1,7 @@
 // The routes by which analysts ask who served a number.
 import json { Json }
 import logging
+import system
 import time { Date }
 import server/cached
 import server/http { Request, Response, SignedIn }
@@ -12,9 +13,13 @@ import ./numbering { Block, Number }
 import ./state { State, database }
 
 pub fn add_routes(edit router: http.Router<Text>) {
-  router.read("GET /blocks/:block/serving", serving)
-  router.read("GET /numbers/:number/history", history)
-  router.read("GET /blocks/:block/history.csv", export_history)
+  // These need memory in proportion to the stored events, and can't be asked for in parts. A fixed
+  // limit would make a large enough block unreadable for good, so only the process's applies.
+  router.with(http.Options { memory: system.no_limit }, group => {
+    group.read("GET /blocks/:block/serving", serving)
+    group.read("GET /numbers/:number/history", history)
+    group.read("GET /blocks/:block/history.csv", export_history)
+  })
 }
 
 data OnDate is http.Query { on: Date }
@@ -62,16 +67,24 @@ fn serving(_: SignedIn<Text>, request: Request, block: Block, wanted: OnDate) ->
   })
 }
 
-fn history(_: SignedIn<Text>, request: Request, number: Number) -> NumberHistory {
-  claim if succeeds {
-    any answers.number_history(_, asked) returned answer { asked == number and answer == result }
+fn history(_: SignedIn<Text>, request: Request, number: Number) -> Response {
+  // The reply is the JSON of this number's history.
+  claim before http.json_of<NumberHistory>(_, sent) {
+    any answers.number_history(_, asked) returned answer { asked == number and answer == sent }
   }
 
+  claim if succeeds {
+    any http.json_of<NumberHistory>(_, _) returned reply { identical(reply, result) }
+  }
+
+  // The JSON is written inside the read, where a long history may run past the limit on CPU time.
   database.read(request, state => {
-    claim if succeeds { result == answers.number_history(state.ledger, number) }
+    claim if succeeds {
+      identical(result, http.json_of(200, answers.number_history(state.ledger, number)))
+    }
 
     state.check_registered(numbering.split(number).0)
-    answers.number_history(state.ledger, number)
+    http.json_of(200, answers.number_history(state.ledger, number))
   })
 }
 
