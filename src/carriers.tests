@@ -43,3 +43,18 @@ test "an old session needs the password to issue a key" {
       == 201
   })
 }
+
+test "a revoked key is still listed after a hundred more have been issued" {
+  run_as_written()
+  with_server(() => {
+    admin = log_in("root")
+    _ = add_carrier(admin, "acme")
+    id = admin.get("/carriers/acme/keys").text_at("items.0.id")
+    expect admin.delete("/carriers/acme/keys/{id}").status() == 204
+    for _ in 0..100 {
+      expect admin.post("/carriers/acme/keys", `{"label":"later"}`).status() == 201
+    }
+
+    expect admin.get("/carriers/acme/keys").text_at("items.0.id") == id
+  })
+}
