@@ -1,3 +1,4 @@
+import json
 import server/scenarios { day, wait }
 import ./main { add_analyst, add_carrier, log_in, with_server }
 
@@ -56,5 +57,38 @@ test "a revoked key is still listed after a hundred more have been issued" {
     }
 
     expect admin.get("/carriers/acme/keys").text_at("items.0.id") == id
+  })
+}
+
+// For each of a carrier's systems, how many keys were issued and revoked before its current one.
+type Replacements = Int where 0 <= it <= 150
+type Systems = List<Replacements> where it.size <= 3
+
+data KnownKey { id: Text, label: Text, revoked: Bool }
+
+test "a carrier's list has every key that it was ever issued" (systems: Systems) {
+  set_time_limit(120s)
+  with_server(() => {
+    admin = log_in("root")
+    expect admin.post("/carriers", `{"carrier":"acme"}`).status() == 201
+    var known = List<KnownKey>()
+    for at, replacements in systems {
+      label = "system {at}"
+      body = json.object().put("label", label).finish()
+      for nth in 0..=replacements {
+        id = admin.post("/carriers/acme/keys", body).text_at("id")
+        revoked = nth < replacements
+        if revoked {
+          expect admin.delete("/carriers/acme/keys/{id}").status() == 204
+        }
+
+        known.push(KnownKey { id, label, revoked })
+      }
+    }
+
+    listed = json.decode<KeyList>(admin.get("/carriers/acme/keys").body).items
+    expect listed.size == known.size
+    expect listed.map(key => KnownKey { id: key.id, label: key.label, revoked: key.revoked })
+      == known
   })
 }
