@@ -35,6 +35,8 @@
 - A carrier may store 100,000 events in one block. A batch that goes past that gets 409.
 - Every member can read every block. A carrier's key can submit for any registered block, and can't
   read anything. Its events still count after it's revoked.
+- A carrier may have any number of keys. A revoked one stays listed for good, so that an event can
+  always be traced to the system that sent it.
 - An admin who logged in over ten minutes ago has to send their `password` to issue a key.
 - The sheet is for spreadsheets: it begins with a byte-order mark, and puts a ' before a number or a
   code that a spreadsheet would change or run. An empty date in it, like a null one, means no limit.

@@ -2,6 +2,7 @@
 // of server/api_keys, so its keys outlast the admin who issued them.
 import error
 import json { Json }
+import system
 import server/account
 import server/api_keys
 import server/http { Created, Reply, Request, Response, SignedIn, Staff }
@@ -56,6 +57,7 @@ fn issue_key(admin: Staff<Text>, request: Request, carrier: Carrier, new: NewKey
       Created(key).respond()
     },
     rights: :team(carrier),
+    max_keys: system.no_limit,  // At a limit, the library would delete the revoked keys.
   )
 }
 
