@@ -9,6 +9,23 @@
 - **How is a wrong event corrected?** The spec only describes events that come late. For now a
   carrier replaces its own events for a number and a date by sending a higher `version`, or takes
   them back with `withdraw`.
+- **Should an admin be able to undo what a faulty system or a stolen key sent?** For now nobody can,
+  beyond the carrier's own corrections, and those can be shut out for good. A key that uses up the
+  carrier's 100,000 events in a block leaves no room to withdraw any of them, even under a new key.
+  A `withdraw` at the highest version, 2^63 - 1, can never be outranked. One key can also fill block
+  after block until the server's memory is full, and every carrier gets 507. The alternative is to
+  let an admin void a key's events, or raise a carrier's limit, and to limit each carrier's total.
+- **Should an admin be removable?** For now none is, even by another admin, so one who leaves or
+  whose password is stolen can go on reading, and issuing any carrier's keys. The alternative is a
+  setting that starts the server with a higher-ranking admin, who can remove the others.
+- **Should a carrier be told when its event has no effect?** For now the receipt only counts. If a
+  port is moved from March 5 to March 9 and back, all at version 1, the last port-in is a duplicate
+  of a withdrawn one, both dates stay withdrawn, and the reply is 200. The alternative is for the
+  receipt to list the events that the carrier's own others override.
+- **Should a number be unassigned while a carrier still claims it?** For now that happens in two
+  cases. A carrier releases a number and takes it again on the same date, at the same version, which
+  counts as a release. Or the winner of a dispute releases it on a later date, and the rival doesn't
+  get it. The alternatives are to let the carrier that had it keep it, and to hand it to the rival.
 - **How large is a block?** For now it's the 1,000 numbers that differ only in their last three digits.
 
 ## Rules that must always hold
