@@ -9,6 +9,8 @@ An HTTP service that stores carriers' porting events, and answers who served eac
 
 It listens on `HOST` (127.0.0.1) and `PORT` (8080), and saves its data in the folder `DATA` (data). Set `HOSTS` to its names if it's called by one. It also keeps every event in memory, at about 350 bytes each. While it answers, it needs up to 500 bytes more for each event in the block, and `STET_MEMORY` is the only limit on that.
 
+The admin is added the first time that its name is given. A later `ADMIN_PASSWORD` is ignored, so change the password with `POST /password`.
+
 In another shell, register a block and a carrier, submit an event with the carrier's key, and ask:
 
     url=127.0.0.1:8080
@@ -48,7 +50,7 @@ An event has a `number`, an `effective` date, an `action` and a `version`, which
 - `release`: it stops on that date, which leaves the number `unassigned`. This is ignored if it isn't the serving carrier.
 - `withdraw`: it takes back its events for that number and date, up to this version.
 
-Of one carrier's events for a number and a date, only the highest version counts. A correction is just another event. To move a port from March 5 to March 9, send a `withdraw` for the 5th and a `port_in` for the 9th in one batch.
+Of one carrier's events for a number and a date, only the highest version counts. A correction is just another event. To move a port from March 5 to March 9, send a `withdraw` for the 5th and a `port_in` for the 9th in one batch. Give each correction a higher `version` than any that you've sent for that number. Otherwise it may be accepted and change nothing, as when the port is moved back to the 5th.
 
 If two carriers port a number in on the same date, the one whose code sorts first serves it, and the status is `disputed` and not `served`.
 
@@ -77,10 +79,12 @@ Also proved:
 
 Only tested:
 - Reading requests, writing JSON, and the sheet's cells and download. Whole replies are compared with a separate model, on generated batches with crashes between them.
-- That a valid request is accepted, and the counts in its receipt.
+- That a valid request is accepted, the counts in its receipt, and the limit on a carrier's events.
+- That a submission is the only way to add an event. Only that route may record a batch, but no claim stops src/ledger.stet from gaining a second way that needs no key.
 - That the cache keeps different questions apart, and that a read sees every acknowledged event. Corrections are raced against readers, in simulation and on real cores.
 - Which members and keys may call each route, and that nothing a carrier or a stranger is sent depends on another carrier's events. How long a reply takes isn't compared.
 - That acknowledged events survive crashes and disk faults, and the list of a number's events.
+- That every key that was issued stays listed.
 - That a very large block can still be read, with 1,200,000 events for one number (test/crowded.py).
 
 With 300,000 events in one block, a replay took about 0.13 s, a remembered answer 2 ms and the sheet 1 s (test/run.py).
