@@ -7,7 +7,7 @@ An HTTP service that stores carriers' porting events, and answers who served eac
     stet build
     ADMIN_NAME=root ADMIN_PASSWORD='a long password' tmp/main
 
-It listens on `HOST` (127.0.0.1) and `PORT` (8080), and saves its data in the folder `DATA` (data). Set `HOSTS` to its names if it's called by one. It also keeps every event in memory, at about 350 bytes each. While it answers, it needs up to 500 bytes more for each event in the block, and `STET_MEMORY` is the only limit on that.
+It listens on `HOST` (127.0.0.1) and `PORT` (8080), and saves its data in the folder `DATA` (data). Set `HOSTS` to its names if it's called by one. It also keeps every event in memory, at about 350 bytes each. Reading a block needs more memory in proportion to its events, and `STET_MEMORY` is the only limit on that. With 1,200,000 events for one number, 2G was enough and 1G wasn't.
 
 The admin is added the first time that its name is given. A later `ADMIN_PASSWORD` is ignored, so change the password with `POST /password`.
 
