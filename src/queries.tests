@@ -249,3 +249,50 @@ test "a spreadsheet can't take a carrier's code for a formula or a number" {
     expect rows[9].ends_with("|'-a1") and rows[10].ends_with("|'0042")
   })
 }
+
+fn service_on(analyst: TestClient, date: Str) -> Text {
+  answer = block_on(analyst, date)
+  "{answer.text_at("numbers.7.status")} {answer.json_at("numbers.7.carrier")}"
+}
+
+test "a disputed number passes from one claimant to the next as each releases it" {
+  with_server(() => {
+    exchange = set_up_exchange()
+    zeta = main.add_carrier(exchange.admin, "zeta")
+    for carrier in [exchange.acme, exchange.bell, zeta] { send(carrier, "port_in", "2026-03-05") }
+    send(exchange.acme, "release", "2026-04-01")
+    send(zeta, "release", "2026-05-01")
+    send(exchange.bell, "release", "2026-06-01")
+    periods = [
+      `{"from":null,"until":"2026-03-05","status":"unassigned","carrier":null}`,
+      `{"from":"2026-03-05","until":"2026-04-01","status":"disputed","carrier":"acme"}`,
+      `{"from":"2026-04-01","until":"2026-05-01","status":"disputed","carrier":"bell"}`,
+      `{"from":"2026-05-01","until":"2026-06-01","status":"served","carrier":"bell"}`,
+      `{"from":"2026-06-01","until":null,"status":"unassigned","carrier":null}`,
+    ]
+    expect exchange.analyst.get("/numbers/{number}/history").json_at("periods")
+      == "[{periods.join(",")}]"
+    expect exported_rows(exchange.analyst).filter(row => row.starts_with(number)) == [
+      "1212555007||2026-03-05|unassigned|",
+      "1212555007|2026-03-05|2026-04-01|disputed|acme",
+      "1212555007|2026-04-01|2026-05-01|disputed|bell",
+      "1212555007|2026-05-01|2026-06-01|served|bell",
+      "1212555007|2026-06-01||unassigned|",
+    ]
+  })
+}
+
+test "a rival's release settles a dispute, and the number never goes back to an earlier carrier" {
+  with_server(() => {
+    exchange = set_up_exchange()
+    zeta = main.add_carrier(exchange.admin, "zeta")
+    send(exchange.bell, "port_in", "2026-01-01")
+    for carrier in [exchange.acme, zeta] { send(carrier, "port_in", "2026-03-05") }
+    send(zeta, "release", "2026-04-01")
+    expect service_on(exchange.analyst, "2026-03-31") == `disputed "acme"`
+    expect service_on(exchange.analyst, "2026-04-01") == `served "acme"`
+
+    send(exchange.acme, "release", "2026-05-01")
+    expect service_on(exchange.analyst, "2026-05-01") == "unassigned null"
+  })
+}
