@@ -113,7 +113,7 @@ pub proof fn only_one_is_right(a: Service, b: Service, events: [Event], date: Da
   claim a == b
 }
 
-// The next two are the harms that the rules are there to prevent, in words of their own.
+// The next three are the harms that the rules are there to prevent, in words of their own.
 
 // True if its carrier has sent nothing else for this date, at this version or a higher one.
 spec fn is_unchallenged(event: Event, events: [Event]) -> Bool {
@@ -167,4 +167,24 @@ pub proof fn only_a_port_in_takes_a_number(
 
   live = in_force(events, date)
   prove live.has(port) and holds_number(port, live) and not has_rival(port, live)
+}
+
+// A number is never unassigned while a carrier claims it, whatever its rivals have done.
+pub proof fn claimed_number_is_assigned(
+  port: Event,
+  service: Service,
+  events: [Event],
+  date: Date,
+) {
+  require is_right(service, events, date)
+  require in_force(events, date).has(port), port.action is :port_in
+  require every other in in_force(events, date) {
+    match other.action {
+      :port_in => other.effective <= port.effective
+      :release => other.carrier != port.carrier or other.effective < port.effective
+      :withdraw => true
+    }
+  }
+
+  claim service is not :unassigned
 }

@@ -75,30 +75,27 @@ fn model_says(samples: [Sample], carrier: SampleCarrier, action: Action, day: In
   newest.any(sample => sample.action == action) and newest.all(sample => sample.action != :withdraw)
 }
 
-// A slow model, which looks back from the day for the last port-in, and then for its release.
+// A slow model, which looks back from the day for the last port-ins, and then for their releases.
 pub fn model(samples: [Sample], on: Int) -> Service {
   for day in reverse 1..=on {
     if not SampleCarrier.all.any(carrier => model_says(samples, carrier, :port_in, day)) {
       continue
     }
 
-    rivals = SampleCarrier.all.filter(carrier => {
-      model_says(samples, carrier, :port_in, day)
-        and not model_says(samples, carrier, :release, day)
+    claimants = SampleCarrier.all.filter(carrier => {
+      model_says(samples, carrier, :port_in, day) and not samples.any(later => {
+        day <= later.day <= on and model_says(samples, carrier, :release, later.day)
+      })
     })
 
-    winner = rivals.first() else return :unassigned
-    for later in day..=on {
-      if model_says(samples, winner, :release, later) { return :unassigned }
-    }
-
-    return if rivals.size == 1 { :served(winner.name) } else { :disputed(winner.name) }
+    first = claimants.first() else return :unassigned
+    return if claimants.size == 1 { :served(first.name) } else { :disputed(first.name) }
   }
 
   :unassigned
 }
 
-test "each date's answer and the history agree with the model" (samples: List<Sample>) {
+fn check_against_model(samples: [Sample]) {
   events = samples.map(sample => sample.event())
   var expected = List<Change>()
   for day in 1..=5 {
@@ -110,9 +107,26 @@ test "each date's answer and the history agree with the model" (samples: List<Sa
   expect history(events) == expected
 }
 
+test "each date's answer and the history agree with the model" (samples: List<Sample>) {
+  check_against_model(samples)
+}
+
 test "shuffling or repeating events changes nothing" (samples: List<Sample>, seed: u64) {
   events = samples.map(sample => sample.event())
   var shuffled = events + events.first_items(3), rng = random.new(seed)
   rng.shuffle(edit shuffled)
   expect history(shuffled) == history(events)
+}
+
+// Three carriers port a number in, and each then releases it on any of these dates, or never.
+test "every way of releasing a disputed number agrees with the model" {
+  var samples = List<Sample>()
+  for carrier in SampleCarrier.all {
+    samples.push(Sample { carrier, action: :port_in, day: 2, version: 1 })
+    if SampleDay.of(each(0..=4)) is some(day) {
+      samples.push(Sample { carrier, action: :release, day, version: 1 })
+    }
+  }
+
+  check_against_model(samples)
 }
