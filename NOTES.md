@@ -22,10 +22,6 @@
   port is moved from March 5 to March 9 and back, all at version 1, the last port-in is a duplicate
   of a withdrawn one, both dates stay withdrawn, and the reply is 200. The alternative is for the
   receipt to list the events that the carrier's own others override.
-- **Should a number be unassigned while a carrier still claims it?** For now that happens in two
-  cases. A carrier releases a number and takes it again on the same date, at the same version, which
-  counts as a release. Or the winner of a dispute releases it on a later date, and the rival doesn't
-  get it. The alternatives are to let the carrier that had it keep it, and to hand it to the rival.
 - **How large is a block?** For now it's the 1,000 numbers that differ only in their last three digits.
 
 ## Rules that must always hold
@@ -36,6 +32,7 @@
 5. No carrier is said to have served a number unless it said so itself, under its own key.
 6. An event that was acknowledged is never lost or rewritten.
 7. Only analysts and admins can read who served a number.
+8. A number is never unassigned while it has a claimant.
 
 ## Other rules
 - A number is 7 to 15 digits, with no plus sign or leading 0. Its block is all but the last three.
@@ -46,9 +43,6 @@
 - An event is never refused for contradicting another, since that would depend on which came first.
 - A carrier that ports a number in and releases it on the same date, at the same version, doesn't
   serve it on that date, and nor does the carrier before it.
-- A number stays `disputed` until a later port-in, its serving carrier's release, or a correction
-  for the disputed date. A later release by the rival doesn't settle it, and one by the serving
-  carrier doesn't hand the number to the rival.
 - A carrier may store 100,000 events in one block. A batch that goes past that gets 409.
 - Every member can read every block. A carrier's key can submit for any registered block, and can't
   read anything. Its events still count after it's revoked.

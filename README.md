@@ -47,12 +47,12 @@ A member is an analyst or an admin. A list takes `?limit=` and `?from=`, which i
 An event has a `number`, an `effective` date, an `action` and a `version`, which is 1 if it's left out.
 
 - `port_in`: the carrier serves the number from that date.
-- `release`: it stops on that date, which leaves the number `unassigned`. This is ignored if it isn't the serving carrier.
+- `release`: it stops on that date. This is ignored if it isn't one of the number's claimants.
 - `withdraw`: it takes back its events for that number and date, up to this version.
 
 Of one carrier's events for a number and a date, only the highest version counts. A correction is just another event. To move a port from March 5 to March 9, send a `withdraw` for the 5th and a `port_in` for the 9th in one batch. Give each correction a higher `version` than any that you've sent for that number. Otherwise it may be accepted and change nothing, as when the port is moved back to the 5th.
 
-If two carriers port a number in on the same date, the one whose code sorts first serves it, and the status is `disputed` and not `served`.
+A number's claimants on a date are the carriers that ported it in on its latest port-in date so far, and haven't released it on that date or since. Replaced and withdrawn events don't count. With no claimant it's `unassigned`, with one it's `served`, and with more it's `disputed`, under the code that sorts first.
 
 ## What's proved, and what's tested
 
@@ -62,6 +62,7 @@ Proved, of a block's answer and a number's history, up to where they're written 
 - A block's answer has each of its 1,000 numbers, with one carrier or marked unassigned. A history's periods cover every date exactly once.
 - Each row, and each period on all of its dates, is the one answer that the rules give for that number's stored events. That includes releases, withdrawals, versions and disputes. So a history never contradicts a block's answer.
 - No carrier is named for a port-in that it didn't make, or that it withdrew or replaced, or once its release or a later port-in has taken effect. A carrier that has said nothing more keeps the number until another ports it in, whatever others release or withdraw.
+- A number is never unassigned while it has a claimant.
 - The same events give the same answers and histories, in whatever order they were stored.
 - A correction changes no answer for an earlier date. In a history, the period that covers the day before it may get another end, and earlier periods stay as they were.
 

@@ -2,7 +2,7 @@
 // definitions, so they mustn't call its code. They only ask which events there are, and never in
 // what order or how many times.
 import time { Date }
-import ./replay { Event, Service }
+import ./replay { Carrier, Event, Service }
 
 // Of one carrier's events for a date, the highest version counts, and a withdrawal wins a tie.
 pub spec fn overrides(newer: Event, older: Event) -> Bool {
@@ -28,53 +28,34 @@ pub spec fn in_force(events: [Event], date: Date) -> [Event] {
   events.filter(event => event.effective <= date and not events.any(it => overrides(it, event)))
 }
 
-// True if this is a port-in that its carrier didn't release on the same date.
-pub spec fn is_contender(port: Event, live: [Event]) -> Bool {
-  port.action is :port_in and every event in live {
-    not (event.action is :release
-      and event.carrier == port.carrier
-      and event.effective == port.effective)
+// True if the carrier ported the number in on its latest port-in date, and hasn't released it on
+// that date or since. `live` is the events in force.
+pub spec fn is_claimant(carrier: Carrier, live: [Event]) -> Bool {
+  any port in live {
+    port.action is :port_in
+      and port.carrier == carrier
+      and (every event in live {
+        if event.action is :port_in { event.effective <= port.effective }
+      })
+      and every event in live {
+        if event.action is :release and event.carrier == carrier {
+          event.effective < port.effective
+        }
+      }
   }
 }
 
-// True if this port-in gives its carrier the number, where `live` is the events in force. Nobody
-// has ported it in on a later date, no contender on the same date sorts first, and the carrier
-// hasn't released it since.
-pub spec fn holds_number(port: Event, live: [Event]) -> Bool {
-  port.action is :port_in
-    and (every event in live {
-      if event.action is :port_in { event.effective <= port.effective }
-    })
-    and (every rival in live {
-      if rival.effective == port.effective and is_contender(rival, live) {
-        port.carrier <= rival.carrier
-      }
-    })
-    and every event in live {
-      if event.action is :release and event.carrier == port.carrier {
-        event.effective < port.effective
-      }
-    }
-}
-
-pub spec fn has_rival(port: Event, live: [Event]) -> Bool {
-  any rival in live {
-    rival.effective == port.effective
-      and rival.carrier != port.carrier
-      and is_contender(rival, live)
-  }
-}
-
-// True if this is the service that the events in force give the number.
+// True if this is the service that the events in force give the number. It has no claimant, just
+// one, or several, of which the one whose code sorts first is named.
 pub spec fn is_outcome(service: Service, live: [Event]) -> Bool {
   match service {
-    :unassigned => every port in live { not holds_number(port, live) }
-    :served(carrier) => any port in live {
-      port.carrier == carrier and holds_number(port, live) and not has_rival(port, live)
-    }
-    :disputed(carrier) => any port in live {
-      port.carrier == carrier and holds_number(port, live) and has_rival(port, live)
-    }
+    :unassigned => every other: Carrier { not is_claimant(other, live) }
+    :served(carrier) => every other: Carrier { is_claimant(other, live) == (other == carrier) }
+    :disputed(carrier) => is_claimant(carrier, live)
+      and (any other: Carrier { is_claimant(other, live) and other != carrier })
+      and every other: Carrier {
+        if is_claimant(other, live) { carrier <= other }
+      }
   }
 }
 
@@ -95,8 +76,7 @@ pub proof fn same_events_same_outcome(service: Service, a: [Event], b: [Event]) 
   require is_outcome(service, a)
   claim is_outcome(service, b)
 
-  prove every port: Event { is_contender(port, a) == is_contender(port, b) }
-  prove every port: Event { holds_number(port, a) == holds_number(port, b) }
+  prove every carrier: Carrier { is_claimant(carrier, a) == is_claimant(carrier, b) }
 }
 
 // An answer depends only on which events are dated on or before its date.
@@ -166,7 +146,10 @@ pub proof fn only_a_port_in_takes_a_number(
   claim service == :served(port.carrier)
 
   live = in_force(events, date)
-  prove live.has(port) and holds_number(port, live) and not has_rival(port, live)
+  prove live.has(port) and is_claimant(port.carrier, live)
+  prove every other: Carrier {
+    if is_claimant(other, live) { other == port.carrier }
+  }
 }
 
 // A number is never unassigned while a carrier claims it, whatever its rivals have done.
@@ -187,4 +170,6 @@ pub proof fn claimed_number_is_assigned(
   }
 
   claim service is not :unassigned
+
+  prove is_claimant(port.carrier, in_force(events, date))
 }

@@ -60,7 +60,7 @@ test "a number's history covers all of time, out to the first and last dates" {
       `{"from":null,"until":"0000-01-01","status":"unassigned","carrier":null}`,
       `{"from":"0000-01-01","until":"2026-03-05","status":"served","carrier":"bell"}`,
       `{"from":"2026-03-05","until":"9999-12-31","status":"disputed","carrier":"acme"}`,
-      `{"from":"9999-12-31","until":null,"status":"unassigned","carrier":null}`,
+      `{"from":"9999-12-31","until":null,"status":"served","carrier":"bell"}`,
     ]
     expect exchange.analyst.get("/numbers/{number}/history").json_at("periods")
       == "[{periods.join(",")}]"

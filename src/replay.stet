@@ -3,9 +3,7 @@
 part proofs/replay
 
 import time { Date }
-import ./porting_rules {
-  has_rival, holds_number, in_force, is_contender, is_outcome, is_right, overrides,
-}
+import ./porting_rules { in_force, is_claimant, is_outcome, is_right, overrides }
 
 pub type Carrier = Text
   where 1 <= it.size <= 32 and it.bytes.all(byte => byte is 'a'..='z' | '0'..='9' | '-'),
@@ -19,7 +17,7 @@ pub type Action = port_in | release | withdraw
 
 pub data Event { effective: Date, carrier: Carrier, version: Version, action: Action }
 
-// A number is disputed if another carrier ported it in on the same date as the one that serves it.
+// A number is disputed while more than one carrier claims it.
 pub type Service = unassigned | served(Carrier) | disputed(Carrier)
 
 pub fn Service.carrier(self) -> Carrier? {
@@ -62,41 +60,26 @@ fn standing(day: [Event]) -> List<Event> {
   day.filter(event => not latest[event.carrier].replaces(event))
 }
 
-// Returns the service at the end of a date, given the events that stand for it.
-fn after_day(before: Service, day: [Event]) -> Service {
-  proved require every event in day { event.effective == day[0].effective }
+// Returns the claimants at the end of a date, given the events that stand for it. A release only
+// takes its own carrier out, since one that lost a number often reports that after the port.
+fn after_day(before: [Carrier], day: [Event]) -> List<Carrier> {
   claim is_next(before, day, result)
 
   released = day.filter(event => event.action is :release).map(event => event.carrier)
   ported_in = day.filter(event => event.action is :port_in).map(event => event.carrier)
-  kept = ported_in.filter(carrier => not released.has(carrier))
-  prove every port in day {
-    if is_contender(port, day) { kept.has(port.carrier) }
-  }
+  prove every carrier: Carrier { released.has(carrier) == says(carrier, :release, day) }
+  prove every carrier: Carrier { ported_in.has(carrier) == says(carrier, :port_in, day) }
+  prove ported_in.is_empty() == not has_port_in(day)
 
-  prove every event in day {
-    if event.action is :release { released.has(event.carrier) }
-  }
+  contenders = if ported_in.is_empty() { before } else { ported_in[..] }
+  contenders.filter(carrier => not released.has(carrier))
+}
 
-  prove every carrier in kept {
-    any port in day { port.carrier == carrier and is_contender(port, day) }
-  }
+fn service_of(claimants: [Carrier]) -> Service {
+  claim is_service_of(result, claimants)
 
-  if kept.min() is some(first) {
-    prove every port in day {
-      if port.carrier == first and is_contender(port, day) {
-        holds_number(port, day)
-          and has_rival(port, day) == not kept.all(carrier => carrier == first)
-      }
-    }
-
-    return if kept.all(carrier => carrier == first) { :served(first) } else { :disputed(first) }
-  }
-
-  // Only the serving carrier's release counts. The carrier that lost a number often reports that
-  // after the port, and mustn't take it from the one that gained it.
-  is_released = before.carrier() is some(serving) and released.has(serving)
-  if is_released or not ported_in.is_empty() { :unassigned } else { before }
+  first = claimants.min() else return :unassigned
+  if claimants.all(carrier => carrier == first) { :served(first) } else { :disputed(first) }
 }
 
 fn latest_service(changes: [Change]) -> Service { changes.last()?.service else :unassigned }
@@ -161,13 +144,17 @@ fn replay(in_order: [Event]) -> List<Change> {
 
   claim is_in_order(result) and has_only_real_changes(result)
 
-  var changes = List<Change>()
+  var changes = List<Change>(), claimants = List<Carrier>()
   days = in_order.chunks_by(event => event.effective)
   prove every i in 1..days.size { days[i - 1][0].effective < days[i][0].effective }
   spec var done: [Event] = []
   for at, day in days {
     // The changes so far are right for the events so far.
     invariant every date: Date { is_right(service_at(changes, date), done, date) }
+    invariant every date: Date {
+      if every event in done { event.effective <= date } { are_claimants(claimants, done, date) }
+    }
+
     invariant identical(done, days[..at].flat_map(it => it))
     invariant if at < days.size {
       every event in done { event.effective < days[at][0].effective }
@@ -181,17 +168,27 @@ fn replay(in_order: [Event]) -> List<Change> {
       any event in in_order { event.effective == change.from }
     }
 
-    before = latest_service(changes)
-    stood = standing(day)
-    service = after_day(before, stood)
     spec was = changes
+    spec before = claimants
+    stood = standing(day)
+    claimants = after_day(claimants, stood)
+    prove every date: Date {
+      if day[0].effective <= date { are_claimants(claimants, done + day, date) }
+    } by {
+      one_more_day(before, claimants, done, day, stood, day[0].effective, date)
+    }
+
+    service = service_of(claimants)
     spec after = service
-    if service != before { changes.push(Change { from: day[0].effective, service }) }
+    if service != latest_service(changes) {
+      changes.push(Change { from: day[0].effective, service })
+    }
+
     prove every date: Date { is_right(service_at(changes, date), done + day, date) } by {
       if date < day[0].effective {
         porting_rules.stays_right(service_at(was, date), done, done + day, date)
       } else {
-        one_more_day(before, after, done, day, stood, day[0].effective, date)
+        right_for_claimants(after, claimants, done + day, date)
       }
     }
 

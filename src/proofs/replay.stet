@@ -1,14 +1,44 @@
 // Why replaying one date at a time gives the answers that porting_rules.stet defines.
 part of replay
 
-// What one date does, given its events in force. A port-in makes the past irrelevant.
-spec fn is_next(before: Service, day: [Event], after: Service) -> Bool {
-  if any event in day { event.action is :port_in } { return is_outcome(after, day) }
-  is_released = any event in day {
-    event.action is :release and before.carrier() == event.carrier
-  }
+spec fn says(carrier: Carrier, action: Action, day: [Event]) -> Bool {
+  any event in day { event.carrier == carrier and event.action == action }
+}
 
-  after == if is_released { :unassigned } else { before }
+spec fn has_port_in(day: [Event]) -> Bool {
+  any event in day { event.action is :port_in }
+}
+
+// What one date does to the claimants, given its events in force. A port-in makes the past
+// irrelevant.
+spec fn is_next(before: [Carrier], day: [Event], after: [Carrier]) -> Bool {
+  every carrier: Carrier {
+    after.has(carrier)
+      == (not says(carrier, :release, day)
+        and if has_port_in(day) { says(carrier, :port_in, day) } else { before.has(carrier) })
+  }
+}
+
+spec fn are_claimants(claimants: [Carrier], events: [Event], date: Date) -> Bool {
+  opaque
+  every carrier: Carrier {
+    claimants.has(carrier) == is_claimant(carrier, in_force(events, date))
+  }
+}
+
+spec fn is_service_of(service: Service, claimants: [Carrier]) -> Bool {
+  match service {
+    :unassigned => claimants.is_empty()
+    :served(first) => claimants.has(first) and every other in claimants { other == first }
+    :disputed(first) => claimants.has(first)
+      and (any other in claimants { other != first })
+      and every other in claimants { first <= other }
+  }
+}
+
+proof fn right_for_claimants(service: Service, claimants: [Carrier], events: [Event], date: Date) {
+  require is_service_of(service, claimants), are_claimants(claimants, events, date)
+  claim is_right(service, events, date)
 }
 
 // True if `whole` has the events of `earlier`, and those of `day`, which are all on a later date.
@@ -18,43 +48,27 @@ spec fn adds_day(earlier: [Event], day: [Event], on: Date, whole: [Event]) -> Bo
     and every event: Event { whole.has(event) == (earlier.has(event) or day.has(event)) }
 }
 
-proof fn day_with_port(after: Service, earlier: [Event], day: [Event], on: Date, live: [Event]) {
-  require adds_day(earlier, day, on, live), is_outcome(after, day)
-  require any event in day { event.action is :port_in }
-  claim is_outcome(after, live)
-
-  prove every port in day { is_contender(port, live) == is_contender(port, day) }
-
-  prove every port in day { holds_number(port, live) == holds_number(port, day) }
-
-  prove every port in earlier { not holds_number(port, live) }
+proof fn day_with_port(carrier: Carrier, earlier: [Event], day: [Event], on: Date, live: [Event]) {
+  require adds_day(earlier, day, on, live), has_port_in(day)
+  claim is_claimant(carrier, live)
+    == (says(carrier, :port_in, day) and not says(carrier, :release, day))
 }
 
 proof fn day_without_port(
-  before: Service,
-  after: Service,
+  carrier: Carrier,
   earlier: [Event],
   day: [Event],
   on: Date,
   live: [Event],
 ) {
-  require adds_day(earlier, day, on, live), is_outcome(before, earlier), is_next(before, day, after)
-  require every event in day { event.action is not :port_in }
-  claim is_outcome(after, live)
-
-  prove every port in earlier { is_contender(port, live) == is_contender(port, earlier) }
-
-  prove every port in earlier {
-    holds_number(port, live)
-      == (holds_number(port, earlier) and every event in day {
-        not (event.action is :release and event.carrier == port.carrier)
-      })
-  }
+  require adds_day(earlier, day, on, live), not has_port_in(day)
+  claim is_claimant(carrier, live)
+    == (is_claimant(carrier, earlier) and not says(carrier, :release, day))
 }
 
 proof fn one_more_day(
-  before: Service,
-  after: Service,
+  before: [Carrier],
+  after: [Carrier],
   done: [Event],
   day: [Event],
   stood: [Event],
@@ -68,15 +82,18 @@ proof fn one_more_day(
     stood.has(event) == every other in day { not overrides(other, event) }
   }
 
-  require is_right(before, done, date), is_next(before, stood, after), on <= date
-  claim is_right(after, done + day, date)
+  require are_claimants(before, done, date), is_next(before, stood, after), on <= date
+  claim are_claimants(after, done + day, date)
 
   earlier = in_force(done, date)
   live = in_force(done + day, date)
-  if any event in stood { event.action is :port_in } {
-    day_with_port(after, earlier, stood, on, live)
-  } else {
-    day_without_port(before, after, earlier, stood, on, live)
+  prove adds_day(earlier, stood, on, live)
+  prove every carrier: Carrier { after.has(carrier) == is_claimant(carrier, live) } by {
+    if has_port_in(stood) {
+      day_with_port(carrier, earlier, stood, on, live)
+    } else {
+      day_without_port(carrier, earlier, stood, on, live)
+    }
   }
 }
 
