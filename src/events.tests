@@ -90,3 +90,43 @@ test "the log says which block a submission was for" {
     expect since.was_logged("1212555")
   })
 }
+
+// These are all for one number, on a day in 2026.
+fn said(action: Str, day: Str, version: Int = 1) -> Text {
+  event_json("1212555007", action, "2026-{day}", version)
+}
+
+test "a receipt says when moving a port back does nothing" {
+  with_server(() => {
+    exchange = set_up_exchange()
+    expect main.submit(exchange.acme, [said("port_in", "03-05")]).json_at("overridden") == "[]"
+    moved = main.submit(exchange.acme, [said("withdraw", "03-05"), said("port_in", "03-09")])
+    expect moved.json_at("overridden") == "[]"
+    moved_back = main.submit(exchange.acme, [said("withdraw", "03-09"), said("port_in", "03-05")])
+    expect moved_back.status() == 200
+    expect moved_back.body == `{"stored":1,"duplicates":1,"overridden":[1]}`
+
+    restored = main.submit(exchange.acme, [said("port_in", "03-05", version: 2)])
+    expect restored.json_at("overridden") == "[]"
+    expect exchange.analyst.get("/numbers/1212555007/history").json_at("periods.1")
+      == `{"from":"2026-03-05","until":null,"status":"served","carrier":"acme"}`
+  })
+}
+
+test "an event can lose to a later one in its batch, but never to another carrier's" {
+  with_server(() => {
+    exchange = set_up_exchange()
+    if each(true, false) {
+      expect main.submit(exchange.bell, [said("port_in", "03-05", version: 9)]).status() == 200
+    }
+
+    batch = [
+      said("port_in", "03-05"),
+      said("release", "03-05"),
+      said("withdraw", "04-01"),
+      said("port_in", "04-01", version: 2),
+    ]
+    expect main.submit(exchange.acme, batch).body
+      == `{"stored":4,"duplicates":0,"overridden":[0,2]}`
+  })
+}
