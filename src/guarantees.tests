@@ -35,6 +35,32 @@ fn samples_of(sent: [Batch], block: SampleBlock, line: Int) -> List<Sample> {
   })
 }
 
+fn model_loses(said: Said, other: Said) -> Bool {
+  if (said.line, said.day) != (other.line, other.day) { return false }
+  if said.version != other.version { return said.version < other.version }
+  match said.action {
+    :port_in => other.action is :release | :withdraw
+    :release => other.action is :withdraw
+    :withdraw => false
+  }
+}
+
+// This only looks at the carrier's own batches, so the real receipt can't depend on another's.
+fn model_receipt(earlier: [Batch], batch: Batch) -> Text {
+  var own = earlier
+    .filter(it => it.carrier == batch.carrier and it.block == batch.block)
+    .flat_map(it => copy it.said)
+  stored = Set.of(batch.said).count(said => not own.has(said))
+  own.extend(batch.said)
+
+  var overridden = List<Text>()
+  for position, said in batch.said {
+    if own.any(other => model_loses(said, other)) { overridden.push("{position}") }
+  }
+
+  "\{\"stored\":{stored},\"duplicates\":{batch.said.size - stored},\"overridden\":[{overridden.join(",")}]}"
+}
+
 // A status and a carrier, as they're written.
 table words_for(service: replay.Service) -> (Text, Text) {
   :unassigned        => ("unassigned", "")
@@ -90,7 +116,10 @@ fn check_sheet(analyst: TestClient, sent: [Batch], block: SampleBlock) {
   expect csv.rows(sheet, ',').map(cells => cells.join("|")) == expected
 }
 
-test "each answer, history and sheet agrees with the model" (batches: Batches, watched: SampleDay) {
+test "each receipt, answer, history and sheet agrees with the model" (
+  batches: Batches,
+  watched: SampleDay,
+) {
   set_time_limit(120s)
   with_server(() => {
     exchange = set_up_exchange()
@@ -106,7 +135,9 @@ test "each answer, history and sheet agrees with the model" (batches: Batches, w
         )
       })
 
-      expect submit(carriers[Int(batch.carrier)], events, batch.block.digits).status() == 200
+      receipt = submit(carriers[Int(batch.carrier)], events, batch.block.digits)
+      expect receipt.status() == 200
+      expect receipt.body == model_receipt(batches[..at], batch)
       if batch.is_followed_by_crash {
         kill()
         start([])
