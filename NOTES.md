@@ -18,10 +18,6 @@
 - **Should an admin be removable?** For now none is, even by another admin, so one who leaves or
   whose password is stolen can go on reading, and issuing any carrier's keys. The alternative is a
   setting that starts the server with a higher-ranking admin, who can remove the others.
-- **Should a carrier be told when its event has no effect?** For now the receipt only counts. If a
-  port is moved from March 5 to March 9 and back, all at version 1, the last port-in is a duplicate
-  of a withdrawn one, both dates stay withdrawn, and the reply is 200. The alternative is for the
-  receipt to list the events that the carrier's own others override.
 - **How large is a block?** For now it's the 1,000 numbers that differ only in their last three digits.
 
 ## Rules that must always hold
@@ -33,6 +29,7 @@
 6. An event that was acknowledged is never lost or rewritten.
 7. Only analysts and admins can read who served a number.
 8. A number is never unassigned while it has a claimant.
+9. A receipt never depends on another carrier's events.
 
 ## Other rules
 - A number is 7 to 15 digits, with no plus sign or leading 0. Its block is all but the last three.

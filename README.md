@@ -30,7 +30,7 @@ A member is an analyst or an admin. A list takes `?limit=` and `?from=`, which i
 
 | Route | Who | What it does |
 |-|-|-|
-| `POST /blocks/:block/events` | a carrier's key | Stores 1 to 1,000 `events`, all or none, and counts those `stored` and the `duplicates` |
+| `POST /blocks/:block/events` | a carrier's key | Stores 1 to 1,000 `events`, all or none, counts those `stored` and the `duplicates`, and lists the `overridden` |
 | `GET /blocks/:block/serving?on=DATE` | member | Gives the `status` and `carrier` of each of the block's 1,000 numbers |
 | `GET /numbers/:number/history` | member | Gives the number's `periods`, each `from` a date and `until` the next one begins |
 | `GET /blocks/:block/history.csv` | member | Exports those periods for every number in the block |
@@ -51,6 +51,8 @@ An event has a `number`, an `effective` date, an `action` and a `version`, which
 - `withdraw`: it takes back its events for that number and date, up to this version.
 
 Of one carrier's events for a number and a date, only the highest version counts. A correction is just another event. To move a port from March 5 to March 9, send a `withdraw` for the 5th and a `port_in` for the 9th in one batch. Give each correction a higher `version` than any that you've sent for that number. Otherwise it may be accepted and change nothing, as when the port is moved back to the 5th.
+
+The receipt shows that. Its `overridden` has the positions in the batch, from 0, of the events that lose to the carrier's own others for that number and date, once the batch is stored. Duplicates are included. Any event loses to a higher version. At the same version, a `port_in` loses to a `release` or a `withdraw`, and a `release` loses to a `withdraw`.
 
 A number's claimants on a date are the carriers that ported it in on its latest port-in date so far, and haven't released it on that date or since. Replaced and withdrawn events don't count. With no claimant it's `unassigned`, with one it's `served`, and with more it's `disputed`, under the code that sorts first.
 
@@ -75,12 +77,13 @@ Proved, of what's stored:
 - No route edits or removes an event, and only an admin registers a block or a carrier. These are also checked on every write.
 
 Also proved:
+- A port-in that loses to none of its carrier's events makes that carrier a claimant on its date. Finding those events for a receipt is only tested.
 - The sheet is given a row for each period of each number's history, in order.
 - Every route but `POST /login` and `GET /healthz` needs a session or a key.
 
 Only tested:
 - Reading requests, writing JSON, and the sheet's cells and download. Whole replies are compared with a separate model, on generated batches with crashes between them.
-- That a valid request is accepted, the counts in its receipt, and the limit on a carrier's events.
+- That a valid request is accepted, all of its receipt, and the limit on a carrier's events.
 - That a submission is the only way to add an event. Only that route may record a batch, but no claim stops src/ledger.stet from gaining a second way that needs no key.
 - That the cache keeps different questions apart, and that a read sees every acknowledged event. Corrections are raced against readers, in simulation and on real cores.
 - Which members and keys may call each route, and that nothing a carrier or a stranger is sent depends on another carrier's events. How long a reply takes isn't compared.

@@ -13,9 +13,12 @@ fn event_count(analyst: TestClient, number: Str = "1212555007") -> Int {
 test "an event is stored once, under the carrier whose key sent it" {
   with_server(() => {
     exchange = set_up_exchange()
-    expect main.submit(exchange.bell, [port(), port()]).body == `{"stored":1,"duplicates":1}`
-    expect main.submit(exchange.bell, [port()]).body == `{"stored":0,"duplicates":1}`
-    expect main.submit(exchange.acme, [port()]).body == `{"stored":1,"duplicates":0}`
+    expect main.submit(exchange.bell, [port(), port()]).body
+      == `{"stored":1,"duplicates":1,"overridden":[]}`
+    expect main.submit(exchange.bell, [port()]).body
+      == `{"stored":0,"duplicates":1,"overridden":[]}`
+    expect main.submit(exchange.acme, [port()]).body
+      == `{"stored":1,"duplicates":0,"overridden":[]}`
 
     listed = exchange.analyst.get("/numbers/1212555007/events")
     expect listed.int_at("items.size") == 2

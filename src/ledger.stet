@@ -7,13 +7,14 @@ import server/http { SignedIn }
 import server/saved_state { Tx }
 import server/store
 import ./numbering { Block, Line }
+import ./porting_rules { in_force, is_claimant }
 import ./replay { Action, Carrier, Event, Version }
 
 // This is for each carrier, so that one can't use up the room for another's corrections.
 pub const max_events_per_carrier_and_block = 100_000
 
 // Shows that a change is being made with one of this carrier's keys.
-pub check Submitter { carrier: Carrier, key_id: Text }
+pub check Submitter { pub readonly carrier: Carrier, key_id: Text }
 
 pub fn submitter(tx: Tx, caller: SignedIn<Text>) -> Submitter {
   claim if succeeds { api_keys.team_of(tx.members, caller) == result.carrier }
@@ -25,16 +26,46 @@ pub fn submitter(tx: Tx, caller: SignedIn<Text>) -> Submitter {
 // What a carrier says about a number. Its key says which carrier it is.
 pub data Report { line: Line, effective: Date, version: Version, action: Action }
 
+fn Report.by(self, carrier: Carrier) -> Event {
+  Event { effective: @effective, carrier, version: @version, action: @action }
+}
+
 pub data Entry { event: Event, key_id: Text, received_at: Moment }
 
 // The block, the line, and an id that's in the order of arrival.
 type Key = (Text, Int, Text)
 
-// An event that's sent again has the same content, and isn't stored twice.
-type Content = (Text, Int, Date, Text, Int, Text)
+table precedence(action: Action) -> Int {
+  :port_in  => 0
+  :release  => 1
+  :withdraw => 2
+}
+
+// Of one carrier's events for a number and a date, each loses to those with a higher rank.
+type Rank = (Version, Int)
+
+fn rank_of(event: Event) -> Rank { (event.version, precedence(event.action)) }
+
+// So a port-in that loses to nothing is never an empty success.
+pub proof fn unbeaten_port_in_takes_effect(port: Event, events: [Event]) {
+  require events.has(port), port.action is :port_in
+  require every other in events {
+    if other.carrier == port.carrier and other.effective == port.effective {
+      rank_of(other) <= rank_of(port)
+    }
+  }
+
+  claim is_claimant(port.carrier, in_force(events, port.effective))
+
+  prove in_force(events, port.effective).has(port)
+}
+
+// An event that's sent again has the same content, and isn't stored twice. Content ends with the
+// rank, so that the highest can be found without reading the rest.
+type Content = (Text, Int, Date, Text, Int, Int)
 
 fn content_of(block: Str, line: Int, event: Event) -> Content {
-  (block, line, event.effective, event.carrier, event.version, event.action.name)
+  (block, line, event.effective, event.carrier, event.version, precedence(event.action))
 }
 
 data EntryIndexes { content: store.Index<Content>, block_and_carrier: store.Index<(Text, Text)> }
@@ -150,8 +181,7 @@ pub fn Ledger.record(
     invariant every done in reports[..at] { @has(by.carrier, block, done) }
     invariant @entries.count_in(:under(block)) == (old @entries).count_in(:under(block)) + stored
 
-    Report { line, effective, version, action } = report
-    event = Event { effective, carrier: by.carrier, version, action }
+    (line, event) = (report.line, report.by(by.carrier))
     if @entries.find(it => it.content, content_of(block, line, event)) is not none { continue }
     @entries.insert((block, line, tx.new_id()), Entry {
       event,
@@ -170,6 +200,23 @@ pub fn Ledger.record(
   }
 
   stored
+}
+
+// Returns the highest rank of a carrier's events for a number and a date, if it has any.
+fn Ledger.top_rank(self, block: Block, line: Line, effective: Date, carrier: Carrier) -> Rank? {
+  own = @entries.all_by(it => it.content).under((block, line, effective, carrier))
+  own.reversed().limit(1).values().first().map(entry => rank_of(entry.event))
+}
+
+// Returns the positions of the reports that lose to one of the carrier's stored events.
+pub fn Ledger.overridden(self, carrier: Carrier, block: Block, reports: [Report]) -> List<Int> {
+  var positions = List<Int>()
+  for position, report in reports {
+    top = @top_rank(block, report.line, report.effective, carrier)
+    if top is some(rank) and rank_of(report.by(carrier)) < rank { positions.push(position) }
+  }
+
+  positions
 }
 
 pub fn Ledger.revision(self, block: Block) -> Int { @entries.count_under(block) }
