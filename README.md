@@ -75,6 +75,7 @@ Proved, of remembered answers:
 Proved, of what's stored:
 - A batch that's accepted adds just the events that were sent, under their own numbers and the carrier whose key sent them. The ledger takes any batch that the carrier has room for, whatever it contradicts.
 - No route edits or removes an event, and only an admin registers a block or a carrier. These are also checked on every write.
+- No code adds an event unless it's called with the key that the event names, so no member can, even an admin. That this key is one of the carrier's own, and isn't revoked, is checked on every write.
 
 Also proved:
 - A port-in that loses to none of its carrier's events makes that carrier a claimant on its date. Finding those events for a receipt is only tested.
@@ -84,7 +85,6 @@ Also proved:
 Only tested:
 - Reading requests, writing JSON, and the sheet's cells and download. Whole replies are compared with a separate model, on generated batches with crashes between them.
 - That a valid request is accepted, all of its receipt, and the limit on a carrier's events.
-- That a submission is the only way to add an event. Only that route may record a batch, but no claim stops src/ledger.stet from gaining a second way that needs no key.
 - That the cache keeps different questions apart, and that a read sees every acknowledged event. Corrections are raced against readers, in simulation and on real cores.
 - Which members and keys may call each route, and that nothing a carrier or a stranger is sent depends on another carrier's events. How long a reply takes isn't compared.
 - That acknowledged events survive crashes and disk faults, and the list of a number's events.

@@ -34,3 +34,13 @@ test "an analyst can list the blocks, but not register one" {
     expect anonymous().get("/blocks").status() == 401
   })
 }
+
+test "every number of a new block is unassigned, and has no events" {
+  with_server(() => {
+    admin = log_in("root")
+    _ = main.add_carrier(admin, "acme")
+    expect admin.post("/blocks", `{"block":"1212555"}`).status() == 201
+    expect admin.get("/blocks/1212555/serving?on=9999-12-31").body.count("unassigned") == 1000
+    expect admin.get("/numbers/1212555000/events").int_at("items.size") == 0
+  })
+}

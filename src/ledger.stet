@@ -18,10 +18,14 @@ pub check Submitter { pub readonly carrier: Carrier, key_id: Text }
 
 pub fn submitter(tx: Tx, caller: SignedIn<Text>) -> Submitter {
   claim if succeeds { api_keys.team_of(tx.members, caller) == result.carrier }
+  claim if succeeds { calling_key(tx) == result.key_id }
 
   carrier = api_keys.team_of(tx.members, caller) else fail error.forbidden()
-  Submitter { carrier, key_id: caller.id.trim_prefix("key:") }
+  Submitter { carrier, key_id: calling_key(tx) else fail error.forbidden() }
 }
+
+// Returns the id of the key that a change is being made with, if it's made with one.
+fn calling_key(tx: Tx) -> Text? { try tx.caller_id.strip_prefix("key:") }
 
 // What a carrier says about a number. Its key says which carrier it is.
 pub data Report { line: Line, effective: Date, version: Version, action: Action }
@@ -263,4 +267,20 @@ pub fn Ledger.page(self, block: Block, line: Line, cursor: Str, limit: Int) -> s
 
 pub fn Ledger.keeps_entries_of(self, before: Ledger) -> Bool {
   @entries.all_old_rows(before.entries, _ => false)
+}
+
+// True if each new entry names the key that the change is being made with.
+pub fn Ledger.adds_only_by_calling_key(self, before: Ledger, tx: Tx) -> Bool {
+  @entries.all_new_values(before.entries, entry => entry.key_id, id => calling_key(tx) == id)
+}
+
+// True if each new entry names a key that was issued to its carrier, and hasn't been revoked.
+pub fn Ledger.adds_only_under_own_keys(self, before: Ledger, tx: Tx) -> Bool {
+  @entries.all_new_values(
+    before.entries,
+    entry => (entry.event.carrier, entry.key_id),
+    ((carrier, id)) => {
+      api_keys.list(tx.members, :team(carrier)).any(key => key.id == id and not key.revoked)
+    },
+  )
 }

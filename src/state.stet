@@ -47,6 +47,15 @@ pub State is saved_state.Stored {
     kept_only_added = tx.keeps_rule("an event is never edited or removed", only_added)
     proved require kept_only_added
 
+    // These two are rule 5. The key library doesn't tell a proof whose a key is.
+    by_calling_key = after.ledger.adds_only_by_calling_key(before.ledger, tx)
+    kept_by_calling_key =
+      tx.keeps_rule("an event is added by the key that it names", by_calling_key)
+    proved require kept_by_calling_key
+
+    under_own_key = after.ledger.adds_only_under_own_keys(before.ledger, tx)
+    tx.guard_rule("an event's key is one of its carrier's", under_own_key)
+
     // This is what makes it safe to remember answers under a block's revision.
     if not tx.skips_proof {
       proved require after.ledger.follows(before.ledger)

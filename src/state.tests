@@ -31,3 +31,21 @@ test "a carrier is registered by an admin, and for good" {
 test "an event is never removed, even by an admin" {
   expect not is_allowed(admin_role, state => state.ledger = Ledger.empty())
 }
+
+// Returns the rule that's broken if this caller stores an event for acme, under the key "k".
+fn rule_broken_by_adding_event(caller_id: Str) -> Text? {
+  var after = State {}, tx = saved_state.fake_tx(caller_id, Moment.epoch(), role: admin_role)
+  before = copy after
+  _ = ledger.add_port_in(edit after.ledger, edit tx, "acme", "1212555", 0)
+  saved_state.run_rules(before, after, edit tx)
+  tx.broken_rule.map(rule => "{rule.text()}")
+}
+
+test "an event can't be added by a member, by nobody, or by a key that it doesn't name" {
+  expect rule_broken_by_adding_event(each("root", "k", "", "key:other"))
+    == "an event is added by the key that it names"
+}
+
+test "an event can't be added by a key that its carrier wasn't issued" {
+  expect rule_broken_by_adding_event("key:k") == "an event's key is one of its carrier's"
+}
