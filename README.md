@@ -52,7 +52,7 @@ An event has a `number`, an `effective` date, an `action` and a `version`, which
 
 Of one carrier's events for a number and a date, only the highest version counts. A correction is just another event. To move a port from March 5 to March 9, send a `withdraw` for the 5th and a `port_in` for the 9th in one batch. Give each correction a higher `version` than any that you've sent for that number. Otherwise it may be accepted and change nothing, as when the port is moved back to the 5th.
 
-The receipt shows that. Its `overridden` has the positions in the batch, from 0, of the events that lose to the carrier's own others for that number and date, once the batch is stored. Duplicates are included. Any event loses to a higher version. At the same version, a `port_in` loses to a `release` or a `withdraw`, and a `release` loses to a `withdraw`.
+The receipt shows that. Its `overridden` has the positions in the batch, from 0, of the events that lose to the carrier's own others for that number and date, once the batch is stored. Duplicates are included, and an event is a duplicate only if the same key sent it before. Any event loses to a higher version. At the same version, a `port_in` loses to a `release` or a `withdraw`, and a `release` loses to a `withdraw`.
 
 A number's claimants on a date are the carriers that ported it in on its latest port-in date so far, and haven't released it on that date or since. Replaced and withdrawn events don't count. With no claimant it's `unassigned`, with one it's `served`, and with more it's `disputed`, under the code that sorts first.
 

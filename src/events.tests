@@ -133,3 +133,20 @@ test "an event can lose to a later one in its batch, but never to another carrie
       == `{"stored":4,"duplicates":0,"overridden":[0,2]}`
   })
 }
+
+test "an event is only a duplicate under the key that sent it, but can lose to any key's" {
+  with_server(() => {
+    exchange = set_up_exchange()
+    keys = [exchange.acme, main.issue_key(exchange.admin, "acme")]
+    for key in keys {
+      expect main.submit(key, [port()]).body == `{"stored":1,"duplicates":0,"overridden":[]}`
+    }
+
+    expect event_count(exchange.analyst) == 2
+
+    expect main.submit(keys[each(0, 1)], [said("withdraw", "03-05")]).status() == 200
+    for key in keys {
+      expect main.submit(key, [port()]).body == `{"stored":0,"duplicates":1,"overridden":[0]}`
+    }
+  })
+}

@@ -3,7 +3,7 @@
 import csv
 import json
 import server/scenarios { TestClient, kill, start }
-import ./main { add_carrier, event_json, set_up_exchange, submit, with_server }
+import ./main { add_carrier, event_json, issue_key, set_up_exchange, submit, with_server }
 import ./replay { Action, Sample, SampleCarrier, SampleDay, SampleVersion, model }
 
 with scenarios
@@ -21,7 +21,18 @@ table SampleLine | line: Line {
 
 data Said { line: SampleLine, action: Action, day: SampleDay, version: SampleVersion }
 type Saying = List<Said> where 1 <= it.size <= 6
-data Batch { carrier: SampleCarrier, block: SampleBlock, said: Saying, is_followed_by_crash: Bool }
+
+// Each carrier has two keys.
+type SampleKey = usual | spare
+
+data Batch {
+  carrier: SampleCarrier,
+  key: SampleKey,
+  block: SampleBlock,
+  said: Saying,
+  is_followed_by_crash: Bool,
+}
+
 type Batches = List<Batch> where it.size <= 6
 
 fn date_text(day: Int) -> Text { "2026-03-0{day}" }
@@ -47,15 +58,14 @@ fn model_loses(said: Said, other: Said) -> Bool {
 
 // This only looks at the carrier's own batches, so the real receipt can't depend on another's.
 fn model_receipt(earlier: [Batch], batch: Batch) -> Text {
-  var own = earlier
-    .filter(it => it.carrier == batch.carrier and it.block == batch.block)
-    .flat_map(it => copy it.said)
-  stored = Set.of(batch.said).count(said => not own.has(said))
-  own.extend(batch.said)
+  own = earlier.filter(it => it.carrier == batch.carrier and it.block == batch.block)
+  by_same_key = own.filter(it => it.key == batch.key).flat_map(it => copy it.said)
+  stored = Set.of(batch.said).count(said => not by_same_key.has(said))
 
+  rivals = own.flat_map(it => copy it.said) + batch.said
   var overridden = List<Text>()
   for position, said in batch.said {
-    if own.any(other => model_loses(said, other)) { overridden.push("{position}") }
+    if rivals.any(other => model_loses(said, other)) { overridden.push("{position}") }
   }
 
   "\{\"stored\":{stored},\"duplicates\":{batch.said.size - stored},\"overridden\":[{overridden.join(",")}]}"
@@ -124,7 +134,12 @@ test "each receipt, answer, history and sheet agrees with the model" (
   with_server(() => {
     exchange = set_up_exchange()
     expect exchange.admin.post("/blocks", `{"block":"12125550"}`).status() == 201
-    carriers = [exchange.acme, exchange.bell, add_carrier(exchange.admin, "cora")]
+    usual_keys: List<TestClient> = [
+      exchange.acme,
+      exchange.bell,
+      add_carrier(exchange.admin, "cora"),
+    ]
+    keys = [usual_keys, SampleCarrier.all.map(carrier => issue_key(exchange.admin, carrier.name))]
     for at, batch in batches {
       events = batch.said.map(said => {
         event_json(
@@ -135,7 +150,7 @@ test "each receipt, answer, history and sheet agrees with the model" (
         )
       })
 
-      receipt = submit(carriers[Int(batch.carrier)], events, batch.block.digits)
+      receipt = submit(keys[Int(batch.key)][Int(batch.carrier)], events, batch.block.digits)
       expect receipt.status() == 200
       expect receipt.body == model_receipt(batches[..at], batch)
       if batch.is_followed_by_crash {

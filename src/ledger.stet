@@ -64,12 +64,12 @@ pub proof fn unbeaten_port_in_takes_effect(port: Event, events: [Event]) {
   prove in_force(events, port.effective).has(port)
 }
 
-// An event that's sent again has the same content, and isn't stored twice. Content ends with the
-// rank, so that the highest can be found without reading the rest.
-type Content = (Text, Int, Date, Text, Int, Int)
+// An event that the same key sends again has the same content, and isn't stored twice. Content ends
+// with the rank, so that a key's highest can be found without reading the rest.
+type Content = (Text, Int, Date, Text, Text, Int, Int)
 
-fn content_of(block: Str, line: Int, event: Event) -> Content {
-  (block, line, event.effective, event.carrier, event.version, precedence(event.action))
+fn content_of(block: Str, line: Int, event: Event, key_id: Str) -> Content {
+  (block, line, event.effective, event.carrier, key_id, event.version, precedence(event.action))
 }
 
 data EntryIndexes { content: store.Index<Content>, block_and_carrier: store.Index<(Text, Text)> }
@@ -77,7 +77,7 @@ data EntryIndexes { content: store.Index<Content>, block_and_carrier: store.Inde
 EntryIndexes is store.Indexes<Key, Entry> {
   fn add_keys(edit self, key: Key, entry: Entry) {
     (block, line, _) = key
-    @content.add_unique(content_of(block, line, entry.event))
+    @content.add_unique(content_of(block, line, entry.event, entry.key_id))
     @block_and_carrier.add((block, entry.event.carrier))
   }
 }
@@ -102,12 +102,13 @@ pub spec fn Ledger.stored(self, block: Block, line: Line) -> [Event] {
     .map(((_, entry)) => entry.event)
 }
 
-spec fn Ledger.has(self, carrier: Carrier, block: Block, report: Report) -> Bool {
+spec fn Ledger.has(self, by: Submitter, block: Block, report: Report) -> Bool {
   any key: Key {
     key.0 == block
       and key.1 == report.line
       and @entries.row(key) is some(entry)
-      and entry.event.carrier == carrier
+      and entry.key_id == by.key_id
+      and entry.event.carrier == by.carrier
       and entry.event.effective == report.effective
       and entry.event.version == report.version
       and entry.event.action == report.action
@@ -127,9 +128,9 @@ spec fn Ledger.count_from(self, carrier: Carrier, block: Block) -> Int {
   @entries.rows_with(it => it.block_and_carrier, (block, carrier)).size()
 }
 
-// Stores the reports that aren't stored yet, and returns how many those were. One that contradicts
-// a stored event is stored too, since refusing it would make the answers depend on which came
-// first.
+// Stores the reports that this key hasn't sent before, and returns how many those were. One that
+// contradicts a stored event is stored too, since refusing it would make the answers depend on
+// which came first.
 pub fn Ledger.record(
   edit self,
   edit tx: Tx,
@@ -140,7 +141,7 @@ pub fn Ledger.record(
 ) -> Int {
   // Every report is stored, nothing is lost, and what's new is this carrier's and in this block.
   claim if succeeds {
-    every report in reports { @has(by.carrier, block, report) }
+    every report in reports { @has(by, block, report) }
   }
 
   claim every key: Key {
@@ -182,11 +183,12 @@ pub fn Ledger.record(
   for at, report in reports {
     invariant @follows(old self)
     invariant @count_from(by.carrier, block) <= (old self).count_from(by.carrier, block) + at
-    invariant every done in reports[..at] { @has(by.carrier, block, done) }
+    invariant every done in reports[..at] { @has(by, block, done) }
     invariant @entries.count_in(:under(block)) == (old @entries).count_in(:under(block)) + stored
 
     (line, event) = (report.line, report.by(by.carrier))
-    if @entries.find(it => it.content, content_of(block, line, event)) is not none { continue }
+    content = content_of(block, line, event, by.key_id)
+    if @entries.find(it => it.content, content) is not none { continue }
     @entries.insert((block, line, tx.new_id()), Entry {
       event,
       key_id: by.key_id,
@@ -208,15 +210,28 @@ pub fn Ledger.record(
 
 // Returns the highest rank of a carrier's events for a number and a date, if it has any.
 fn Ledger.top_rank(self, block: Block, line: Line, effective: Date, carrier: Carrier) -> Rank? {
-  own = @entries.all_by(it => it.content).under((block, line, effective, carrier))
-  own.reversed().limit(1).values().first().map(entry => rank_of(entry.event))
+  var top: Rank? = none
+  var own = @entries.all_by(it => it.content).under((block, line, effective, carrier))
+
+  // This reads just the highest event of each key, since one key may have sent 100,000.
+  while own.reversed().limit(1).values().first() is some(entry) {
+    rank = rank_of(entry.event)
+    top = max(rank, top else rank)
+    own = @entries
+      .all_by(it => it.content)
+      .under((block, line, effective, carrier))
+      .before((block, line, effective, carrier, entry.key_id))
+  }
+
+  top
 }
 
 // Returns the positions of the reports that lose to one of the carrier's stored events.
 pub fn Ledger.overridden(self, carrier: Carrier, block: Block, reports: [Report]) -> List<Int> {
-  var positions = List<Int>()
+  var positions = List<Int>(), tops = Map<(Line, Date), Rank?>()
   for position, report in reports {
-    top = @top_rank(block, report.line, report.effective, carrier)
+    Report { line, effective, .. } = report
+    top = tops.get_or_insert_by((line, effective), () => @top_rank(block, line, effective, carrier))
     if top is some(rank) and rank_of(report.by(carrier)) < rank { positions.push(position) }
   }
 

@@ -1,4 +1,6 @@
-pub fn fake_submitter(carrier: Carrier) -> Submitter { Submitter { carrier, key_id: "k" } }
+pub fn fake_submitter(carrier: Carrier, key_id: Str = "k") -> Submitter {
+  Submitter { carrier, key_id }
+}
 
 fn port_in(line: Line) -> Report {
   Report { line, effective: time.date(Moment.epoch()), version: 1, action: :port_in }
@@ -39,4 +41,16 @@ test "editing an entry counts as not keeping it" {
   })
 
   expect not after.keeps_entries_of(before)
+}
+
+test "an event that's sent under a second key takes room again" {
+  var ledger = Ledger {}, tx = saved_state.fake_tx("key:k", Moment.epoch())
+  for key_id in ["a", "b"] {
+    expect ledger.record(edit tx, fake_submitter("acme", key_id), "1212555", [port_in(0)]) == 1
+  }
+
+  expect add_port_in(edit ledger, edit tx, "acme", "1212555", 0) fails error.Error {
+    status: 409,
+    ..,
+  }
 }

@@ -21,11 +21,16 @@ pub fn add_analyst(admin: TestClient, name: Str) -> TestClient {
   log_in(name)
 }
 
+// Returns a client that has a new key of this carrier's.
+pub fn issue_key(admin: TestClient, carrier: Str) -> TestClient {
+  issued = admin.post("/carriers/{carrier}/keys", `{"label":"porting system"}`)
+  as_user(carrier).with_login(issued, token_at: "key")
+}
+
 // Registers a carrier, and returns a client that has a key of its own.
 pub fn add_carrier(admin: TestClient, carrier: Str) -> TestClient {
   expect admin.post("/carriers", json.object().put("carrier", carrier).finish()).status() == 201
-  issued = admin.post("/carriers/{carrier}/keys", `{"label":"porting system"}`)
-  as_user(carrier).with_login(issued, token_at: "key")
+  issue_key(admin, carrier)
 }
 
 // A server with the block 1212555, an analyst and two carriers.
