@@ -38,6 +38,7 @@ A member is an analyst or an admin. A list takes `?limit=` and `?from=`, which i
 | `GET /blocks`, `GET /carriers` | member | Lists what's registered |
 | `POST /blocks`, `POST /carriers` | admin | Registers a `block` or a `carrier` |
 | `POST`, `GET /carriers/:carrier/keys`, `DELETE /carriers/:carrier/keys/:id` | admin | Issues a key with a `label`, shows them all, or revokes one |
+| `POST /carriers/:carrier/keys/:id/void` | admin | Revokes a key, and voids its events in every block |
 | `POST`, `GET /members`, `DELETE /members/:id` | admin | Adds an analyst with a `name` and `password`, lists members, or removes one |
 | `POST /login`, `GET /healthz` | anyone | Gives a `token` for a `name` and `password`, or says that the server is up |
 | `POST /logout`, `POST /password` | member | Ends the session, or changes `password` to `new_password` |

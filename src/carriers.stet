@@ -8,6 +8,7 @@ import server/api_keys
 import server/http { Created, Reply, Request, Response, SignedIn, Staff }
 import server/members
 import server/verbs { Verbs }
+import ./ledger
 import ./paging { Wanted }
 import ./replay { Carrier }
 import ./state { database, Registration }
@@ -18,6 +19,7 @@ pub fn add_routes(edit router: http.Router<Text>) {
   router.with(members.slow, group => group.write("POST /carriers/:carrier/keys", issue_key))
   router.read("GET /carriers/:carrier/keys", list_keys)
   router.write("DELETE /carriers/:carrier/keys/:id", revoke_key)
+  router.write("POST /carriers/:carrier/keys/:id/void", void_key)
 }
 
 data NamedCarrier is Json { carrier: Carrier }
@@ -72,6 +74,24 @@ fn list_keys(_: Staff<Text>, carrier: Carrier) -> KeyList {
 fn revoke_key(admin: Staff<Text>, request: Request, carrier: Carrier, id: Str) -> Response {
   database.write(request, admin, (_, tx) => {
     api_keys.revoke(edit tx, :team(carrier), id, keep_listed: true)
+    http.empty(204)
+  })
+}
+
+fn void_key(admin: Staff<Text>, request: Request, carrier: Carrier, id: Str) -> Response {
+  database.write(request, admin, (state, tx) => {
+    claim if succeeds { state.ledger.is_void(id) }
+    claim before ledger.Ledger.void(_, its_carrier, key_id, _) {
+      its_carrier == carrier and key_id == id
+    }
+
+    keys = api_keys.list(tx.members, :team(carrier))
+    key = error.found(keys.first_where(it => it.id == id))
+    if not key.revoked {
+      api_keys.revoke(edit tx, :team(carrier), id, keep_listed: true)
+    }
+
+    state.ledger.void(carrier, id, tx.now)
     http.empty(204)
   })
 }

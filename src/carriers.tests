@@ -92,3 +92,23 @@ test "a carrier's list has every key that it was ever issued" (systems: Systems)
       == known
   })
 }
+
+test "only an admin voids a key, under its own carrier, and may do so again" {
+  with_server(() => {
+    exchange = main.set_up_exchange()
+    (admin, path) = (exchange.admin, main.key_path(exchange.admin, "bell"))
+    port = main.event_json("1212555007", "port_in", "2026-03-05")
+    expect exchange.analyst.post("{path}/void", "").status() == 403
+    expect exchange.bell.post("{path}/void", "").status() == 401
+    for wrong in [path.replace("bell", "acme"), path.replace("bell", "cora"), "{path}0"] {
+      expect admin.post("{wrong}/void", "").status() == 404
+    }
+
+    expect main.submit(exchange.bell, [port]).status() == 200
+
+    if each(true, false) { expect admin.delete(path).status() == 204 }
+    for _ in 0..2 { expect admin.post("{path}/void", "").status() == 204 }
+    expect main.submit(exchange.bell, [port]).status() == 401
+    expect main.submit(exchange.acme, [port]).status() == 200
+  })
+}

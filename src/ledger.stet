@@ -1,5 +1,5 @@
-// Every event that carriers have submitted. The table is private, so an event can only be added
-// under a carrier's key, and can't be edited or removed.
+// Every event that carriers have submitted, and which keys are void. The tables are private, so an
+// event can only be added under a carrier's key, and can't be edited or removed.
 import error
 import time { Date }
 import server/api_keys
@@ -72,33 +72,51 @@ fn content_of(block: Str, line: Int, event: Event, key_id: Str) -> Content {
   (block, line, event.effective, event.carrier, key_id, event.version, precedence(event.action))
 }
 
-data EntryIndexes { content: store.Index<Content>, block_and_carrier: store.Index<(Text, Text)> }
+data EntryIndexes {
+  content: store.Index<Content>,
+  block_and_carrier: store.Index<(Text, Text)>,
+  block_and_key: store.Index<(Text, Text)>,
+}
 
 EntryIndexes is store.Indexes<Key, Entry> {
   fn add_keys(edit self, key: Key, entry: Entry) {
     (block, line, _) = key
     @content.add_unique(content_of(block, line, entry.event, entry.key_id))
     @block_and_carrier.add((block, entry.event.carrier))
+    @block_and_key.add((block, entry.key_id))
   }
 }
 
-pub type Ledger { entries: store.Table<Key, Entry, store.InMemory, EntryIndexes> = store.Table() }
+data VoidKey { carrier: Carrier, voided_at: Moment }
+
+pub type Ledger {
+  entries: store.Table<Key, Entry, store.InMemory, EntryIndexes> = store.Table(),
+  // These are by key id. A void is one small change, however many events the key sent.
+  void_keys: store.Table<Text, VoidKey> = store.Table(),
+}
+
 pub Ledger is store.Tables
 
 pub fn Ledger.empty() -> Ledger { Ledger {} }
 
-// The events that are stored for a number.
+pub fn Ledger.is_void(self, key_id: Text) -> Bool { @void_keys.has(key_id) }
+
+// The events that are stored for a number, and aren't void.
 pub spec fn Ledger.stored(self, block: Block, line: Line) -> [Event] {
   opaque
 
   claim every event: Event {
     result.has(event) == any key: Key {
-      key.0 == block and key.1 == line and @entries.row(key) is some(entry) and entry.event == event
+      key.0 == block
+        and key.1 == line
+        and @entries.row(key) is some(entry)
+        and entry.event == event
+        and not @is_void(entry.key_id)
     }
   }
 
   @entries.entries()
-    .filter(((key, _)) => key.0 == block and key.1 == line)
+    .filter(((key, entry)) => key.0 == block and key.1 == line and not @is_void(entry.key_id))
     .map(((_, entry)) => entry.event)
 }
 
@@ -126,6 +144,13 @@ spec fn is_reported(line: Int, event: Event, carrier: Carrier, reports: [Report]
 
 spec fn Ledger.count_from(self, carrier: Carrier, block: Block) -> Int {
   @entries.rows_with(it => it.block_and_carrier, (block, carrier)).size()
+}
+
+fn Ledger.void_count_from(self, carrier: Carrier, block: Block) -> Size {
+  @void_keys.all()
+    .to_list()
+    .filter(((_, key)) => key.carrier == carrier)
+    .sum(((id, _)) => @entries.count_by(it => it.block_and_key, (block, id)))
 }
 
 // Stores the reports that this key hasn't sent before, and returns how many those were. One that
@@ -163,14 +188,20 @@ pub fn Ledger.record(
         every event: Event {
           @stored(other, line).has(event)
             == ((old self).stored(other, line).has(event)
-              or (other == block and is_reported(line, event, by.carrier, reports)))
+              or (other == block
+                and is_reported(line, event, by.carrier, reports)
+                and not @is_void(by.key_id)))
         }
       }
     }
   }
 
   // A batch is only refused if the carrier has too little room for it.
-  claim if (old self).count_from(by.carrier, block) + reports.size <= max_events { succeeds }
+  spec used =
+    (old self).count_from(by.carrier, block) - (old self).void_count_from(by.carrier, block)
+  claim if used + reports.size <= max_events { succeeds }
+
+  claim identical(@void_keys, old @void_keys)
 
   // The block's revision stays the same only if its events do.
   claim @follows(old self)
@@ -179,6 +210,7 @@ pub fn Ledger.record(
     every key: Key { @entries.row(key) == (old @entries).row(key) }
   }
 
+  void_count = @void_count_from(by.carrier, block)
   var stored = 0
   for at, report in reports {
     invariant @follows(old self)
@@ -198,7 +230,7 @@ pub fn Ledger.record(
     stored += 1
   }
 
-  if @entries.count_by(it => it.block_and_carrier, (block, by.carrier)) > max_events {
+  if @entries.count_by(it => it.block_and_carrier, (block, by.carrier)) - void_count > max_events {
     fail error.conflict(
       "a carrier may store {max_events} events in one block",
       code: "too_many_events",
@@ -208,7 +240,17 @@ pub fn Ledger.record(
   stored
 }
 
-// Returns the highest rank of a carrier's events for a number and a date, if it has any.
+// Makes the key's events count for nothing. The caller checks that it's this carrier's key.
+pub fn Ledger.void(edit self, carrier: Carrier, key_id: Text, now: Moment) {
+  claim every id: Text { @is_void(id) == (id == key_id or (old self).is_void(id)) }
+  claim identical(@entries, old @entries)
+
+  if not @is_void(key_id) {
+    @void_keys.insert(key_id, VoidKey { carrier, voided_at: now })
+  }
+}
+
+// Returns the highest rank of a carrier's events for a number and a date that aren't void.
 fn Ledger.top_rank(self, block: Block, line: Line, effective: Date, carrier: Carrier) -> Rank? {
   var top: Rank? = none
   var own = @entries.all_by(it => it.content).under((block, line, effective, carrier))
@@ -216,7 +258,7 @@ fn Ledger.top_rank(self, block: Block, line: Line, effective: Date, carrier: Car
   // This reads just the highest event of each key, since one key may have sent 100,000.
   while own.reversed().limit(1).values().first() is some(entry) {
     rank = rank_of(entry.event)
-    top = max(rank, top else rank)
+    if not @is_void(entry.key_id) { top = max(rank, top else rank) }
     own = @entries
       .all_by(it => it.content)
       .under((block, line, effective, carrier))
@@ -226,7 +268,7 @@ fn Ledger.top_rank(self, block: Block, line: Line, effective: Date, carrier: Car
   top
 }
 
-// Returns the positions of the reports that lose to one of the carrier's stored events.
+// Returns the positions of the reports that lose to one of the carrier's events that count.
 pub fn Ledger.overridden(self, carrier: Carrier, block: Block, reports: [Report]) -> List<Int> {
   var positions = List<Int>(), tops = Map<(Line, Date), Rank?>()
   for position, report in reports {
@@ -238,16 +280,26 @@ pub fn Ledger.overridden(self, carrier: Carrier, block: Block, reports: [Report]
   positions
 }
 
-pub fn Ledger.revision(self, block: Block) -> Int { @entries.count_under(block) }
+// A void raises every block's revision, so nothing has to find the blocks that its key reached.
+pub fn Ledger.revision(self, block: Block) -> Int {
+  @entries.count_under(block) + @void_keys.size()
+}
 
-// True if this ledger has every entry of the earlier one, and each block that has gained an entry
-// has a higher revision. State.rules proves that of every change.
+// True if this ledger has every entry and void of the earlier one, and each that it has gained has
+// raised the revision. State.rules proves that of every change.
 pub spec fn Ledger.follows(self, earlier: Ledger) -> Bool {
   (every key: Key {
     if earlier.entries.row(key) is some(entry) { @entries.row(key) == entry }
   })
     and (every block: Text {
       @entries.count_in(:under(block)) >= earlier.entries.count_in(:under(block))
+    })
+    and (every id: Text {
+      if earlier.is_void(id) { @is_void(id) }
+    })
+    and @void_keys.size() >= earlier.void_keys.size()
+    and (every id: Text {
+      if @is_void(id) and not earlier.is_void(id) { @void_keys.size() > earlier.void_keys.size() }
     })
     and every key: Key {
       if earlier.entries.row(key) is none and @entries.row(key) is not none {
@@ -272,7 +324,14 @@ pub proof fn same_revision_same_events(earlier: Ledger, later: Ledger, block: Bl
 pub fn Ledger.events_of(self, block: Block, line: Line) -> List<Event> {
   claim every event: Event { result.has(event) == @stored(block, line).has(event) }
 
-  @entries.all().under((block, line)).values().map(entry => entry.event)
+  entries = @entries.all().under((block, line)).values()
+  prove every entry: Entry {
+    entries.has(entry) == any key: Key {
+      key.0 == block and key.1 == line and @entries.row(key) == entry
+    }
+  }
+
+  entries.filter_map(entry => if @is_void(entry.key_id) { none } else { entry.event })
 }
 
 // Returns some of a number's entries, in the order that they arrived.
@@ -282,6 +341,10 @@ pub fn Ledger.page(self, block: Block, line: Line, cursor: Str, limit: Int) -> s
 
 pub fn Ledger.keeps_entries_of(self, before: Ledger) -> Bool {
   @entries.all_old_rows(before.entries, _ => false)
+}
+
+pub fn Ledger.only_adds_voids(self, before: Ledger, may_void: Bool) -> Bool {
+  @void_keys.all_changes(before.void_keys, (_, was, _) => may_void and was is none)
 }
 
 // True if each new entry names the key that the change is being made with.

@@ -54,3 +54,24 @@ test "an event that's sent under a second key takes room again" {
     ..,
   }
 }
+
+test "a void gives back the room that its key used, in that block and for that carrier" {
+  var ledger = Ledger {}, tx = saved_state.fake_tx("key:k", Moment.epoch())
+  for (carrier, key_id, block) in [
+    ("acme", "a", "1212555"),
+    ("acme", "a", "1212556"),
+    ("bell", "b", "1212555"),
+  ] {
+    _ = ledger.record(edit tx, fake_submitter(carrier, key_id), block, [port_in(0)])
+    ledger.void(carrier, key_id, Moment.epoch())
+  }
+
+  for line in 0..2 {
+    expect add_port_in(edit ledger, edit tx, "acme", "1212555", line) == 1
+  }
+
+  expect add_port_in(edit ledger, edit tx, "acme", "1212555", 2) fails error.Error {
+    status: 409,
+    ..,
+  }
+}

@@ -33,6 +33,11 @@ pub fn add_carrier(admin: TestClient, carrier: Str) -> TestClient {
   issue_key(admin, carrier)
 }
 
+// Returns the path of one of a carrier's keys, counting from its oldest.
+pub fn key_path(admin: TestClient, carrier: Str, nth: Int = 0) -> Text {
+  "/carriers/{carrier}/keys/{admin.get("/carriers/{carrier}/keys").text_at("items.{nth}.id")}"
+}
+
 // A server with the block 1212555, an analyst and two carriers.
 pub data Exchange { admin: TestClient, analyst: TestClient, acme: TestClient, bell: TestClient }
 

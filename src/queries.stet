@@ -24,8 +24,8 @@ pub fn add_routes(edit router: http.Router<Text>) {
 
 data OnDate is http.Query { on: Date }
 
-// What an answer is remembered under. Any new event in the block raises its revision, so what was
-// remembered before is never asked for again, and the cache drops it in time.
+// What an answer is remembered under. Any void, or new event in the block, raises its revision, so
+// what was remembered before is never asked for again, and the cache drops it in time.
 data Question is Json { block: Block, revision: Int, on: Date }
 
 fn serving(_: SignedIn<Text>, request: Request, block: Block, wanted: OnDate) -> BlockOnDate {

@@ -250,8 +250,8 @@ test "a spreadsheet can't take a carrier's code for a formula or a number" {
   })
 }
 
-fn service_on(analyst: TestClient, date: Str) -> Text {
-  answer = block_on(analyst, date)
+fn service_on(analyst: TestClient, date: Str, block: Str = "1212555") -> Text {
+  answer = analyst.get("/blocks/{block}/serving?on={date}")
   "{answer.text_at("numbers.7.status")} {answer.json_at("numbers.7.carrier")}"
 }
 
@@ -294,5 +294,31 @@ test "a rival's release settles a dispute, and the number never goes back to an 
 
     send(exchange.acme, "release", "2026-05-01")
     expect service_on(exchange.analyst, "2026-05-01") == "unassigned null"
+  })
+}
+
+test "a void undoes a key's events in every block, and leaves those that another key resent" {
+  with_server(() => {
+    exchange = set_up_exchange()
+    expect exchange.admin.post("/blocks", `{"block":"1212556"}`).status() == 201
+    (stolen, spare) = (exchange.acme, main.issue_key(exchange.admin, "acme"))
+    port = event_json(number, "port_in", "2026-01-01")
+    expect submit(stolen, [port]).status() == 200
+    expect submit(stolen, [port.replace("1212555", "1212556")], "1212556").status() == 200
+    expect submit(spare, [port]).int_at("stored") == 1
+    last_word = event_json(number, "withdraw", "2026-01-01", Int.max_value())
+    expect submit(stolen, [last_word]).status() == 200
+    expect service_on(exchange.analyst, "2026-02-01") == "unassigned null"
+    expect service_on(exchange.analyst, "2026-02-01", "1212556") == `served "acme"`
+
+    expect exchange.admin.post("{main.key_path(exchange.admin, "acme")}/void", "").status() == 204
+    for _ in 0..2 {
+      expect service_on(exchange.analyst, "2026-02-01") == `served "acme"`
+      expect service_on(exchange.analyst, "2026-02-01", "1212556") == "unassigned null"
+      expect submit(spare, [port]).body == `{"stored":0,"duplicates":1,"overridden":[]}`
+      expect submit(stolen, [port]).status() == 401
+      kill()
+      start([])
+    }
   })
 }

@@ -56,6 +56,10 @@ pub State is saved_state.Stored {
     under_own_key = after.ledger.adds_only_under_own_keys(before.ledger, tx)
     tx.guard_rule("an event's key is one of its carrier's", under_own_key)
 
+    voids_by_admin = after.ledger.only_adds_voids(before.ledger, may_void: is_admin)
+    kept_voids_by_admin = tx.keeps_rule("a key is voided by an admin, and for good", voids_by_admin)
+    proved require kept_voids_by_admin
+
     // This is what makes it safe to remember answers under a block's revision.
     if not tx.skips_proof {
       proved require after.ledger.follows(before.ledger)

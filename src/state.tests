@@ -49,3 +49,13 @@ test "an event can't be added by a member, by nobody, or by a key that it doesn'
 test "an event can't be added by a key that its carrier wasn't issued" {
   expect rule_broken_by_adding_event("key:k") == "an event's key is one of its carrier's"
 }
+
+test "a key is voided by an admin, and for good" {
+  expect is_allowed(admin_role, state => state.ledger.void("acme", "k", Moment.epoch()))
+  expect not is_allowed(0, state => state.ledger.void("acme", "k", Moment.epoch()))
+
+  var before = State {}, tx = saved_state.fake_tx("root", Moment.epoch(), role: admin_role)
+  before.ledger.void("acme", "k", Moment.epoch())
+  saved_state.run_rules(before, State {}, edit tx)
+  expect tx.broken_rule is not none
+}
