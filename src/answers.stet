@@ -36,11 +36,11 @@ pub data BlockOnDate is Json { block: Block, on: Date, numbers: List<NumberOnDat
 
 fn number_on(ledger: Ledger, block: Block, line: Line, on: Date) -> NumberOnDate {
   claim result.number == numbering.join(block, line)
-  claim is_right_row(result.status, result.carrier, ledger.stored(block, line), on)
+  claim is_right_row(result.status, result.carrier, ledger.counted(block, line), on)
 
   events = ledger.events_of(block, line)
   service = replay.service_on(events, on)
-  proof porting_rules.stays_right(service, events, ledger.stored(block, line), on)
+  proof porting_rules.stays_right(service, events, ledger.counted(block, line), on)
   NumberOnDate {
     number: numbering.join(block, line),
     status: status_of(service),
@@ -54,9 +54,9 @@ pub fn block_on(ledger: Ledger, block: Block, on: Date) -> BlockOnDate {
   claim every row in result.numbers { (row.carrier is none) == (row.status is :unassigned) }
   claim result.block == block and result.on == on
 
-  // Each row is what the porting rules make of that number's stored events.
+  // Each row is what the porting rules make of that number's events.
   claim every line, row in result.numbers {
-    is_right_row(row.status, row.carrier, ledger.stored(block, line), on)
+    is_right_row(row.status, row.carrier, ledger.counted(block, line), on)
   }
 
   numbers = List.filled_by(block_size, line => number_on(ledger, block, line, on))
@@ -110,12 +110,12 @@ pub fn number_history(ledger: Ledger, number: Number) -> NumberHistory {
   claim every row in result.periods { (row.carrier is none) == (row.status is :unassigned) }
   claim result.number == number
 
-  // On each of its dates, a period is what the porting rules make of the number's stored events.
+  // On each of its dates, a period is what the porting rules make of the number's events.
   spec place = numbering.split(number)
   claim every row in result.periods {
     every date: Date {
       if row.covers(date) {
-        is_right_row(row.status, row.carrier, ledger.stored(place.0, place.1), date)
+        is_right_row(row.status, row.carrier, ledger.counted(place.0, place.1), date)
       }
     }
   }
@@ -133,7 +133,7 @@ pub fn number_history(ledger: Ledger, number: Number) -> NumberHistory {
   prove every i, row in periods {
     every date: Date {
       if row.covers(date) {
-        is_right(replay.service_after(changes, i), ledger.stored(block, line), date)
+        is_right(replay.service_after(changes, i), ledger.counted(block, line), date)
       }
     }
   } by {
@@ -141,7 +141,7 @@ pub fn number_history(ledger: Ledger, number: Number) -> NumberHistory {
     porting_rules.stays_right(
       replay.service_at(changes, date),
       events,
-      ledger.stored(block, line),
+      ledger.counted(block, line),
       date,
     )
   }

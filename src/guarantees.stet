@@ -11,7 +11,7 @@ import ./replay { Event }
 // date. It doesn't matter in what order they came, or what else is stored.
 pub proof fn same_events_same_block_answer(a: Ledger, b: Ledger, block: Block, on: Date) {
   require every line in 0..1000 {
-    agree_through(a.stored(block, line), b.stored(block, line), on)
+    agree_through(a.counted(block, line), b.counted(block, line), on)
   }
 
   claim block_on(a, block, on) == block_on(b, block, on)
@@ -23,8 +23,8 @@ pub proof fn same_events_same_block_answer(a: Ledger, b: Ledger, block: Block, o
       first[line].carrier,
       second[line].status,
       second[line].carrier,
-      a.stored(block, line),
-      b.stored(block, line),
+      a.counted(block, line),
+      b.counted(block, line),
       on,
     )
   }
@@ -35,7 +35,7 @@ pub proof fn same_events_same_periods(a: Ledger, b: Ledger, block: Block, line: 
   number = numbering.join(block, line)
 
   require every event: Event {
-    a.stored(block, line).has(event) == b.stored(block, line).has(event)
+    a.counted(block, line).has(event) == b.counted(block, line).has(event)
   }
 
   claim number_history(a, number) == number_history(b, number)
@@ -54,7 +54,7 @@ pub proof fn corrections_leave_earlier_periods_alone(
 ) {
   number = numbering.join(block, line)
 
-  require agree_through(before.stored(block, line), after.stored(block, line), date)
+  require agree_through(before.counted(block, line), after.counted(block, line), date)
 
   claim every i, was in number_history(before, number).periods {
     if (was.from else date) <= date {
@@ -87,7 +87,7 @@ pub proof fn same_revision_same_answer(earlier: Ledger, later: Ledger, block: Bl
 
   // The block has gained no event, so rules 2 and 3 apply.
   prove every line in 0..1000 {
-    agree_through(earlier.stored(block, line), later.stored(block, line), on)
+    agree_through(earlier.counted(block, line), later.counted(block, line), on)
   } by {
     ledger.same_revision_same_events(earlier, later, block, line)
   }
@@ -105,7 +105,7 @@ pub proof fn periods_agree_with_block_answers(ledger: Ledger, block: Block, line
     }
   }
 
-  events = ledger.stored(block, line)
+  events = ledger.counted(block, line)
   prove every period in periods {
     if period.covers(on) {
       period.status == row.status and period.carrier == row.carrier

@@ -101,8 +101,8 @@ pub fn Ledger.empty() -> Ledger { Ledger {} }
 
 pub fn Ledger.is_void(self, key_id: Text) -> Bool { @void_keys.has(key_id) }
 
-// The events that are stored for a number, and aren't void.
-pub spec fn Ledger.stored(self, block: Block, line: Line) -> [Event] {
+// A number's events that count, which are those that aren't void.
+pub spec fn Ledger.counted(self, block: Block, line: Line) -> [Event] {
   opaque
 
   claim every event: Event {
@@ -186,8 +186,8 @@ pub fn Ledger.record(
     every other: Block {
       every line: Line {
         every event: Event {
-          @stored(other, line).has(event)
-            == ((old self).stored(other, line).has(event)
+          @counted(other, line).has(event)
+            == ((old self).counted(other, line).has(event)
               or (other == block
                 and is_reported(line, event, by.carrier, reports)
                 and not @is_void(by.key_id)))
@@ -317,12 +317,12 @@ pub proof fn follows_through_many_changes(first: Ledger, second: Ledger, third: 
 pub proof fn same_revision_same_events(earlier: Ledger, later: Ledger, block: Block, line: Line) {
   require later.follows(earlier), later.revision(block) == earlier.revision(block)
   claim every event: Event {
-    earlier.stored(block, line).has(event) == later.stored(block, line).has(event)
+    earlier.counted(block, line).has(event) == later.counted(block, line).has(event)
   }
 }
 
 pub fn Ledger.events_of(self, block: Block, line: Line) -> List<Event> {
-  claim every event: Event { result.has(event) == @stored(block, line).has(event) }
+  claim every event: Event { result.has(event) == @counted(block, line).has(event) }
 
   entries = @entries.all().under((block, line)).values()
   prove every entry: Entry {
