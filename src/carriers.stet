@@ -1,6 +1,7 @@
 // The register of carriers, and the keys that their systems submit events with. A carrier is a team
 // of server/api_keys, so its keys outlast the admin who issued them.
 import error
+import format
 import json { Json }
 import system
 import server/account
@@ -63,11 +64,17 @@ fn issue_key(admin: Staff<Text>, request: Request, carrier: Carrier, new: NewKey
   )
 }
 
-data KeyList is Json { items: List<api_keys.Key> }
+data ListedKey { key: format.Flat<api_keys.Key>, void: Bool }
+data KeyList is Json { items: List<ListedKey> }
 
 fn list_keys(_: Staff<Text>, carrier: Carrier) -> KeyList {
-  _ = error.found(database.state().carriers.get(carrier))
-  KeyList { items: api_keys.list(database.members(), :team(carrier)) }
+  // The keys are read last, so that one that's void is always shown as revoked too.
+  state = database.state()
+  _ = error.found(state.carriers.get(carrier))
+  keys = api_keys.list(database.members(), :team(carrier))
+  KeyList {
+    items: keys.map(key => ListedKey { key: format.Flat(key), void: state.ledger.is_void(key.id) }),
+  }
 }
 
 // A revoked key stays listed, so that an admin can tell which system sent its events.

@@ -31,6 +31,7 @@ test "only an admin manages keys, and only a registered carrier's" {
 
     expect admin.delete("/carriers/acme/keys/{id}").status() == 204
     expect admin.get("/carriers/acme/keys").json_at("items.0.revoked") == "true"
+    expect admin.get("/carriers/acme/keys").json_at("items.0.void") == "false"
   })
 }
 
@@ -86,7 +87,8 @@ test "a carrier's list has every key that it was ever issued" (systems: Systems)
       }
     }
 
-    listed = json.decode<KeyList>(admin.get("/carriers/acme/keys").body).items
+    listed =
+      json.decode<KeyList>(admin.get("/carriers/acme/keys").body).items.map(it => it.key.value)
     expect listed.size == known.size
     expect listed.map(key => KnownKey { id: key.id, label: key.label, revoked: key.revoked })
       == known

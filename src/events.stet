@@ -74,6 +74,7 @@ data ListedEvent is Json {
   version: Version,
   key_id: Text,
   received_at: Moment,
+  void: Bool,
 }
 
 fn list(
@@ -83,22 +84,22 @@ fn list(
   wanted: Wanted,
 ) -> paging.Page<ListedEvent> {
   (block, line) = numbering.split(number)
-  page = database.read(request, state => {
+  database.read(request, state => {
     state.check_registered(block)
-    state.ledger.page(block, line, wanted.from, wanted.limit)
-  })
+    page = state.ledger.page(block, line, wanted.from, wanted.limit)
+    items = page.items.map(entry => {
+      Event { effective, carrier, action, version } = entry.event
+      ListedEvent {
+        effective,
+        carrier,
+        action,
+        version,
+        key_id: entry.key_id,
+        received_at: entry.received_at,
+        void: state.ledger.is_void(entry.key_id),
+      }
+    })
 
-  items = page.items.map(entry => {
-    Event { effective, carrier, action, version } = entry.event
-    ListedEvent {
-      effective,
-      carrier,
-      action,
-      version,
-      key_id: entry.key_id,
-      received_at: entry.received_at,
-    }
+    paging.Page { items, next: page.next }
   })
-
-  paging.Page { items, next: page.next }
 }

@@ -317,6 +317,15 @@ test "a void undoes a key's events in every block, and leaves those that another
       expect service_on(exchange.analyst, "2026-02-01", "1212556") == "unassigned null"
       expect submit(spare, [port]).body == `{"stored":0,"duplicates":1,"overridden":[]}`
       expect submit(stolen, [port]).status() == 401
+
+      events = exchange.analyst.get("/numbers/{number}/events")
+      expect events.int_at("items.size") == 3
+      expect [0, 1, 2].map(i => events.json_at("items.{i}.void")) == ["true", "false", "true"]
+      keys = exchange.admin.get("/carriers/acme/keys")
+      for flag in ["revoked", "void"] {
+        expect [0, 1].map(i => keys.json_at("items.{i}.{flag}")) == ["true", "false"]
+      }
+
       kill()
       start([])
     }
