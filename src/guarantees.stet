@@ -85,7 +85,7 @@ pub proof fn same_revision_same_answer(earlier: Ledger, later: Ledger, block: Bl
   require later.follows(earlier), later.revision(block) == earlier.revision(block)
   claim block_on(earlier, block, on) == block_on(later, block, on)
 
-  // The block has gained no event, so rules 2 and 3 apply.
+  // The block has gained no event or void, so rules 2 and 3 apply.
   prove every line in 0..1000 {
     agree_through(earlier.counted(block, line), later.counted(block, line), on)
   } by {
@@ -93,6 +93,32 @@ pub proof fn same_revision_same_answer(earlier: Ledger, later: Ledger, block: Bl
   }
 
   same_events_same_block_answer(earlier, later, block, on)
+}
+
+// Rule 10. Once a key is void, answers and histories are as if it had sent nothing.
+pub proof fn void_is_as_if_unsent(
+  voided: Ledger,
+  unsent: Ledger,
+  key_id: Text,
+  block: Block,
+  line: Line,
+  on: Date,
+) {
+  number = numbering.join(block, line)
+
+  require voided.is_void(key_id), unsent.is_without(key_id, voided)
+
+  claim block_on(voided, block, on) == block_on(unsent, block, on)
+  claim number_history(voided, number) == number_history(unsent, number)
+
+  prove every each_line in 0..1000 {
+    every event: Event {
+      voided.counted(block, each_line).has(event) == unsent.counted(block, each_line).has(event)
+    }
+  }
+
+  same_events_same_block_answer(voided, unsent, block, on)
+  same_events_same_periods(voided, unsent, block, line)
 }
 
 // A number's history and its block's answer never contradict each other.

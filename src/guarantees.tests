@@ -1,9 +1,11 @@
 // Compares all that the server sends with the replay's model. That covers what the proofs leave
 // out: reading requests, writing JSON and CSV, the cache, and saving.
 import csv
-import json
-import server/scenarios { TestClient, kill, start }
-import ./main { add_carrier, event_json, issue_key, set_up_exchange, submit, with_server }
+import json { Json }
+import server/saved_state
+import server/scenarios { Reply, TestClient, as_user, kill, start }
+import ./ledger { Report }
+import ./main { event_json, set_up_exchange, submit, with_server }
 import ./replay { Action, Sample, SampleCarrier, SampleDay, SampleVersion, model }
 
 with scenarios
@@ -35,6 +37,15 @@ data Batch {
 
 type Batches = List<Batch> where it.size <= 6
 
+// After each of these batches, its key is voided and replaced.
+type Position = Int where 0 <= it < 6
+type Voids = List<Position> where it.size <= 2
+
+// The model has no idea of a void event. It just forgets all that the key sent.
+fn forget_key(edit sent: List<Batch>, of: Batch) {
+  sent.retain(batch => (batch.carrier, batch.key) != (of.carrier, of.key))
+}
+
 fn date_text(day: Int) -> Text { "2026-03-0{day}" }
 fn number_text(block: SampleBlock, line: Int) -> Text { "{block.digits}{line.zero_pad(3)}" }
 
@@ -56,19 +67,21 @@ fn model_loses(said: Said, other: Said) -> Bool {
   }
 }
 
+data ModelReceipt is Json { stored: Int, duplicates: Int, overridden: List<Int> }
+
 // This only looks at the carrier's own batches, so the real receipt can't depend on another's.
-fn model_receipt(earlier: [Batch], batch: Batch) -> Text {
+fn model_receipt(earlier: [Batch], batch: Batch) -> ModelReceipt {
   own = earlier.filter(it => it.carrier == batch.carrier and it.block == batch.block)
   by_same_key = own.filter(it => it.key == batch.key).flat_map(it => copy it.said)
   stored = Set.of(batch.said).count(said => not by_same_key.has(said))
 
   rivals = own.flat_map(it => copy it.said) + batch.said
-  var overridden = List<Text>()
+  var overridden = List<Int>()
   for position, said in batch.said {
-    if rivals.any(other => model_loses(said, other)) { overridden.push("{position}") }
+    if rivals.any(other => model_loses(said, other)) { overridden.push(position) }
   }
 
-  "\{\"stored\":{stored},\"duplicates\":{batch.said.size - stored},\"overridden\":[{overridden.join(",")}]}"
+  ModelReceipt { stored, duplicates: batch.said.size - stored, overridden }
 }
 
 // A status and a carrier, as they're written.
@@ -128,18 +141,15 @@ fn check_sheet(analyst: TestClient, sent: [Batch], block: SampleBlock) {
 
 test "each receipt, answer, history and sheet agrees with the model" (
   batches: Batches,
+  voids: Voids,
   watched: SampleDay,
 ) {
   set_time_limit(120s)
   with_server(() => {
     exchange = set_up_exchange()
     expect exchange.admin.post("/blocks", `{"block":"12125550"}`).status() == 201
-    usual_keys: List<TestClient> = [
-      exchange.acme,
-      exchange.bell,
-      add_carrier(exchange.admin, "cora"),
-    ]
-    keys = [usual_keys, SampleCarrier.all.map(carrier => issue_key(exchange.admin, carrier.name))]
+    expect exchange.admin.post("/carriers", `{"carrier":"cora"}`).status() == 201
+    var sent = List<Batch>(), keys = Map<(SampleCarrier, SampleKey), Reply>()
     for at, batch in batches {
       events = batch.said.map(said => {
         event_json(
@@ -150,22 +160,63 @@ test "each receipt, answer, history and sheet agrees with the model" (
         )
       })
 
-      receipt = submit(keys[Int(batch.key)][Int(batch.carrier)], events, batch.block.digits)
+      keys_path = "/carriers/{batch.carrier.name}/keys"
+      issued = keys.get_or_insert_by(
+        (batch.carrier, batch.key),
+        () => exchange.admin.post(keys_path, `{"label":"porting system"}`),
+      )
+      sender = as_user(batch.carrier.name).with_login(issued, token_at: "key")
+      receipt = submit(sender, events, batch.block.digits)
       expect receipt.status() == 200
-      expect receipt.body == model_receipt(batches[..at], batch)
+      expect receipt.body == json.encode(model_receipt(sent, batch))
+      sent.push(batch)
+      if voids.any(position => position == at) {
+        check_answer(exchange.analyst, sent, batch.block, watched)
+        expect exchange.admin.post("{keys_path}/{issued.text_at("id")}/void", "").status() == 204
+        forget_key(edit sent, batch)
+        _ = keys.swap_remove((batch.carrier, batch.key))
+      }
+
       if batch.is_followed_by_crash {
         kill()
         start([])
       }
 
       // The same date is asked for each time, so there's usually an older answer in the cache.
-      check_answer(exchange.analyst, batches[..at + 1], batch.block, watched)
+      check_answer(exchange.analyst, sent, batch.block, watched)
     }
 
     for block in SampleBlock.all {
-      check_answer(exchange.analyst, batches, block, watched)
-      check_sheet(exchange.analyst, batches, block)
-      for it in SampleLine.all { check_history(exchange.analyst, batches, block, it.line) }
+      check_answer(exchange.analyst, sent, block, watched)
+      check_sheet(exchange.analyst, sent, block)
+      for it in SampleLine.all { check_history(exchange.analyst, sent, block, it.line) }
     }
   })
+}
+
+// With no server, this has time for many more batches, so more of their events collide.
+test "the ledger's receipts agree with the model" (batches: List<Batch>, voids: Voids) {
+  var stored = ledger.Ledger.empty(), tx = saved_state.fake_tx("key:k", Moment.epoch())
+  var sent = List<Batch>(), key_ids = Map<(SampleCarrier, SampleKey), Text>()
+  for at, batch in batches {
+    (carrier, block) = (batch.carrier.name, batch.block.digits)
+    key_id = key_ids.get_or_insert((batch.carrier, batch.key), "key {at}")
+    reports = batch.said.map(said => Report {
+      line: said.line.line,
+      effective: replay.march(said.day),
+      version: said.version,
+      action: said.action,
+    })
+
+    expected = model_receipt(sent, batch)
+    expect stored.record(edit tx, ledger.fake_submitter(carrier, key_id), block, reports)
+      == expected.stored
+    expect stored.overridden(carrier, block, reports) == expected.overridden
+    sent.push(batch)
+    if voids.any(position => position == at) {
+      stored.void(carrier, key_id, Moment.epoch())
+      forget_key(edit sent, batch)
+      _ = key_ids.swap_remove((batch.carrier, batch.key))
+    }
+  }
 }

@@ -321,6 +321,17 @@ pub proof fn same_revision_same_events(earlier: Ledger, later: Ledger, block: Bl
   }
 }
 
+// True if this is what the other ledger would be if the key had sent nothing.
+pub spec fn Ledger.is_without(self, key_id: Text, other: Ledger) -> Bool {
+  (every id: Text { id == key_id or @is_void(id) == other.is_void(id) }) and every key: Key {
+    if other.entries.row(key) is some(entry) and entry.key_id == key_id {
+      @entries.row(key) is none
+    } else {
+      @entries.row(key) == other.entries.row(key)
+    }
+  }
+}
+
 pub fn Ledger.events_of(self, block: Block, line: Line) -> List<Event> {
   claim every event: Event { result.has(event) == @counted(block, line).has(event) }
 

@@ -331,3 +331,25 @@ test "a void undoes a key's events in every block, and leaves those that another
     }
   })
 }
+
+test "whatever fails or overlaps it, a void is whole, and nothing from its key outlasts it" {
+  with_server(() => {
+    exchange = set_up_exchange()
+    send(exchange.acme, "port_in", "2026-01-01")
+    send(exchange.bell, "port_in", "2026-02-01")
+    path = "{main.key_path(exchange.admin, "bell")}/void"
+    (reply, _, _) = simulate(
+      () => tasks.all(
+        () => exchange.admin.post(path, ""),
+        () => submit(exchange.bell, [event_json(number, "port_in", "2026-02-02")]),
+        () => block_on(exchange.analyst, "2026-03-05"),
+      )
+    )
+
+    keys = exchange.admin.get("/carriers/bell/keys")
+    is_void = keys.json_at("items.0.void") == "true"
+    if reply.end is :status(204) { expect is_void }
+    expect keys.json_at("items.0.revoked") == "{is_void}"
+    expect carrier_on(exchange.analyst, "2026-03-05") == if is_void { "acme" } else { "bell" }
+  })
+}
