@@ -41,7 +41,8 @@ None.
 - A carrier may have any number of keys. A revoked one stays listed for good, so that an event can
   always be traced to the system that sent it.
 - An admin can remove only a member of lower rank, and an analyst's is 0. The carriers' keys that a
-  removed admin issued keep working.
+  removed admin issued keep working. Removing a member who doesn't exist gets 404.
+- An empty `ADMIN_RANK` counts as unset.
 - An admin who logged in over ten minutes ago has to send their `password` to issue a key.
 - The sheet is for spreadsheets: it begins with a byte-order mark, and puts a ' before a number or a
   code that a spreadsheet would change or run. An empty date in it, like a null one, means no limit.

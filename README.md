@@ -9,7 +9,7 @@ An HTTP service that stores carriers' porting events, and answers who served eac
 
 It listens on `HOST` (127.0.0.1) and `PORT` (8080), and saves its data in the folder `DATA` (data). Set `HOSTS` to its names if it's called by one. It also keeps every event in memory, at about 350 bytes each. Reading a block needs more memory in proportion to its events, and `STET_MEMORY` is the only limit on that. With 1,200,000 events for one number, 2G was enough and 1G wasn't.
 
-The admin is added the first time that its name is given. A later `ADMIN_PASSWORD` is ignored, so change the password with `POST /password`.
+The admin is added the first time that its name is given, with `ADMIN_RANK` as its `role`. That's a whole number from 1, and is 1 if it's unset. Anything else stops the start. A later `ADMIN_PASSWORD` or `ADMIN_RANK` is ignored for that name, so change the password with `POST /password`.
 
 In another shell, register a block and a carrier, submit an event with the carrier's key, and ask:
 
@@ -39,7 +39,7 @@ A member is an analyst or an admin. A list takes `?limit=` and `?from=`, which i
 | `POST /blocks`, `POST /carriers` | admin | Registers a `block` or a `carrier` |
 | `POST`, `GET /carriers/:carrier/keys`, `DELETE /carriers/:carrier/keys/:id` | admin | Issues a key with a `label`, shows them all, or revokes one |
 | `POST /carriers/:carrier/keys/:id/void` | admin | Revokes a key, and voids its events in every block |
-| `POST`, `GET /members`, `DELETE /members/:id` | admin | Adds an analyst with a `name` and `password`, lists members, or removes one |
+| `POST`, `GET /members`, `DELETE /members/:id` | admin | Adds an analyst with a `name` and `password`, lists members, or removes one of lower rank |
 | `POST /login`, `GET /healthz` | anyone | Gives a `token` for a `name` and `password`, or says that the server is up |
 | `POST /logout`, `POST /password` | member | Ends the session, or changes `password` to `new_password` |
 
@@ -56,6 +56,13 @@ Of one carrier's events for a number and a date, only the highest version counts
 The receipt shows that. Its `overridden` has the positions in the batch, from 0, of the events that lose to the carrier's own others for that number and date, once the batch is stored. Duplicates are included, and an event is a duplicate only if the same key sent it before. Any event loses to a higher version. At the same version, a `port_in` loses to a `release` or a `withdraw`, and a `release` loses to a `withdraw`.
 
 A number's claimants on a date are the carriers that ported it in on its latest port-in date so far, and haven't released it on that date or since. Replaced and withdrawn events don't count. With no claimant it's `unassigned`, with one it's `served`, and with more it's `disputed`, under the code that sorts first.
+
+## Removing an admin
+
+1. Find their `id` and `role` in `GET /members`. If your own `role` is higher, skip to step 3.
+2. Restart the server with an `ADMIN_NAME` that no member has and no admin ever had, an `ADMIN_PASSWORD`, and an `ADMIN_RANK` above their `role`. Log in as that new admin.
+3. Call `DELETE /members/:id`. That ends their sessions, and a restart with their name doesn't bring them back. An admin of the same rank or a lower one gets 403.
+4. The analysts that they added and the keys that they issued keep working. If you don't trust them, go through `GET /members` and each carrier's keys, whose `creator` is the admin's `id`.
 
 ## What's proved, and what's tested
 

@@ -1,4 +1,4 @@
-// People's accounts. Nobody joins by themselves: an admin adds and removes the analysts.
+// People's accounts. Nobody joins by themselves: an admin adds the analysts, and removes members.
 import json { Json }
 import server/account
 import server/http { Anyone, NoLimit, Request, Response, SignedIn, Staff }
@@ -10,7 +10,7 @@ import ./state { database }
 pub fn add_routes(edit router: http.Router<Text>) {
   router.write("POST /logout", log_out)
   router.read("GET /members", list)
-  router.write("DELETE /members/:id", remove_analyst)
+  router.write("DELETE /members/:id", remove)
 
   // These hash a password, so they get a longer time limit.
   router.with(members.slow, group => {
@@ -55,8 +55,8 @@ fn list(_: Staff<Text>, wanted: Wanted) -> paging.Page<members.Member> {
   paging.reply(database.members().list(wanted.from, wanted.limit))
 }
 
-// The library refuses to remove an admin, so there's always one left.
-fn remove_analyst(admin: Staff<Text>, request: Request, id: Str) -> Response {
+// The library only removes a member of lower rank than the caller, so there's always an admin left.
+fn remove(admin: Staff<Text>, request: Request, id: Str) -> Response {
   database.write(request, admin, (_, tx) => {
     members.remove_account(edit tx, id, members.as_staff(admin), database)
     http.empty(204)

@@ -1,4 +1,4 @@
-import server/scenarios { anonymous }
+import server/scenarios { TestClient, anonymous, start }
 import ./main { with_server }
 
 with scenarios
@@ -42,5 +42,55 @@ test "an analyst can replace the password that the admin chose" {
       == 200
     expect anonymous().post("/login", `{"name":"ann","password":"ann password"}`).status() == 401
     expect anonymous().post("/login", `{"name":"ann","password":"only ann knows"}`).status() == 200
+  })
+}
+
+fn member_path(admin: TestClient, nth: Int) -> Text {
+  "/members/{admin.get("/members").text_at("items.{nth}.id")}"
+}
+
+fn restart_with_admin(name: Str, rank: Int) {
+  start(["ADMIN_NAME={name}", "ADMIN_PASSWORD={name} password", "ADMIN_RANK={rank}"])
+}
+
+test "an admin of higher rank removes another for good, and the keys that they issued still work" {
+  with_server(() => {
+    exchange = main.set_up_exchange()
+    restart_with_admin("chief", rank: each(2, Int.max_value()))
+    (root, chief) = (exchange.admin, main.log_in("chief"))
+    (root_path, chief_path) = (member_path(chief, 0), member_path(chief, 2))
+    for admin in [root, chief] { expect admin.delete(chief_path).status() == 403 }
+    expect chief.delete(root_path).status() == 204
+
+    for _ in 0..2 {
+      expect root.get("/blocks").status() == 401
+      expect anonymous().post("/login", `{"name":"root","password":"root password"}`).status()
+        == 401
+      port = main.event_json("1212555007", "port_in", "2026-03-05")
+      expect main.submit(exchange.acme, [port]).status() == 200
+      restart_with_admin("root", rank: 3)
+    }
+
+    expect chief.post("/blocks", `{"block":"1212556"}`).status() == 201
+    expect chief.post("{main.key_path(chief, "acme")}/void", "").status() == 204
+  })
+}
+
+test "an admin can't remove a peer, and a restart doesn't raise their rank" {
+  with_server(() => {
+    restart_with_admin("peer", rank: 1)
+    restart_with_admin("root", rank: 2)
+    root = main.log_in("root")
+    expect root.get("/members").int_at("items.0.role") == 1
+    expect root.delete(member_path(root, 1)).status() == 403
+  })
+}
+
+test "the server doesn't start with a rank that isn't a whole number from 1" {
+  rank = each("0", "two", "-1", "1.5")
+  scenarios.run(main.main, autostart: false, settings: ["ADMIN_RANK={rank}"], () => {
+    outcome = scenarios.run_command("")
+    expect outcome.exit_code == 2
+    expect outcome.stderr.contains("ADMIN_RANK")
   })
 }

@@ -5,7 +5,8 @@ import server/store
 import ./ledger { Ledger }
 import ./numbering { Block }
 
-// Every other member is an analyst, with role 0.
+// An admin's role is their rank, and this is the lowest. Every other member is an analyst, with
+// role 0.
 pub const admin_role = 1
 
 pub data Registration { registered_at: Moment }
