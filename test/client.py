@@ -21,14 +21,16 @@ def start():
     return server
 
 
-def call(token, path, body=None):
+def call(token, path, body=None, method=None):
     headers = {"content-type": "application/json"}
     if token:
         headers["authorization"] = f"Bearer {token}"
     data = None if body is None else json.dumps(body, indent=4).encode()
-    request = urllib.request.Request(os.environ["URL"] + path, data, headers)
+    request = urllib.request.Request(os.environ["URL"] + path, data, headers, method=method)
     with urllib.request.urlopen(request, timeout=60) as reply:
         text = reply.read().decode("utf-8-sig")
+    if reply.status == 204:
+        return None
     return list(csv.reader(io.StringIO(text))) if path.endswith(".csv") else json.loads(text)
 
 
@@ -39,9 +41,13 @@ def timed_get(token, path):
     return reply
 
 
+def issue_key(admin, carrier):
+    return call(admin, f"/carriers/{carrier}/keys", {"label": "porting system"})
+
+
 def add_carrier(admin, carrier):
     call(admin, "/carriers", {"carrier": carrier})
-    return call(admin, f"/carriers/{carrier}/keys", {"label": "porting system"})["key"]
+    return issue_key(admin, carrier)["key"]
 
 
 def day(offset):
