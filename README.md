@@ -1,13 +1,15 @@
 # Block Ownership History
 
-An HTTP service that stores carriers' porting events, and answers who served each number in a block on a date. It works an answer out by replaying events in effective-date order, and remembers it until that block gets another event.
+An HTTP service that stores carriers' porting events, and answers who served each number in a block on a date. It works an answer out by replaying events in effective-date order, and remembers it until that block gets another event, or any key is voided.
 
 ## Running it
 
     stet build
     ADMIN_NAME=root ADMIN_PASSWORD='a long password' tmp/main
 
-It listens on `HOST` (127.0.0.1) and `PORT` (8080), and saves its data in the folder `DATA` (data). Set `HOSTS` to its names if it's called by one. It also keeps every event in memory, at about 350 bytes each. Reading a block needs more memory in proportion to its events, and `STET_MEMORY` is the only limit on that. With 1,200,000 events for one number, 2G was enough and 1G wasn't.
+It listens on `HOST` (127.0.0.1) and `PORT` (8080), and saves its data in the folder `DATA` (data). Set `HOSTS` to its names if it's called by one. It also keeps every event in memory, at about 380 bytes each. Reading a block needs more memory in proportion to its events, and `STET_MEMORY` is the only limit on that. With 1,200,000 events for one number, 2G was enough and 1G wasn't.
+
+A carrier may store 100,000 events in each block, and nothing limits its total. So one key can take about 38 MB for every registered block, or 38 GB over 1,000 blocks. Once three quarters of `STET_MEMORY` is in use, every carrier's new events get 507. A void frees none of that memory, since the events stay listed, and it gives the carrier its room again.
 
 The admin is added the first time that its name is given, with `ADMIN_RANK` as its `role`. That's a whole number from 1, and is 1 if it's unset. Anything else stops the start. A later `ADMIN_PASSWORD` or `ADMIN_RANK` is ignored for that name, so change the password with `POST /password`.
 
@@ -34,7 +36,7 @@ A member is an analyst or an admin. A list takes `?limit=` and `?from=`, which i
 | `GET /blocks/:block/serving?on=DATE` | member | Gives the `status` and `carrier` of each of the block's 1,000 numbers |
 | `GET /numbers/:number/history` | member | Gives the number's `periods`, each `from` a date and `until` the next one begins |
 | `GET /blocks/:block/history.csv` | member | Exports those periods for every number in the block |
-| `GET /numbers/:number/events` | member | Lists what was submitted, with which key and when |
+| `GET /numbers/:number/events` | member | Lists what was submitted, with which key and when, and whether it's `void` |
 | `GET /blocks`, `GET /carriers` | member | Lists what's registered |
 | `POST /blocks`, `POST /carriers` | admin | Registers a `block` or a `carrier` |
 | `POST`, `GET /carriers/:carrier/keys`, `DELETE /carriers/:carrier/keys/:id` | admin | Issues a key with a `label`, shows them all, or revokes one |
@@ -57,6 +59,14 @@ The receipt shows that. Its `overridden` has the positions in the batch, from 0,
 
 A number's claimants on a date are the carriers that ported it in on its latest port-in date so far, and haven't released it on that date or since. Replaced and withdrawn events don't count. With no claimant it's `unassigned`, with one it's `served`, and with more it's `disputed`, under the code that sorts first.
 
+## Undoing a stolen or faulty key
+
+1. Find the key's id, which is the `key_id` of its events. Revoke it to stop it at once. That alone voids nothing.
+2. Issue the carrier another key, with which it resends its good events. It can do that before the void if it has room for them, or else after.
+3. Call `POST /carriers/:carrier/keys/:id/void`, which also revokes the key. This can't be undone.
+
+The key's events then count for nothing in answers, histories, sheets, `overridden` or the carrier's limit, in any block. They stay listed, and they and the key have `void` true.
+
 ## Removing an admin
 
 1. Find their `id` and `role` in `GET /members`. If your own `role` is higher, skip to step 3.
@@ -70,19 +80,21 @@ src/porting_rules.stet defines who serves a number, apart from the code that wor
 
 Proved, of a block's answer and a number's history, up to where they're written as JSON:
 - A block's answer has each of its 1,000 numbers, with one carrier or marked unassigned. A history's periods cover every date exactly once.
-- Each row, and each period on all of its dates, is the one answer that the rules give for that number's stored events. That includes releases, withdrawals, versions and disputes. So a history never contradicts a block's answer.
+- Each row, and each period on all of its dates, is the one answer that the rules give for that number's stored events, leaving out the void ones. That includes releases, withdrawals, versions and disputes. So a history never contradicts a block's answer.
 - No carrier is named for a port-in that it didn't make, or that it withdrew or replaced, or once its release or a later port-in has taken effect. A carrier that has said nothing more keeps the number until another ports it in, whatever others release or withdraw.
 - A number is never unassigned while it has a claimant.
 - The same events give the same answers and histories, in whatever order they were stored.
 - A correction changes no answer for an earlier date. In a history, the period that covers the day before it may get another end, and earlier periods stay as they were.
+- Once a key is void, they're the same as if it had sent nothing.
 
 Proved, of remembered answers:
-- Any change that adds an event to a block raises its revision, and a block whose revision is unchanged has unchanged answers.
+- Any change that adds an event to a block, or voids a key, raises the block's revision, and a block whose revision is unchanged has unchanged answers.
 - The route asks the cache under the block's current revision, and fills it from the same state that it read the revision from. No other code puts an answer there.
 
 Proved, of what's stored:
-- A batch that's accepted adds just the events that were sent, under their own numbers and the carrier whose key sent them. The ledger takes any batch that the carrier has room for, whatever it contradicts.
-- No route edits or removes an event, and only an admin registers a block or a carrier. These are also checked on every write.
+- A batch that's accepted adds just the events that were sent, under their own numbers and the carrier whose key sent them. The ledger takes any batch that the carrier has room for, whatever it contradicts. Counting the room that a void gives back is only tested.
+- No route edits or removes an event or undoes a void, and only an admin registers a block or a carrier, or voids a key. These are also checked on every write.
+- A void that succeeds has voided the key that was named, and it changes no event.
 - No code adds an event unless it's called with the key that the event names, so no member can, even an admin. That this key is one of the carrier's own, and isn't revoked, is checked on every write.
 
 Also proved:
@@ -91,12 +103,13 @@ Also proved:
 - Every route but `POST /login` and `GET /healthz` needs a session or a key.
 
 Only tested:
-- Reading requests, writing JSON, and the sheet's cells and download. Whole replies are compared with a separate model, on generated batches with crashes between them.
+- Reading requests, writing JSON, and the sheet's cells and download. Whole replies are compared with a separate model, on generated batches with crashes and voids between them.
 - That a valid request is accepted, all of its receipt, and the limit on a carrier's events.
-- That the cache keeps different questions apart, and that a read sees every acknowledged event. Corrections are raced against readers, in simulation and on real cores.
+- That the cache keeps different questions apart, and that a read sees every acknowledged event. Corrections are raced against readers, in simulation and on real cores, and voids in simulation.
 - Which members and keys may call each route, and that nothing a carrier or a stranger is sent depends on another carrier's events. How long a reply takes isn't compared.
 - That acknowledged events survive crashes and disk faults, and the list of a number's events.
-- That every key that was issued stays listed.
+- That every key that was issued stays listed, that a void revokes its key, and that the lists show what's void.
+- Removing an admin, and `ADMIN_RANK`.
 - That a very large block can still be read, with 1,200,000 events for one number (test/crowded.py).
 
 With 300,000 events in one block, a replay took about 0.13 s, a remembered answer 2 ms and the sheet 1 s (test/run.py).
