@@ -89,6 +89,7 @@ pub proof fn same_revision_same_answer(earlier: Ledger, later: Ledger, block: Bl
   prove every line in 0..1000 {
     agree_through(earlier.counted(block, line), later.counted(block, line), on)
   } by {
+    // Either would have raised its revision.
     ledger.same_revision_same_events(earlier, later, block, line)
   }
 
@@ -110,12 +111,6 @@ pub proof fn void_is_as_if_unsent(
 
   claim block_on(voided, block, on) == block_on(unsent, block, on)
   claim number_history(voided, number) == number_history(unsent, number)
-
-  prove every each_line in 0..1000 {
-    every event: Event {
-      voided.counted(block, each_line).has(event) == unsent.counted(block, each_line).has(event)
-    }
-  }
 
   same_events_same_block_answer(voided, unsent, block, on)
   same_events_same_periods(voided, unsent, block, line)
@@ -157,8 +152,10 @@ proof fn rows_agree(
 
   if answers.service_in(status, carrier) is some(one)
       and answers.service_in(other_status, other_carrier) is some(other) {
-    // Both are right for `b`, and only one answer can be.
+    // Both are right for `b`.
     porting_rules.stays_right(one, a, b, on)
+
+    // Only one answer can be.
     porting_rules.only_one_is_right(one, other, b, on)
   }
 }

@@ -60,8 +60,6 @@ pub proof fn unbeaten_port_in_takes_effect(port: Event, events: [Event]) {
   }
 
   claim is_claimant(port.carrier, in_force(events, port.effective))
-
-  prove in_force(events, port.effective).has(port)
 }
 
 // An event that the same key sends again has the same content, and isn't stored twice. Content ends

@@ -147,9 +147,6 @@ pub proof fn only_a_port_in_takes_a_number(
 
   live = in_force(events, date)
   prove live.has(port) and is_claimant(port.carrier, live)
-  prove every other: Carrier {
-    if is_claimant(other, live) { other == port.carrier }
-  }
 }
 
 // A number is never unassigned while a carrier claims it, whatever its rivals have done.
@@ -170,6 +167,4 @@ pub proof fn claimed_number_is_assigned(
   }
 
   claim service is not :unassigned
-
-  prove is_claimant(port.carrier, in_force(events, date))
 }

@@ -151,6 +151,8 @@ fn replay(in_order: [Event]) -> List<Change> {
   for at, day in days {
     // The changes so far are right for the events so far.
     invariant every date: Date { is_right(service_at(changes, date), done, date) }
+
+    // So are the claimants, from the last of those events on.
     invariant every date: Date {
       if every event in done { event.effective <= date } { are_claimants(claimants, done, date) }
     }

@@ -149,6 +149,8 @@ proof fn histories_agree(
     if date <= through { service_at(was, date) == service_at(now, date) }
   } by {
     porting_rules.stays_right(service_at(was, date), stored, corrected, date)
+
+    // Both are now right for the corrected events, so they're the same.
     porting_rules.only_one_is_right(service_at(was, date), service_at(now, date), corrected, date)
   }
 
