@@ -23,8 +23,8 @@ None.
 - A block that isn't registered gets 404. A registered block or carrier can't be removed.
 - Any date from 0000-01-01 to 9999-12-31 is accepted, so a port can be submitted ahead of its date.
   Dates have no time or zone, and an answer describes the end of its date.
-- Of the carriers that claim a disputed number, the one named is the one whose code sorts first, and
-  never the first or last to report.
+- Of the carriers that claim a disputed number, the one named is the one whose code sorts first,
+  whichever of them reported first.
 - A carrier speaks only for itself. Its port-in is believed without the losing carrier's consent.
 - A carrier corrects its own events for a number and a date by a higher `version`, or a `withdraw`.
 - An event is never refused for contradicting another, since that would depend on which came first.
@@ -37,7 +37,9 @@ None.
 - Every member can read every block. A carrier's key can submit for any registered block, and can't
   read anything. Its events still count after it's revoked.
 - An admin can void a key, which revokes it and voids its events in every block, for good. They then
-  count for nothing in answers, histories, sheets or receipts.
+  count for nothing in answers, histories, sheets or receipts. Only a listed key can be voided.
+- If some 400 of a carrier's void keys each sent the same 1,000 numbers and dates, a batch of all of
+  those takes too long and gets 422. It has to be sent in smaller batches.
 - A carrier may have any number of keys. A revoked one stays listed for good, so that an event can
   always be traced to the system that sent it.
 - An admin can remove only a member of lower rank, and an analyst's is 0. The carriers' keys that a
