@@ -13,8 +13,14 @@ None.
 7. Only analysts and admins can read who served a number.
 8. A number is never unassigned while it has a claimant.
 9. A receipt never depends on another carrier's events.
-10. Once a void is acknowledged, every answer is as if that key had sent nothing, and its events are
-    still listed.
+10. Once a void is acknowledged, every answer is as if that key had sent nothing, unless it's asked
+    for as of an earlier moment. The key's events are still listed.
+11. An answer that was given as of a moment never changes, whatever is submitted or voided, during
+    the request or later, and across restarts.
+12. The days served add up to 1,000 for each date, and agree with the block's answers on those dates,
+    as of the same moment.
+13. A number's date is in a row of changes exactly when its answer differs between the two moments,
+    and then in just one row, which has both answers.
 
 ## Other rules
 - A number is 7 to 15 digits, with no plus sign or leading 0. Its block is all but the last three,
@@ -37,7 +43,8 @@ None.
 - Every member can read every block. A carrier's key can submit for any registered block, and can't
   read anything. Its events still count after it's revoked.
 - An admin can void a key, which revokes it and voids its events in every block, for good. They then
-  count for nothing in answers, histories, sheets or receipts. Only a listed key can be voided.
+  count for nothing in answers, histories, sheets or receipts, except as of a moment before the key
+  was first voided. Only a listed key can be voided.
 - If some 400 of a carrier's void keys each sent the same 1,000 numbers and dates, a batch of all of
   those takes too long and gets 422. It has to be sent in smaller batches.
 - A carrier may have any number of keys. A revoked one stays listed for good, so that an event can
@@ -48,3 +55,10 @@ None.
 - An admin who logged in over ten minutes ago has to send their `password` to issue a key.
 - The sheet is for spreadsheets: it begins with a byte-order mark, and puts a ' before a number or a
   code that a spreadsheet would change or run. An empty date in it, like a null one, means no limit.
+- A moment may be in any RFC 3339 form, and a reply gives it back in UTC. An empty `as_of`, `since`,
+  `from` or `until` is malformed, and doesn't count as left out.
+- A moment is in the future if it's after the server's clock, and after every moment that the service
+  has listed or answered for.
+- The moment that the service picks is the latest that it has listed or answered for, or `since` if
+  that's later. So it may be long before the request, and on a new server it's the start of 1970.
+- A request that's wrong, and also names a block that isn't registered, gets 400.
