@@ -64,7 +64,9 @@ fn issue_key(admin: Staff<Text>, request: Request, carrier: Carrier, new: NewKey
   )
 }
 
-data ListedKey { key: format.Flat<api_keys.Key>, void: Bool }
+data ListedKey { key: format.Flat<api_keys.Key>, void: Bool, voided_at: Moment? }
+ListedKey is Json { writes_null = true }
+
 data KeyList is Json { items: List<ListedKey> }
 
 fn list_keys(_: Staff<Text>, carrier: Carrier) -> KeyList {
@@ -73,7 +75,10 @@ fn list_keys(_: Staff<Text>, carrier: Carrier) -> KeyList {
   _ = error.found(state.carriers.get(carrier))
   keys = api_keys.list(database.members(), :team(carrier))
   KeyList {
-    items: keys.map(key => ListedKey { key: format.Flat(key), void: state.ledger.is_void(key.id) }),
+    items: keys.map(key => {
+      voided_at = state.ledger.voided_at(key.id)
+      ListedKey { key: format.Flat(key), void: voided_at is not none, voided_at }
+    }),
   }
 }
 

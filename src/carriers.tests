@@ -1,4 +1,5 @@
 import json
+import time
 import server/scenarios { day, wait }
 import ./main { add_analyst, add_carrier, log_in, with_server }
 
@@ -112,5 +113,21 @@ test "only an admin voids a key, under its own carrier, and may do so again" {
     for _ in 0..2 { expect admin.post("{path}/void", "").status() == 204 }
     expect main.submit(exchange.bell, [port]).status() == 401
     expect main.submit(exchange.acme, [port]).status() == 200
+  })
+}
+
+test "a key is listed with the moment that it was first voided" {
+  with_server(() => {
+    admin = main.set_up_exchange().admin
+    path = "{main.key_path(admin, "bell")}/void"
+    began = Clock.now().round_down(1ms)
+    expect admin.post(path, "").status() == 204
+    voided_at = admin.get("/carriers/bell/keys").text_at("items.0.voided_at")
+    expect time.parse(voided_at) is some(moment) and began <= moment <= Clock.now()
+
+    wait(1s)
+    expect admin.post(path, "").status() == 204
+    expect admin.get("/carriers/bell/keys").text_at("items.0.voided_at") == voided_at
+    expect admin.get("/carriers/acme/keys").json_at("items.0.voided_at") == "null"
   })
 }

@@ -99,6 +99,8 @@ pub fn Ledger.empty() -> Ledger { Ledger {} }
 
 pub fn Ledger.is_void(self, key_id: Text) -> Bool { @void_keys.has(key_id) }
 
+pub fn Ledger.voided_at(self, key_id: Text) -> Moment? { @void_keys.get(key_id)?.voided_at }
+
 // A number's events that count, which are those that aren't void.
 pub spec fn Ledger.counted(self, block: Block, line: Line) -> [Event] {
   opaque
