@@ -91,6 +91,10 @@ pub type Ledger {
   entries: store.Table<Key, Entry, store.InMemory, EntryIndexes> = store.Table(),
   // These are by key id. A void is one small change, however many events the key sent.
   void_keys: store.Table<Text, VoidKey> = store.Table(),
+  // The latest moment that's been settled, or that an event or a void is stamped with.
+  pub readonly latest: Moment = Moment.epoch(),
+  // No event or void is ever again stamped with this moment or an earlier one.
+  settled_through: Moment = Moment.epoch(),
 }
 
 pub Ledger is store.Tables
@@ -100,6 +104,30 @@ pub fn Ledger.empty() -> Ledger { Ledger {} }
 pub fn Ledger.is_void(self, key_id: Text) -> Bool { @void_keys.has(key_id) }
 
 pub fn Ledger.voided_at(self, key_id: Text) -> Moment? { @void_keys.get(key_id)?.voided_at }
+
+pub fn Ledger.is_settled(self, moment: Moment) -> Bool { moment <= @settled_through }
+
+// Makes what was known at this moment final.
+pub fn Ledger.settle(edit self, moment: Moment) {
+  claim @is_settled(moment)
+
+  @settled_through = max(@settled_through, moment)
+  @latest = max(@latest, moment)
+}
+
+// Returns the moment to stamp an event or a void with. It's `now`, unless the clock was set back.
+fn Ledger.next_stamp(self, now: Moment) -> Moment {
+  claim result >= @latest and not @is_settled(result)
+
+  max(max(now, @latest), Moment.from_ms(@settled_through.ms() + 1))
+}
+
+// Reads every row, so it's only for data that was saved before the ledger kept `latest`.
+pub fn Ledger.find_latest_stamp(self) -> Moment? {
+  stamps = @entries.all().map(row => row.value().received_at)
+    + @void_keys.all().map(row => row.value().voided_at)
+  stamps.max()
+}
 
 // A number's events that count, which are those that aren't void.
 pub spec fn Ledger.counted(self, block: Block, line: Line) -> [Event] {
@@ -211,6 +239,7 @@ pub fn Ledger.record(
   }
 
   void_count = @void_count_from(by.carrier, block)
+  received_at = @next_stamp(tx.now)
   var stored = 0
   for at, report in reports {
     invariant @follows(old self)
@@ -221,12 +250,8 @@ pub fn Ledger.record(
     (line, event) = (report.line, report.by(by.carrier))
     content = content_of(block, line, event, by.key_id)
     if @entries.find(it => it.content, content) is not none { continue }
-    @entries.insert((block, line, tx.new_id()), Entry {
-      event,
-      key_id: by.key_id,
-      received_at: tx.now,
-    })
-
+    @entries.insert((block, line, tx.new_id()), Entry { event, key_id: by.key_id, received_at })
+    @latest = received_at
     stored += 1
   }
 
@@ -246,7 +271,8 @@ pub fn Ledger.void(edit self, carrier: Carrier, key_id: Text, now: Moment) {
   claim identical(@entries, old @entries)
 
   if not @is_void(key_id) {
-    @void_keys.insert(key_id, VoidKey { carrier, voided_at: now })
+    @latest = @next_stamp(now)
+    @void_keys.insert(key_id, VoidKey { carrier, voided_at: @latest })
   }
 }
 
@@ -356,6 +382,21 @@ pub fn Ledger.keeps_entries_of(self, before: Ledger) -> Bool {
 
 pub fn Ledger.only_adds_voids(self, before: Ledger, may_void: Bool) -> Bool {
   @void_keys.all_changes(before.void_keys, (_, was, _) => may_void and was is none)
+}
+
+// True if what was settled stays so, and each new entry and void is stamped after it.
+pub fn Ledger.keeps_settled_moments_of(self, before: Ledger) -> Bool {
+  @is_settled(before.settled_through)
+    and @entries.all_new_values(
+      before.entries,
+      it => it.received_at,
+      at => not before.is_settled(at),
+    )
+    and @void_keys.all_new_values(
+      before.void_keys,
+      it => it.voided_at,
+      at => not before.is_settled(at),
+    )
 }
 
 // True if each new entry names the key that the change is being made with.

@@ -2,6 +2,8 @@ pub fn fake_submitter(carrier: Carrier, key_id: Str = "k") -> Submitter {
   Submitter { carrier, key_id }
 }
 
+pub fn forget_latest(edit ledger: Ledger) { ledger.latest = Moment.epoch() }
+
 fn port_in(line: Line) -> Report {
   Report { line, effective: time.date(Moment.epoch()), version: 1, action: :port_in }
 }
@@ -74,4 +76,57 @@ test "a void gives back the room that its key used, in that block and for that c
     status: 409,
     ..,
   }
+}
+
+fn at_ms(ms: Int) -> Moment { Moment.from_ms(ms) }
+
+// Returns the stamp that a port-in gets, when the clock says this.
+fn stamp_at(edit ledger: Ledger, line: Line, now: Moment) -> Moment {
+  var tx = saved_state.fake_tx("key:k", now)
+  _ = ledger.record(edit tx, fake_submitter("acme"), "1212555", [port_in(line)])
+  ledger.page("1212555", line, "", 1).items[0].received_at
+}
+
+test "a stamp follows the clock, but never goes back or lands on a settled moment" {
+  var ledger = Ledger {}
+  for line in 0..2 { expect stamp_at(edit ledger, line, at_ms(50)) == at_ms(50) }
+  expect stamp_at(edit ledger, 2, at_ms(20)) == at_ms(50)
+
+  ledger.settle(at_ms(60) + each(0us, 999us))
+  ledger.settle(at_ms(10))
+  expect stamp_at(edit ledger, 3, at_ms(each(20, 60))) == at_ms(61)
+  ledger.void("acme", "other", at_ms(20))
+  expect ledger.voided_at("other") == at_ms(61)
+
+  expect stamp_at(edit ledger, 4, at_ms(70)) == at_ms(70)
+  expect ledger.latest == at_ms(70)
+}
+
+test "the latest stamp is found, whether it's an event's or a void's" {
+  var ledger = Ledger {}
+  expect ledger.find_latest_stamp() is none
+  _ = stamp_at(edit ledger, 1, at_ms(20))
+  _ = stamp_at(edit ledger, 0, at_ms(30))
+  expect ledger.find_latest_stamp() == at_ms(30)
+  ledger.void("acme", "k", at_ms(40))
+  expect ledger.find_latest_stamp() == at_ms(40)
+}
+
+test "unsettling a moment, or stamping an event or a void with it, counts as not keeping it" {
+  var before = Ledger {}
+  before.settle(at_ms(50))
+  expect not Ledger {}.keeps_settled_moments_of(before)
+
+  ms = each(50, 51)
+  var after = copy before
+  after.settled_through = Moment.epoch()
+  after.latest = Moment.epoch()
+  if each(true, false) {
+    _ = stamp_at(edit after, 0, at_ms(ms))
+  } else {
+    after.void("acme", "k", at_ms(ms))
+  }
+
+  after.settle(at_ms(50))
+  expect after.keeps_settled_moments_of(before) == (ms == 51)
 }

@@ -15,6 +15,7 @@ import ./blocks
 import ./carriers
 import ./events
 import ./ledger
+import ./moments
 import ./queries
 import ./state { admin_role, database }
 
@@ -58,6 +59,7 @@ fn main() {
   // Check the settings first, since opening the data may upgrade it, and that can't be undone.
   http_config.validate(host)
   with saved_state.Store = database.open() {
+    moments.settle_older_data()
     members.add_admin_from_env("ADMIN_NAME", "ADMIN_PASSWORD", database, admin_rank)
     cores.each(config.core_count(port), _ => {
       http.serve(

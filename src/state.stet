@@ -61,6 +61,11 @@ pub State is saved_state.Stored {
     kept_voids_by_admin = tx.keeps_rule("a key is voided by an admin, and for good", voids_by_admin)
     proved require kept_voids_by_admin
 
+    // This is rule 11, since an answer is only given as of a settled moment.
+    past_is_final = after.ledger.keeps_settled_moments_of(before.ledger)
+    kept_past_is_final = tx.keeps_rule("a settled moment gains no event or void", past_is_final)
+    proved require kept_past_is_final
+
     // This is what makes it safe to remember answers under a block's revision.
     if not tx.skips_proof {
       proved require after.ledger.follows(before.ledger)

@@ -59,3 +59,10 @@ test "a key is voided by an admin, and for good" {
   saved_state.run_rules(before, State {}, edit tx)
   expect tx.broken_rule is not none
 }
+
+test "a moment that's settled stays so" {
+  var before = State {}, tx = saved_state.fake_tx("", Moment.epoch())
+  before.ledger.settle(Moment.from_ms(50))
+  saved_state.run_rules(before, State {}, edit tx)
+  expect tx.broken_rule is not none
+}
