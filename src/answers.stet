@@ -1,4 +1,5 @@
-// The answers that analysts are sent, worked out from the ledger.
+// The answers that analysts are sent, worked out from the ledger. Given an `as_of`, they go by what
+// was known at that moment.
 import csv
 import json { Json }
 import time { Date }
@@ -34,13 +35,13 @@ pub NumberOnDate is Json { writes_null = true }
 
 pub data BlockOnDate is Json { block: Block, on: Date, numbers: List<NumberOnDate> }
 
-fn number_on(ledger: Ledger, block: Block, line: Line, on: Date) -> NumberOnDate {
+fn number_on(ledger: Ledger, block: Block, line: Line, on: Date, as_of: Moment?) -> NumberOnDate {
   claim result.number == numbering.join(block, line)
-  claim is_right_row(result.status, result.carrier, ledger.counted(block, line), on)
+  claim is_right_row(result.status, result.carrier, ledger.counted(block, line, as_of), on)
 
-  events = ledger.events_of(block, line)
+  events = ledger.events_of(block, line, as_of)
   service = replay.service_on(events, on)
-  proof porting_rules.stays_right(service, events, ledger.counted(block, line), on)
+  proof porting_rules.stays_right(service, events, ledger.counted(block, line, as_of), on)
   NumberOnDate {
     number: numbering.join(block, line),
     status: status_of(service),
@@ -48,7 +49,7 @@ fn number_on(ledger: Ledger, block: Block, line: Line, on: Date) -> NumberOnDate
   }
 }
 
-pub fn block_on(ledger: Ledger, block: Block, on: Date) -> BlockOnDate {
+pub fn block_on(ledger: Ledger, block: Block, on: Date, as_of: Moment?) -> BlockOnDate {
   claim result.numbers.size == 1000
   claim every line in 0..1000 { result.numbers[line].number == numbering.join(block, line) }
   claim every row in result.numbers { (row.carrier is none) == (row.status is :unassigned) }
@@ -56,10 +57,10 @@ pub fn block_on(ledger: Ledger, block: Block, on: Date) -> BlockOnDate {
 
   // Each row is what the porting rules make of that number's events.
   claim every line, row in result.numbers {
-    is_right_row(row.status, row.carrier, ledger.counted(block, line), on)
+    is_right_row(row.status, row.carrier, ledger.counted(block, line, as_of), on)
   }
 
-  numbers = List.filled_by(block_size, line => number_on(ledger, block, line, on))
+  numbers = List.filled_by(block_size, line => number_on(ledger, block, line, on, as_of))
   BlockOnDate { block, on, numbers }
 }
 
@@ -105,7 +106,7 @@ fn periods_of(changes: [Change]) -> List<Period> {
   [first] + later
 }
 
-pub fn number_history(ledger: Ledger, number: Number) -> NumberHistory {
+pub fn number_history(ledger: Ledger, number: Number, as_of: Moment?) -> NumberHistory {
   claim cover_all_time(result.periods)
   claim every row in result.periods { (row.carrier is none) == (row.status is :unassigned) }
   claim result.number == number
@@ -115,7 +116,7 @@ pub fn number_history(ledger: Ledger, number: Number) -> NumberHistory {
   claim every row in result.periods {
     every date: Date {
       if row.covers(date) {
-        is_right_row(row.status, row.carrier, ledger.counted(place.0, place.1), date)
+        is_right_row(row.status, row.carrier, ledger.counted(place.0, place.1, as_of), date)
       }
     }
   }
@@ -127,13 +128,13 @@ pub fn number_history(ledger: Ledger, number: Number) -> NumberHistory {
   }
 
   (block, line) = numbering.split(number)
-  events = ledger.events_of(block, line)
+  events = ledger.events_of(block, line, as_of)
   changes = replay.history(events)
   periods = periods_of(changes)
   prove every i, row in periods {
     every date: Date {
       if row.covers(date) {
-        is_right(replay.service_after(changes, i), ledger.counted(block, line), date)
+        is_right(replay.service_after(changes, i), ledger.counted(block, line, as_of), date)
       }
     }
   } by {
@@ -141,7 +142,7 @@ pub fn number_history(ledger: Ledger, number: Number) -> NumberHistory {
     porting_rules.stays_right(
       replay.service_at(changes, date),
       events,
-      ledger.counted(block, line),
+      ledger.counted(block, line, as_of),
       date,
     )
   }
@@ -167,18 +168,18 @@ fn write_history(edit sheet: csv.Writer, history: NumberHistory) {
 }
 
 // Returns a row for each period of each of the block's numbers.
-pub fn history_sheet(ledger: Ledger, block: Block) -> csv.Writer {
+pub fn history_sheet(ledger: Ledger, block: Block, as_of: Moment?) -> csv.Writer {
   // Each number's history is written once, in order, and is the one that it has by itself.
   claim write_history.calls.size == 1000
   claim before write_history(_, history) {
     Line.of(write_history.calls.size) is some(line)
-      and history == number_history(ledger, numbering.join(block, line))
+      and history == number_history(ledger, numbering.join(block, line), as_of)
   }
 
   var sheet = csv.Writer.for_people(',', [:codes, :general, :general, :words, :codes])
   sheet.write_row(["number", "from", "until", "status", "carrier"])
   for line in 0..block_size {
-    write_history(edit sheet, number_history(ledger, numbering.join(block, line)))
+    write_history(edit sheet, number_history(ledger, numbering.join(block, line), as_of))
   }
 
   sheet

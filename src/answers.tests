@@ -27,13 +27,13 @@ test "a block's answer and each number's history agree with the model" (
     _ = stored.record(edit tx, ledger.fake_submitter(sample.carrier.name), "1212555", [report])
   }
 
-  answer = block_on(stored, "1212555", march(on))
+  answer = block_on(stored, "1212555", march(on), none)
   for place in Place.all {
     expected = replay.model(sent.filter(it => it.0 == place).map(it => it.1), on)
     row = answer.numbers[line_of(place)]
     expect (row.status, row.carrier) == (status_of(expected), expected.carrier())
 
-    covering = number_history(stored, row.number).periods.filter(period => {
+    covering = number_history(stored, row.number, none).periods.filter(period => {
       (period.from else march(1)) <= march(on) < (period.until else march(31))
     })
 

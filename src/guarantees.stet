@@ -9,38 +9,50 @@ import ./replay { Event }
 
 // Rules 2 and 3. A block's answer depends only on which of its events are dated on or before the
 // date. It doesn't matter in what order they came, or what else is stored.
-pub proof fn same_events_same_block_answer(a: Ledger, b: Ledger, block: Block, on: Date) {
+pub proof fn same_events_same_block_answer(
+  a: Ledger,
+  b: Ledger,
+  block: Block,
+  on: Date,
+  as_of: Moment?,
+) {
   require every line in 0..1000 {
-    agree_through(a.counted(block, line), b.counted(block, line), on)
+    agree_through(a.counted(block, line, as_of), b.counted(block, line, as_of), on)
   }
 
-  claim block_on(a, block, on) == block_on(b, block, on)
+  claim block_on(a, block, on, as_of) == block_on(b, block, on, as_of)
 
-  (first, second) = (block_on(a, block, on).numbers, block_on(b, block, on).numbers)
+  (first, second) = (block_on(a, block, on, as_of).numbers, block_on(b, block, on, as_of).numbers)
   prove every line in 0..1000 { first[line] == second[line] } by {
     rows_agree(
       first[line].status,
       first[line].carrier,
       second[line].status,
       second[line].carrier,
-      a.counted(block, line),
-      b.counted(block, line),
+      a.counted(block, line, as_of),
+      b.counted(block, line, as_of),
       on,
     )
   }
 }
 
 // Rule 2, for a number's history.
-pub proof fn same_events_same_periods(a: Ledger, b: Ledger, block: Block, line: Line) {
+pub proof fn same_events_same_periods(
+  a: Ledger,
+  b: Ledger,
+  block: Block,
+  line: Line,
+  as_of: Moment?,
+) {
   number = numbering.join(block, line)
 
   require every event: Event {
-    a.counted(block, line).has(event) == b.counted(block, line).has(event)
+    a.counted(block, line, as_of).has(event) == b.counted(block, line, as_of).has(event)
   }
 
-  claim number_history(a, number) == number_history(b, number)
+  claim number_history(a, number, as_of) == number_history(b, number, as_of)
 
-  replay.same_events_same_history(a.events_of(block, line), b.events_of(block, line))
+  replay.same_events_same_history(a.events_of(block, line, as_of), b.events_of(block, line, as_of))
 }
 
 // Rule 3, for a number's history. A period that has begun by this date stays as it was, except that
@@ -51,14 +63,15 @@ pub proof fn corrections_leave_earlier_periods_alone(
   block: Block,
   line: Line,
   date: Date,
+  as_of: Moment?,
 ) {
   number = numbering.join(block, line)
 
-  require agree_through(before.counted(block, line), after.counted(block, line), date)
+  require agree_through(before.counted(block, line, as_of), after.counted(block, line, as_of), date)
 
-  claim every i, was in number_history(before, number).periods {
+  claim every i, was in number_history(before, number, as_of).periods {
     if (was.from else date) <= date {
-      number_history(after, number).periods.get(i) is some(now)
+      number_history(after, number, as_of).periods.get(i) is some(now)
         and if was.covers(date) {
           now.covers(date) and now == Period { ..was, until: now.until }
         } else {
@@ -69,34 +82,40 @@ pub proof fn corrections_leave_earlier_periods_alone(
 
   numbering.split_undoes_join(block, line)
   replay.corrections_leave_earlier_history_alone(
-    before.events_of(block, line),
-    after.events_of(block, line),
+    before.events_of(block, line, as_of),
+    after.events_of(block, line, as_of),
     date,
   )
   replay.corrections_leave_earlier_history_alone(
-    after.events_of(block, line),
-    before.events_of(block, line),
+    after.events_of(block, line, as_of),
+    before.events_of(block, line, as_of),
     date,
   )
 }
 
 // Rule 4. An answer that was worked out at the block's current revision is still its answer.
-pub proof fn same_revision_same_answer(earlier: Ledger, later: Ledger, block: Block, on: Date) {
+pub proof fn same_revision_same_answer(
+  earlier: Ledger,
+  later: Ledger,
+  block: Block,
+  on: Date,
+  as_of: Moment?,
+) {
   require later.follows(earlier), later.revision(block) == earlier.revision(block)
-  claim block_on(earlier, block, on) == block_on(later, block, on)
+  claim block_on(earlier, block, on, as_of) == block_on(later, block, on, as_of)
 
   // The block has gained no event or void, so rules 2 and 3 apply.
   prove every line in 0..1000 {
-    agree_through(earlier.counted(block, line), later.counted(block, line), on)
+    agree_through(earlier.counted(block, line, as_of), later.counted(block, line, as_of), on)
   } by {
     // Either would have raised its revision.
-    ledger.same_revision_same_events(earlier, later, block, line)
+    ledger.same_revision_same_events(earlier, later, block, line, as_of)
   }
 
-  same_events_same_block_answer(earlier, later, block, on)
+  same_events_same_block_answer(earlier, later, block, on, as_of)
 }
 
-// Rule 10. Once a key is void, answers and histories are as if it had sent nothing.
+// Rule 10. From the moment that a key is void, answers and histories are as if it had sent nothing.
 pub proof fn void_is_as_if_unsent(
   voided: Ledger,
   unsent: Ledger,
@@ -104,29 +123,37 @@ pub proof fn void_is_as_if_unsent(
   block: Block,
   line: Line,
   on: Date,
+  as_of: Moment?,
 ) {
   number = numbering.join(block, line)
 
-  require voided.is_void(key_id), unsent.is_without(key_id, voided)
+  require voided.voided_at(key_id) is some(voided_at) and voided_at <= (as_of else voided_at)
+  require unsent.is_without(key_id, voided)
 
-  claim block_on(voided, block, on) == block_on(unsent, block, on)
-  claim number_history(voided, number) == number_history(unsent, number)
+  claim block_on(voided, block, on, as_of) == block_on(unsent, block, on, as_of)
+  claim number_history(voided, number, as_of) == number_history(unsent, number, as_of)
 
-  same_events_same_block_answer(voided, unsent, block, on)
-  same_events_same_periods(voided, unsent, block, line)
+  same_events_same_block_answer(voided, unsent, block, on, as_of)
+  same_events_same_periods(voided, unsent, block, line, as_of)
 }
 
 // A number's history and its block's answer never contradict each other.
-pub proof fn periods_agree_with_block_answers(ledger: Ledger, block: Block, line: Line, on: Date) {
-  row = block_on(ledger, block, on).numbers[line]
-  periods = number_history(ledger, row.number).periods
+pub proof fn periods_agree_with_block_answers(
+  ledger: Ledger,
+  block: Block,
+  line: Line,
+  on: Date,
+  as_of: Moment?,
+) {
+  row = block_on(ledger, block, on, as_of).numbers[line]
+  periods = number_history(ledger, row.number, as_of).periods
   claim every period in periods {
     if period.covers(on) {
       period.status == row.status and period.carrier == row.carrier
     }
   }
 
-  events = ledger.counted(block, line)
+  events = ledger.counted(block, line, as_of)
   prove every period in periods {
     if period.covers(on) {
       period.status == row.status and period.carrier == row.carrier

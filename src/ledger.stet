@@ -129,8 +129,16 @@ pub fn Ledger.find_latest_stamp(self) -> Moment? {
   stamps.max()
 }
 
-// A number's events that count, which are those that aren't void.
-pub spec fn Ledger.counted(self, block: Block, line: Line) -> [Event] {
+// True if the entry had been received by that moment, and its key hadn't been voided by then. With
+// no moment, it only has to be not void.
+spec fn Ledger.was_known(self, entry: Entry, as_of: Moment?) -> Bool {
+  moment = as_of else return not @is_void(entry.key_id)
+  entry.received_at <= moment
+    and if @void_keys.row(entry.key_id) is some(key) { moment < key.voided_at } else { true }
+}
+
+// A number's events that count, now or as of a moment.
+pub spec fn Ledger.counted(self, block: Block, line: Line, as_of: Moment?) -> [Event] {
   opaque
 
   claim every event: Event {
@@ -139,12 +147,12 @@ pub spec fn Ledger.counted(self, block: Block, line: Line) -> [Event] {
         and key.1 == line
         and @entries.row(key) is some(entry)
         and entry.event == event
-        and not @is_void(entry.key_id)
+        and @was_known(entry, as_of)
     }
   }
 
   @entries.entries()
-    .filter(((key, entry)) => key.0 == block and key.1 == line and not @is_void(entry.key_id))
+    .filter(((key, entry)) => key.0 == block and key.1 == line and @was_known(entry, as_of))
     .map(((_, entry)) => entry.event)
 }
 
@@ -214,8 +222,8 @@ pub fn Ledger.record(
     every other: Block {
       every line: Line {
         every event: Event {
-          @counted(other, line).has(event)
-            == ((old self).counted(other, line).has(event)
+          @counted(other, line, none).has(event)
+            == ((old self).counted(other, line, none).has(event)
               or (other == block
                 and is_reported(line, event, by.carrier, reports)
                 and not @is_void(by.key_id)))
@@ -321,7 +329,7 @@ pub spec fn Ledger.follows(self, earlier: Ledger) -> Bool {
       @entries.count_in(:under(block)) >= earlier.entries.count_in(:under(block))
     })
     and (every id: Text {
-      if earlier.is_void(id) { @is_void(id) }
+      if earlier.void_keys.row(id) is some(key) { @void_keys.row(id) == key }
     })
     and @void_keys.size() >= earlier.void_keys.size()
     and (every id: Text {
@@ -340,26 +348,42 @@ pub proof fn follows_through_many_changes(first: Ledger, second: Ledger, third: 
   claim third.follows(first)
 }
 
-pub proof fn same_revision_same_events(earlier: Ledger, later: Ledger, block: Block, line: Line) {
+pub proof fn same_revision_same_events(
+  earlier: Ledger,
+  later: Ledger,
+  block: Block,
+  line: Line,
+  as_of: Moment?,
+) {
   require later.follows(earlier), later.revision(block) == earlier.revision(block)
   claim every event: Event {
-    earlier.counted(block, line).has(event) == later.counted(block, line).has(event)
+    earlier.counted(block, line, as_of).has(event) == later.counted(block, line, as_of).has(event)
   }
 }
 
 // True if this is what the other ledger would be if the key had sent nothing.
 pub spec fn Ledger.is_without(self, key_id: Text, other: Ledger) -> Bool {
-  (every id: Text { id == key_id or @is_void(id) == other.is_void(id) }) and every key: Key {
-    if other.entries.row(key) is some(entry) and entry.key_id == key_id {
-      @entries.row(key) is none
-    } else {
-      @entries.row(key) == other.entries.row(key)
+  (every id: Text {
+    id == key_id or @void_keys.row(id) == other.void_keys.row(id)
+  })
+    and every key: Key {
+      if other.entries.row(key) is some(entry) and entry.key_id == key_id {
+        @entries.row(key) is none
+      } else {
+        @entries.row(key) == other.entries.row(key)
+      }
     }
-  }
 }
 
-pub fn Ledger.events_of(self, block: Block, line: Line) -> List<Event> {
-  claim every event: Event { result.has(event) == @counted(block, line).has(event) }
+fn Ledger.counts(self, entry: Entry, as_of: Moment?) -> Bool {
+  claim result == @was_known(entry, as_of)
+
+  moment = as_of else return not @is_void(entry.key_id)
+  entry.received_at <= moment and not (@voided_at(entry.key_id) is some(at) and at <= moment)
+}
+
+pub fn Ledger.events_of(self, block: Block, line: Line, as_of: Moment?) -> List<Event> {
+  claim every event: Event { result.has(event) == @counted(block, line, as_of).has(event) }
 
   entries = @entries.all().under((block, line)).values()
   prove every entry: Entry {
@@ -368,7 +392,7 @@ pub fn Ledger.events_of(self, block: Block, line: Line) -> List<Event> {
     }
   }
 
-  entries.filter_map(entry => if @is_void(entry.key_id) { none } else { entry.event })
+  entries.filter_map(entry => if @counts(entry, as_of) { entry.event } else { none })
 }
 
 // Returns some of a number's entries, in the order that they arrived.

@@ -8,6 +8,7 @@ import server/auth
 import server/cached
 import server/config
 import server/http
+import server/mailbox
 import server/members
 import server/saved_state
 import ./accounts
@@ -38,6 +39,7 @@ fn add_routes(edit router: http.Router<Text>) {
   carriers.add_routes(edit router)
   events.add_routes(edit router)
   queries.add_routes(edit router)
+  router.background(moments.keep_settling)
   router.health("/healthz", () => true)
 }
 
@@ -58,7 +60,7 @@ fn main() {
 
   // Check the settings first, since opening the data may upgrade it, and that can't be undone.
   http_config.validate(host)
-  with saved_state.Store = database.open() {
+  with saved_state.Store = database.open(), moments.Settling = mailbox.new() {
     moments.settle_older_data()
     members.add_admin_from_env("ADMIN_NAME", "ADMIN_PASSWORD", database, admin_rank)
     cores.each(config.core_count(port), _ => {

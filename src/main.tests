@@ -65,6 +65,11 @@ pub fn submit(carrier: TestClient, events: [Text], block: Str = "1212555") -> Re
   carrier.post("/blocks/{block}/events", "\{\"events\":[{events.join(",")}]}")
 }
 
+// Returns the `received_at` of one of a number's events, counting from its oldest.
+pub fn received_at(member: TestClient, number: Str, nth: Int) -> Text {
+  member.get("/numbers/{number}/events").text_at("items.{nth}.received_at")
+}
+
 // A customer here is an analyst and a carrier, who have one event in a block of their own.
 fn set_up_customer(name: Str) -> Customer {
   admin = log_in("root")

@@ -1,16 +1,15 @@
+import tasks
 import server/saved_state
-import server/scenarios { TestClient, move_clock, run_command, start }
-import ./main { event_json, set_up_exchange, submit }
+import server/scenarios { Reply, TestClient, move_clock, run_command, set_disk_fault, start, wait }
+import ./main { event_json, received_at, set_up_exchange, submit, with_server }
 import ./ledger
 
 with scenarios
 
-fn port_in(carrier: TestClient, effective: Str) {
-  expect submit(carrier, [event_json("1212555007", "port_in", effective)]).status() == 200
-}
+const number: Str = "1212555007"
 
-fn received_at(analyst: TestClient, nth: Int) -> Text {
-  analyst.get("/numbers/1212555007/events").text_at("items.{nth}.received_at")
+fn port_in(carrier: TestClient, effective: Str) {
+  expect submit(carrier, [event_json(number, "port_in", effective)]).status() == 200
 }
 
 // Leaves the data as an older build would have saved it.
@@ -37,6 +36,102 @@ test "a new event is stamped after those that an older build stored, even if the
     start([])
 
     port_in(exchange.bell, "2026-02-01")
-    expect received_at(exchange.analyst, 0) < received_at(exchange.analyst, 1)
+    expect received_at(exchange.analyst, number, 0) < received_at(exchange.analyst, number, 1)
+  })
+}
+
+fn history_as_of(analyst: TestClient, moment: Str) -> Reply {
+  analyst.get("/numbers/{number}/history?as_of={moment}")
+}
+
+test "an answer stays as it was when the clock is set back, with or without a restart" {
+  with_server(() => {
+    exchange = set_up_exchange()
+    port_in(exchange.acme, "2026-01-01")
+    wait(10s)
+    moment = "{Clock.now()}"
+    answer = history_as_of(exchange.analyst, moment)
+    expect answer.contains("acme")
+
+    is_restarted = each(true, false)
+    if is_restarted { scenarios.power_loss() }
+    move_clock(each(-5s, -1h))
+    if is_restarted { start([]) }
+    port_in(exchange.bell, "2026-02-01")
+    expect exchange.admin.post("{main.key_path(exchange.admin, "acme")}/void", "").status() == 204
+    expect history_as_of(exchange.analyst, moment).body == answer.body
+
+    // These are ahead of the clock, and can be used all the same.
+    expect history_as_of(exchange.analyst, received_at(exchange.analyst, number, 1))
+      .contains("bell")
+    voided_at = exchange.admin.get("/carriers/acme/keys").text_at("items.0.voided_at")
+    expect history_as_of(exchange.analyst, voided_at).body
+      == exchange.analyst.get("/numbers/{number}/history").body
+  })
+}
+
+test "an answer has an event that was stamped by its moment, but was still being saved" {
+  with_server(() => {
+    exchange = set_up_exchange()
+    set_disk_fault(:slow(1s))
+    (_, answer) = tasks.all(
+      () => port_in(exchange.acme, "2026-01-01"),
+      () => {
+        wait(500ms)
+        history_as_of(exchange.analyst, "{Clock.now()}")
+      },
+    )
+
+    expect answer.contains("acme")
+  })
+}
+
+test "whatever fails or overlaps it, an answer that was given as of a moment never changes" {
+  with_server(() => {
+    exchange = set_up_exchange()
+    port_in(exchange.acme, "2026-01-01")
+    path = "{main.key_path(exchange.admin, "acme")}/void"
+    (_, _, answers) = simulate(
+      () => tasks.all(
+        () => submit(exchange.bell, [event_json(number, "port_in", "2026-02-01")]),
+        () => exchange.admin.post(path, ""),
+        () => tasks.map_index(2, i => {
+          wait(1ms * i)
+          moment = "{Clock.now()}"
+          (copy moment, history_as_of(exchange.analyst, moment))
+        }),
+      )
+    )
+
+    scenarios.power_loss()
+    start([])
+    port_in(exchange.bell, "2026-03-01")
+    for (moment, answer) in answers {
+      if answer.end is :status(200) {
+        expect history_as_of(exchange.analyst, moment).body == answer.body
+      }
+    }
+  })
+}
+
+test "a moment that can't be saved gets no answer, and one that's settled needs no disk" {
+  with_server(() => {
+    exchange = set_up_exchange()
+    port_in(exchange.acme, "2026-01-01")
+    settled = received_at(exchange.analyst, number, 0)
+    expect history_as_of(exchange.analyst, settled).status() == 200
+
+    wait(1s)
+    set_disk_fault(:full)
+    moment = "{Clock.now()}"
+    expect history_as_of(exchange.analyst, moment).status() == 507
+    expect history_as_of(exchange.analyst, settled).status() == 200
+    expect exchange.analyst.get("/numbers/{number}/history").status() == 200
+
+    set_disk_fault(:ok)
+    expect scenarios.becomes_true(
+      10s,
+      () => history_as_of(exchange.analyst, moment).status() == 200,
+    )
   })
 }

@@ -9,8 +9,8 @@ import server/saved_state
 import server/sheets
 import server/verbs { Verbs }
 import ./answers { BlockOnDate, NumberHistory }
+import ./moments
 import ./numbering { Block, Number }
-import ./state { State, database }
 
 pub fn add_routes(edit router: http.Router<Text>) {
   // These need memory in proportion to the stored events, and can't be asked for in parts. A fixed
@@ -24,17 +24,29 @@ pub fn add_routes(edit router: http.Router<Text>) {
 
 data OnDate is http.Query { on: Date }
 
+// An empty one is refused, since today's answer mustn't pass for an earlier one by mistake.
+data AsOf { as_of: Moment? }
+AsOf is http.Query { null_is_none = false }
+
 // What an answer is remembered under. Any void, or new event in the block, raises its revision, so
 // what was remembered before is never asked for again, and the cache drops it in time.
-data Question is Json { block: Block, revision: Int, on: Date }
+data Question is Json { block: Block, revision: Int, on: Date, as_of: Moment? }
 
-fn serving(_: SignedIn<Text>, request: Request, block: Block, wanted: OnDate) -> BlockOnDate {
-  // The reply is the cache's answer for this block, this date and the block's revision now.
-  claim saved_state.Database.state.calls.size <= 1
+fn serving(
+  _: SignedIn<Text>,
+  request: Request,
+  block: Block,
+  wanted: OnDate,
+  known: AsOf,
+) -> BlockOnDate {
+  // The reply is the cache's answer for this block, date and moment, and the block's revision now.
+  claim moments.state_as_of.calls.size <= 1
   claim before cached.any_answer<Question, BlockOnDate>(_, _, asked, _) {
-    any saved_state.Database<State>.state(_) returned now {
+    any moments.state_as_of(_, as_of) returned now {
       asked.block == block
         and asked.on == wanted.on
+        and asked.as_of == known.as_of
+        and as_of == known.as_of
         and asked.revision == now.ledger.revision(block)
     }
   }
@@ -44,33 +56,38 @@ fn serving(_: SignedIn<Text>, request: Request, block: Block, wanted: OnDate) ->
   }
 
   // What's remembered under that revision is worked out from the same state.
-  claim before answers.block_on(ledger, replayed, on) {
-    any saved_state.Database<State>.state(_) returned now {
-      identical(ledger, now.ledger) and replayed == block and on == wanted.on
+  claim before answers.block_on(ledger, replayed, on, as_of) {
+    any moments.state_as_of(_, _) returned now {
+      identical(ledger, now.ledger)
+        and replayed == block
+        and on == wanted.on
+        and as_of == known.as_of
     }
   }
 
   // The revision and the events come from one state, so a correction that's stored during a replay
   // can't leave an old answer under the new revision.
-  state = database.state()
-  state.check_registered(block)
-  question = Question { block, revision: state.ledger.revision(block), on: wanted.on }
+  state = moments.state_as_of(block, known.as_of)
+  revision = state.ledger.revision(block)
+  question = Question { block, revision, on: wanted.on, as_of: known.as_of }
 
   // `any_answer` gives everyone the same answer, which is right since every member may see it.
   cached.any_answer("block_on_date", 24h, question, () => {
     claim if succeeds {
-      any answers.block_on(_, _, _) returned answer { answer == result }
+      any answers.block_on(_, _, _, _) returned answer { answer == result }
     }
 
     logging.info("replay block", [("block", "{block}"), ("revision", "{question.revision}")])
-    request.compute(() => answers.block_on(state.ledger, block, wanted.on))
+    request.compute(() => answers.block_on(state.ledger, block, wanted.on, known.as_of))
   })
 }
 
-fn history(_: SignedIn<Text>, request: Request, number: Number) -> Response {
+fn history(_: SignedIn<Text>, request: Request, number: Number, known: AsOf) -> Response {
   // The reply is the JSON of this number's history.
   claim before http.json_of<NumberHistory>(_, sent) {
-    any answers.number_history(_, asked) returned answer { asked == number and answer == sent }
+    any answers.number_history(_, asked, as_of) returned answer {
+      asked == number and as_of == known.as_of and answer == sent
+    }
   }
 
   claim if succeeds {
@@ -78,23 +95,24 @@ fn history(_: SignedIn<Text>, request: Request, number: Number) -> Response {
   }
 
   // The JSON is written inside the read, where a long history may run past the limit on CPU time.
-  database.read(request, state => {
+  saved_state.read(request, moments.state_as_of(numbering.split(number).0, known.as_of), state => {
     claim if succeeds {
-      identical(result, http.json_of(200, answers.number_history(state.ledger, number)))
+      identical(
+        result,
+        http.json_of(200, answers.number_history(state.ledger, number, known.as_of)),
+      )
     }
 
-    state.check_registered(numbering.split(number).0)
-    http.json_of(200, answers.number_history(state.ledger, number))
+    http.json_of(200, answers.number_history(state.ledger, number, known.as_of))
   })
 }
 
-fn export_history(_: SignedIn<Text>, request: Request, block: Block) -> Response {
-  database.read(request, state => {
-    claim before answers.history_sheet(ledger, exported) {
-      identical(ledger, state.ledger) and exported == block
+fn export_history(_: SignedIn<Text>, request: Request, block: Block, known: AsOf) -> Response {
+  saved_state.read(request, moments.state_as_of(block, known.as_of), state => {
+    claim before answers.history_sheet(ledger, exported, as_of) {
+      identical(ledger, state.ledger) and exported == block and as_of == known.as_of
     }
 
-    state.check_registered(block)
-    sheets.download("{block}-history.csv", answers.history_sheet(state.ledger, block))
+    sheets.download("{block}-history.csv", answers.history_sheet(state.ledger, block, known.as_of))
   })
 }

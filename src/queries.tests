@@ -353,3 +353,133 @@ test "whatever fails or overlaps it, a void is whole, and nothing from its key o
     expect carrier_on(exchange.analyst, "2026-03-05") == if is_void { "acme" } else { "bell" }
   })
 }
+
+// A block whose events were corrected and voided, and the moments of its seven steps, from `t[1]`.
+data Audit { exchange: main.Exchange, zeta: TestClient, t: List<Text> }
+
+const long_ago: Str = "2020-01-01T00:00:00Z"
+
+fn step(carrier: TestClient, events: [(Str, Str, Str)], version: Int = 1) {
+  batch =
+    events.map(((line, action, day)) => event_json("1212555{line}", action, "2026-{day}", version))
+  expect submit(carrier, batch).status() == 200
+  scenarios.wait(10ms)
+}
+
+fn void_key(admin: TestClient, carrier: Str) -> Text {
+  expect admin.post("{main.key_path(admin, carrier)}/void", "").status() == 204
+  scenarios.wait(10ms)
+  admin.get("/carriers/{carrier}/keys").text_at("items.0.voided_at")
+}
+
+fn set_up_audit() -> Audit {
+  exchange = set_up_exchange()
+  zeta = main.add_carrier(exchange.admin, "zeta")
+  step(exchange.acme, [("001", "port_in", "01-01"), ("002", "port_in", "01-01")])
+  step(exchange.bell, [("001", "port_in", "03-20")])
+  step(exchange.bell, [("001", "withdraw", "03-20"), ("001", "port_in", "03-10")], version: 2)
+  step(zeta, [("001", "port_in", "03-10")])
+  voided_at = void_key(exchange.admin, "bell")
+  step(exchange.acme, [("002", "release", "02-01")])
+  step(exchange.acme, [("002", "withdraw", "02-01")])
+
+  var t: List<Text> = [long_ago]
+  for nth in [0, 1, 2, 4] {
+    t.push(main.received_at(exchange.analyst, "1212555001", nth))
+  }
+
+  t.push(voided_at)
+  for nth in [1, 2] {
+    t.push(main.received_at(exchange.analyst, "1212555002", nth))
+  }
+
+  Audit { exchange, zeta, t }
+}
+
+fn Audit.get(self, path: Str) -> Reply { @exchange.analyst.get("/blocks/1212555/{path}") }
+
+// Runs the check before and after more voids and a restart, which mustn't change what it sees.
+fn Audit.check_for_good(self, check: fn()) {
+  check()
+  expect void_key(@exchange.admin, "bell") == @t[5]
+  _ = void_key(@exchange.admin, "acme")
+  check()
+  kill()
+  start([])
+  check()
+}
+
+fn Audit.sheet(self, path: Str) -> List<Text> {
+  csv.rows(@get(path).body, ',').map(cells => cells.join("|"))
+}
+
+fn Audit.service(self, query: Str) -> Text {
+  answer = @get("serving?on=2026-03-15{query}")
+  "{answer.text_at("numbers.1.status")} {answer.json_at("numbers.1.carrier")}"
+}
+
+test "a block's answer as of a moment is what was known then, in whatever order it's asked" {
+  with_server(() => {
+    audit = set_up_audit()
+    t = audit.t
+    just_before_t3 = (time.parse(t[3]) else panic("it's a moment")) - 1ms
+    answers: List<(Text, Text)> = [
+      (long_ago, "unassigned null"),
+      (t[2], `served "acme"`),
+      ("{just_before_t3}", `served "acme"`),
+      (t[3], `served "bell"`),
+      (t[4], `disputed "bell"`),
+      (t[5], `served "zeta"`),
+    ]
+    is_reversed = each(true, false)
+    audit.check_for_good(() => {
+      for (moment, expected) in if is_reversed { answers.reversed() } else { copy answers } {
+        expect audit.service("&as_of={moment}") == expected
+      }
+
+      expect audit.service("") == `served "zeta"`
+    })
+  })
+}
+
+test "a history and the sheet as of a moment have the periods that were known then" {
+  with_server(() => {
+    audit = set_up_audit()
+    periods = [
+      `{"from":null,"until":"2026-01-01","status":"unassigned","carrier":null}`,
+      `{"from":"2026-01-01","until":"2026-03-20","status":"served","carrier":"acme"}`,
+      `{"from":"2026-03-20","until":null,"status":"served","carrier":"bell"}`,
+    ]
+    audit.check_for_good(() => {
+      expect audit.exchange.analyst.get("/numbers/1212555001/history?as_of={audit.t[2]}").body
+        == "\{\"number\":\"1212555001\",\"periods\":[{periods.join(",")}]}"
+      expect audit.sheet("history.csv?as_of={audit.t[2]}")
+          .filter(row => row.starts_with("1212555001"))
+        == [
+          "1212555001||2026-01-01|unassigned|",
+          "1212555001|2026-01-01|2026-03-20|served|acme",
+          "1212555001|2026-03-20||served|bell",
+        ]
+    })
+  })
+}
+
+test "a question as of a moment needs a member, a registered block and a moment that has come" {
+  with_server(() => {
+    exchange = set_up_exchange()
+    for path in [
+      "/blocks/1212555/serving?on=2026-03-05&",
+      "/numbers/{number}/history?",
+      "/blocks/1212555/history.csv?",
+    ] {
+      for moment in ["yesterday", "", "2026-03-01", "2026-03-01T00:00:00", "{Clock.now() + 1h}"] {
+        expect exchange.analyst.get("{path}as_of={moment}").status() == 400
+      }
+
+      valid = "{path}as_of={Clock.now()}"
+      expect exchange.analyst.get(valid).status() == 200
+      expect exchange.analyst.get(valid.replace("1212555", "1999999")).status() == 404
+      for client in [anonymous(), exchange.acme] { expect client.get(valid).status() == 401 }
+    }
+  })
+}
