@@ -80,6 +80,7 @@ fn set_up_customer(name: Str) -> Customer {
   for path in [
     "/blocks/{block}/serving?on=2026-03-05",
     "/blocks/{block}/history.csv",
+    "/blocks/{block}/days?from=2026-03-01&until=2026-04-01",
     "/numbers/{block}007/history",
     "/numbers/{block}007/events",
   ] {

@@ -38,6 +38,10 @@ pub fn settle_older_data() {
   }
 }
 
+// Returns a moment that covers every event and void that's been acknowledged. Unlike the clock's,
+// it does so even if that was set back, and it only has to be settled once.
+pub fn latest() -> Moment { database.state().ledger.latest }
+
 // Returns a state that can answer for this block as of this moment, or as of now if there's none.
 pub fn state_as_of(block: Block, as_of: Moment?) -> Frozen<State> {
   state = database.state()

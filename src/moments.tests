@@ -7,6 +7,7 @@ import ./ledger
 with scenarios
 
 const number: Str = "1212555007"
+const march_days: Str = "/blocks/1212555/days?from=2026-03-01&until=2026-04-01"
 
 fn port_in(carrier: TestClient, effective: Str) {
   expect submit(carrier, [event_json(number, "port_in", effective)]).status() == 200
@@ -25,7 +26,7 @@ fn serve_or_forget() -> u8 {
   0
 }
 
-test "a new event is stamped after those that an older build stored, even if the clock is behind" {
+test "an older build's events are covered, and new ones come after them, if the clock is behind" {
   admin = ["ADMIN_NAME=root", "ADMIN_PASSWORD=root password"]
   scenarios.run(serve_or_forget, settings: admin, () => {
     exchange = set_up_exchange()
@@ -35,6 +36,7 @@ test "a new event is stamped after those that an older build stored, even if the
     move_clock(-1h)
     start([])
 
+    expect exchange.analyst.get(march_days).int_at("carriers.0.served") == 31
     port_in(exchange.bell, "2026-02-01")
     expect received_at(exchange.analyst, number, 0) < received_at(exchange.analyst, number, 1)
   })
@@ -133,5 +135,26 @@ test "a moment that can't be saved gets no answer, and one that's settled needs 
       10s,
       () => history_as_of(exchange.analyst, moment).status() == 200,
     )
+  })
+}
+
+test "the moment that's picked covers what was acknowledged, and gives the same reply again" {
+  with_server(() => {
+    exchange = set_up_exchange()
+    replies = simulate(only: [], () => tasks.map_index(3, line => {
+      port = event_json("121255500{line}", "port_in", "2026-03-01")
+      expect submit(exchange.acme, [port]).status() == 200
+      (line, exchange.analyst.get(march_days))
+    }))
+
+    move_clock(-1h)
+    start([])
+    port_in(exchange.bell, "2026-03-01")
+    expect exchange.analyst.get(march_days).text_at("carriers.1.carrier") == "bell"
+    for (line, reply) in replies {
+      as_of = reply.text_at("as_of")
+      expect received_at(exchange.analyst, "121255500{line}", 0) <= as_of
+      expect exchange.analyst.get("{march_days}&as_of={as_of}").body == reply.body
+    }
   })
 }

@@ -1,4 +1,5 @@
 // The routes by which analysts ask who served a number.
+import error
 import json { Json }
 import logging
 import system
@@ -9,6 +10,7 @@ import server/saved_state
 import server/sheets
 import server/verbs { Verbs }
 import ./answers { BlockOnDate, NumberHistory }
+import ./days
 import ./moments
 import ./numbering { Block, Number }
 
@@ -19,6 +21,7 @@ pub fn add_routes(edit router: http.Router<Text>) {
     group.read("GET /blocks/:block/serving", serving)
     group.read("GET /numbers/:number/history", history)
     group.read("GET /blocks/:block/history.csv", export_history)
+    group.read("GET /blocks/:block/days", count_days)
   })
 }
 
@@ -114,5 +117,21 @@ fn export_history(_: SignedIn<Text>, request: Request, block: Block, known: AsOf
     }
 
     sheets.download("{block}-history.csv", answers.history_sheet(state.ledger, block, known.as_of))
+  })
+}
+
+data Dates is http.Query { from: Date, until: Date }
+
+fn count_days(
+  _: SignedIn<Text>,
+  request: Request,
+  block: Block,
+  dates: Dates,
+  known: AsOf,
+) -> days.DaysServed {
+  error.check(dates.from < dates.until, "until must be after from")
+  as_of = known.as_of else moments.latest()
+  saved_state.read(request, moments.state_as_of(block, as_of), state => {
+    days.days_served(state.ledger, block, dates.from, dates.until, as_of)
   })
 }

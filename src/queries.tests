@@ -357,6 +357,7 @@ test "whatever fails or overlaps it, a void is whole, and nothing from its key o
 // A block whose events were corrected and voided, and the moments of its seven steps, from `t[1]`.
 data Audit { exchange: main.Exchange, zeta: TestClient, t: List<Text> }
 
+const march: Str = "from=2026-03-01&until=2026-04-01"
 const long_ago: Str = "2020-01-01T00:00:00Z"
 
 fn step(carrier: TestClient, events: [(Str, Str, Str)], version: Int = 1) {
@@ -471,6 +472,7 @@ test "a question as of a moment needs a member, a registered block and a moment 
       "/blocks/1212555/serving?on=2026-03-05&",
       "/numbers/{number}/history?",
       "/blocks/1212555/history.csv?",
+      "/blocks/1212555/days?{march}&",
     ] {
       for moment in ["yesterday", "", "2026-03-01", "2026-03-01T00:00:00", "{Clock.now() + 1h}"] {
         expect exchange.analyst.get("{path}as_of={moment}").status() == 400
@@ -480,6 +482,65 @@ test "a question as of a moment needs a member, a registered block and a moment 
       expect exchange.analyst.get(valid).status() == 200
       expect exchange.analyst.get(valid.replace("1212555", "1999999")).status() == 404
       for client in [anonymous(), exchange.acme] { expect client.get(valid).status() == 401 }
+    }
+  })
+}
+
+fn days_json(carrier: Str, served: Int, disputed: Int = 0) -> Text {
+  "\{\"carrier\":\"{carrier}\",\"served\":{served},\"disputed\":{disputed}}"
+}
+
+test "a month's days go to the carriers that were known to have served them" {
+  with_server(() => {
+    audit = set_up_audit()
+    bills = [
+      (2, [days_json("acme", 50), days_json("bell", 12)]),
+      (3, [days_json("acme", 40), days_json("bell", 22)]),
+      (4, [days_json("acme", 40), days_json("bell", 0, disputed: 22)]),
+      (5, [days_json("acme", 40), days_json("zeta", 22)]),
+    ]
+    audit.check_for_good(() => {
+      for (nth, carriers) in bills {
+        answer = audit.get("days?{march}&as_of={audit.t[nth]}")
+        expect answer.text_at("as_of") == audit.t[nth]
+        expect answer.int_at("unassigned") == 30_938
+        expect answer.json_at("carriers") == "[{carriers.join(",")}]"
+      }
+
+      expect audit.get("days?{march}&as_of={long_ago}").body
+        == `{"block":"1212555","from":"2026-03-01","until":"2026-04-01",`
+          + `"as_of":"2020-01-01T00:00:00.000Z","unassigned":31000,"carriers":[]}`
+    })
+  })
+}
+
+test "days can be counted over all of time, as of a moment that the service picks" {
+  with_server(() => {
+    audit = set_up_audit()
+    path = "days?from=0000-01-01&until=9999-12-31"
+    answer = audit.get(path)
+    expect answer.int_at("unassigned") == 3_646_599_116
+    expect answer.json_at("carriers")
+      == "[{days_json("acme", 2_912_510)},{days_json("zeta", 2_912_374)}]"
+    audit.check_for_good(() => {
+      expect audit.get("{path}&as_of={answer.text_at("as_of")}").body == answer.body
+    })
+  })
+}
+
+test "counting days needs two real dates, in order" {
+  with_server(() => {
+    analyst = set_up_exchange().analyst
+    expect analyst.get("/blocks/1212555/days?{march}").int_at("unassigned") == 31_000
+    expect analyst.get("/blocks/1999999/days?{march}").status() == 404
+    for dates in [
+      "from=2026-03-01",
+      "until=2026-03-01",
+      "from=2026-03-01&until=2026-03-01",
+      "from=2026-03-02&until=2026-03-01",
+      "from=2026-02-30&until=2026-04-01",
+    ] {
+      expect analyst.get("/blocks/1212555/days?{dates}").status() == 400
     }
   })
 }
