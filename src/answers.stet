@@ -10,7 +10,7 @@ import ./replay { Carrier, Change, Event, Service }
 
 pub type Status = unassigned | served | disputed
 
-table status_of(service: Service) -> Status {
+pub table status_of(service: Service) -> Status {
   :unassigned  => :unassigned
   :served(_)   => :served
   :disputed(_) => :disputed
@@ -150,7 +150,7 @@ pub fn number_history(ledger: Ledger, number: Number, as_of: Moment?) -> NumberH
   NumberHistory { number, periods }
 }
 
-fn date_cell(date: Date?) -> Text { date.map(it => "{it}") else "" }
+pub fn date_cell(date: Date?) -> Text { date.map(it => "{it}") else "" }
 
 fn cells_of(number: Number, row: Period) -> [Text; 5] {
   [number, date_cell(row.from), date_cell(row.until), row.status.name, row.carrier else ""]

@@ -81,6 +81,8 @@ fn set_up_customer(name: Str) -> Customer {
     "/blocks/{block}/serving?on=2026-03-05",
     "/blocks/{block}/history.csv",
     "/blocks/{block}/days?from=2026-03-01&until=2026-04-01",
+    "/blocks/{block}/changes?since=2020-01-01T00:00:00Z",
+    "/blocks/{block}/changes.csv?since=2020-01-01T00:00:00Z",
     "/numbers/{block}007/history",
     "/numbers/{block}007/events",
   ] {

@@ -10,7 +10,9 @@ import server/saved_state
 import server/sheets
 import server/verbs { Verbs }
 import ./answers { BlockOnDate, NumberHistory }
+import ./changes { BlockChanges, Window }
 import ./days
+import ./ledger { Ledger }
 import ./moments
 import ./numbering { Block, Number }
 
@@ -22,6 +24,8 @@ pub fn add_routes(edit router: http.Router<Text>) {
     group.read("GET /numbers/:number/history", history)
     group.read("GET /blocks/:block/history.csv", export_history)
     group.read("GET /blocks/:block/days", count_days)
+    group.read("GET /blocks/:block/changes", list_changes)
+    group.read("GET /blocks/:block/changes.csv", export_changes)
   })
 }
 
@@ -133,5 +137,43 @@ fn count_days(
   as_of = known.as_of else moments.latest()
   saved_state.read(request, moments.state_as_of(block, as_of), state => {
     days.days_served(state.ledger, block, dates.from, dates.until, as_of)
+  })
+}
+
+data Comparison { since: Moment, as_of: Moment?, from: Date?, until: Date? }
+Comparison is http.Query { null_is_none = false }
+
+// Checks the request, and returns the moment that `since` is compared with.
+fn Comparison.checked_as_of(self) -> Moment {
+  if @from is some(from) and @until is some(until) {
+    error.check(from < until, "until must be after from")
+  }
+
+  as_of = @as_of else max(moments.latest(), @since)
+  error.check(@since <= as_of, "since can't be after as_of")
+  as_of
+}
+
+fn Comparison.changes(self, ledger: Ledger, block: Block, as_of: Moment) -> BlockChanges {
+  changes.block_changes(ledger, block, @since, as_of, Window { from: @from, until: @until })
+}
+
+fn list_changes(_: SignedIn<Text>, request: Request, block: Block, wanted: Comparison) -> Response {
+  as_of = wanted.checked_as_of()
+  saved_state.read(request, moments.state_as_of(block, as_of), state => {
+    http.json_of(200, wanted.changes(state.ledger, block, as_of))
+  })
+}
+
+fn export_changes(
+  _: SignedIn<Text>,
+  request: Request,
+  block: Block,
+  wanted: Comparison,
+) -> Response {
+  as_of = wanted.checked_as_of()
+  saved_state.read(request, moments.state_as_of(block, as_of), state => {
+    rows = wanted.changes(state.ledger, block, as_of).changes
+    sheets.download("{block}-changes.csv", changes.sheet_of(rows))
   })
 }

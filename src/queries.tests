@@ -473,6 +473,8 @@ test "a question as of a moment needs a member, a registered block and a moment 
       "/numbers/{number}/history?",
       "/blocks/1212555/history.csv?",
       "/blocks/1212555/days?{march}&",
+      "/blocks/1212555/changes?since={long_ago}&",
+      "/blocks/1212555/changes.csv?since={long_ago}&",
     ] {
       for moment in ["yesterday", "", "2026-03-01", "2026-03-01T00:00:00", "{Clock.now() + 1h}"] {
         expect exchange.analyst.get("{path}as_of={moment}").status() == 400
@@ -542,5 +544,101 @@ test "counting days needs two real dates, in order" {
     ] {
       expect analyst.get("/blocks/1212555/days?{dates}").status() == 400
     }
+  })
+}
+
+const change_columns: Str = "number|from|until|was_status|was_carrier|status|carrier"
+
+// Returns the JSON for a row of the sheet of changes.
+pub fn change_json(row: Str) -> Text {
+  names = change_columns.split('|').list()
+  cells = row.split('|').map(cell => if cell.is_empty() { "null" } else { json.quote(cell) })
+  "\{{List.filled_by(names.size, i => "\"{names[i]}\":{cells[i]}").join(",")}}"
+}
+
+fn Audit.check_changes(self, query: Str, rows: [Text]) {
+  expect @get("changes?{query}").json_at("changes")
+    == "[{rows.map(row => change_json(row)).join(",")}]"
+  sheet = @sheet("changes.csv?{query}")
+  expect sheet[0] == change_columns and sheet[1..] == rows
+}
+
+test "the changes between two moments can be cut to some dates" {
+  with_server(() => {
+    audit = set_up_audit()
+    query = "since={audit.t[2]}&as_of={audit.t[4]}"
+    audit.check_for_good(() => {
+      audit.check_changes(query, [
+        "1212555001|2026-03-10|2026-03-20|served|acme|disputed|bell",
+        "1212555001|2026-03-20||served|bell|disputed|bell",
+      ])
+      audit.check_changes("{query}&from=2026-03-15&until=2026-04-01", [
+        "1212555001|2026-03-15|2026-03-20|served|acme|disputed|bell",
+        "1212555001|2026-03-20|2026-04-01|served|bell|disputed|bell",
+      ])
+      audit.check_changes("{query}&from=2026-03-20", [
+        "1212555001|2026-03-20||served|bell|disputed|bell",
+      ])
+      expect audit.get("changes?{query}&until=2026-03-10").body
+        == "\{\"block\":\"1212555\",\"since\":\"{audit.t[2]}\",\"as_of\":\"{audit.t[4]}\",\"changes\":[]}"
+      audit.check_changes("{query}&until=2026-03-10", [])
+    })
+  })
+}
+
+test "a void or a release is a change, and a correction that was undone isn't" {
+  with_server(() => {
+    audit = set_up_audit()
+    t = audit.t
+    audit.check_changes("since={t[5]}", [])
+    audit.check_for_good(() => {
+      audit.check_changes("since={t[4]}&as_of={t[5]}", [
+        "1212555001|2026-03-10||disputed|bell|served|zeta",
+      ])
+      audit.check_changes("since={t[5]}&as_of={t[6]}", [
+        "1212555002|2026-02-01||served|acme|unassigned|",
+      ])
+      audit.check_changes("since={t[6]}&as_of={t[6]}", [])
+    })
+  })
+}
+
+test "changes need a moment to start from, which may be later than every event" {
+  with_server(() => {
+    audit = set_up_audit()
+    t = audit.t
+    expect audit.get("changes?since={t[1]}").text_at("as_of") == t[7]
+    now = "{Clock.now()}"
+    expect audit.get("changes?since={now}").text_at("as_of") == now
+    for route in ["changes", "changes.csv"] {
+      for query in [
+        "",
+        "since=yesterday",
+        "since={Clock.now() + 1h}",
+        "since={t[4]}&as_of={t[2]}",
+        "since={t[2]}&from=",
+        "since={t[2]}&until=2026-02-30",
+        "since={t[2]}&from=2026-03-01&until=2026-03-01",
+      ] {
+        expect audit.get("{route}?{query}").status() == 400
+      }
+    }
+  })
+}
+
+test "the sheet of changes is a download, whose codes can't be taken for formulas or numbers" {
+  with_server(() => {
+    exchange = set_up_exchange()
+    send(main.add_carrier(exchange.admin, "0042"), "port_in", "2026-01-01")
+    scenarios.wait(10ms)
+    send(main.add_carrier(exchange.admin, "-a1"), "port_in", "2026-02-01")
+    since = main.received_at(exchange.analyst, number, 0)
+    reply = exchange.analyst.get("/blocks/1212555/changes.csv?since={since}")
+    expect reply.header("content-type") == "text/csv; charset=utf-8"
+    expect reply.header("content-disposition").contains("1212555-changes.csv")
+    expect reply.body.starts_with(
+      "\u{feff}number,from,until,was_status,was_carrier,status,carrier\r\n"
+    )
+    expect csv.rows(reply.body, ',')[1].join("|") == "{number}|2026-02-01||served|'0042|served|'-a1"
   })
 }

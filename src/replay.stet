@@ -82,7 +82,7 @@ fn service_of(claimants: [Carrier]) -> Service {
   if claimants.all(carrier => carrier == first) { :served(first) } else { :disputed(first) }
 }
 
-fn latest_service(changes: [Change]) -> Service { changes.last()?.service else :unassigned }
+pub fn latest_service(changes: [Change]) -> Service { changes.last()?.service else :unassigned }
 
 // What a history says about a date.
 pub spec fn service_at(changes: [Change], date: Date) -> Service {
