@@ -6,6 +6,7 @@ import server/saved_state
 import server/scenarios { Reply, TestClient, as_user, kill, start }
 import ./ledger { Report }
 import ./main { event_json, set_up_exchange, submit, with_server }
+import ./queries
 import ./replay { Action, Sample, SampleCarrier, SampleDay, SampleVersion, model }
 
 with scenarios
@@ -105,17 +106,23 @@ fn quoted_or_null(text: Str) -> Text {
   if text.is_empty() { "null" } else { json.quote(text) }
 }
 
-fn check_answer(analyst: TestClient, sent: [Batch], block: SampleBlock, day: Int) {
+fn check_answer(analyst: TestClient, sent: [Batch], block: SampleBlock, day: Int, query: Str = "") {
   rows = List.filled_by(1000, line => {
     (status, carrier) = words_for(model(samples_of(sent, block, line), day))
     "\{\"number\":\"{number_text(block, line)}\",\"status\":\"{status}\",\"carrier\":{quoted_or_null(carrier)}}"
   })
 
-  expect analyst.get("/blocks/{block.digits}/serving?on={date_text(day)}").body
+  expect analyst.get("/blocks/{block.digits}/serving?on={date_text(day)}&{query}").body
     == "\{\"block\":\"{block.digits}\",\"on\":\"{date_text(day)}\",\"numbers\":[{rows.join(",")}]}"
 }
 
-fn check_history(analyst: TestClient, sent: [Batch], block: SampleBlock, line: Int) {
+fn check_history(
+  analyst: TestClient,
+  sent: [Batch],
+  block: SampleBlock,
+  line: Int,
+  query: Str = "",
+) {
   periods = model_periods(samples_of(sent, block, line)).map(period => {
     [from, until, status, carrier] =
       period.map(cell => quoted_or_null(cell)) else panic("a period has four cells")
@@ -123,11 +130,11 @@ fn check_history(analyst: TestClient, sent: [Batch], block: SampleBlock, line: I
   })
 
   number = number_text(block, line)
-  expect analyst.get("/numbers/{number}/history").body
+  expect analyst.get("/numbers/{number}/history?{query}").body
     == "\{\"number\":\"{number}\",\"periods\":[{periods.join(",")}]}"
 }
 
-fn check_sheet(analyst: TestClient, sent: [Batch], block: SampleBlock) {
+fn check_sheet(analyst: TestClient, sent: [Batch], block: SampleBlock, query: Str = "") {
   var expected: List<Text> = ["number|from|until|status|carrier"]
   for line in 0..1000 {
     for period in model_periods(samples_of(sent, block, line)) {
@@ -135,14 +142,94 @@ fn check_sheet(analyst: TestClient, sent: [Batch], block: SampleBlock) {
     }
   }
 
-  sheet = analyst.get("/blocks/{block.digits}/history.csv").body
+  sheet = analyst.get("/blocks/{block.digits}/history.csv?{query}").body
   expect csv.rows(sheet, ',').map(cells => cells.join("|")) == expected
 }
 
-test "each receipt, answer, history and sheet agrees with the model" (
+// The dates that an audit is about, as days of March.
+type AuditDay = Int where 1 <= it <= 6
+data Dates { from: AuditDay, until: AuditDay }
+
+fn Dates.days(self) -> (Int, Int) { (min(@from, @until), max(@from, @until) + 1) }
+
+fn model_on(sent: [Batch], block: SampleBlock, line: Int, day: Int) -> replay.Service {
+  model(samples_of(sent, block, line), day)
+}
+
+// Counts one number and one date at a time.
+fn check_days(analyst: TestClient, known: Snapshot, block: SampleBlock, dates: Dates) {
+  (from, until) = dates.days()
+  var services = List<replay.Service>()
+  for line in 0..1000 {
+    for day in from..until { services.push(model_on(known.sent, block, line, day)) }
+  }
+
+  carriers = SampleCarrier.all.filter_map(carrier => {
+    served = services.count(it => it == :served(carrier.name))
+    disputed = services.count(it => it == :disputed(carrier.name))
+    if served + disputed == 0 { none } else { queries.days_json(carrier.name, served, disputed) }
+  })
+
+  query = "from={date_text(from)}&until={date_text(until)}&as_of={known.as_of}"
+  reply = analyst.get("/blocks/{block.digits}/days?{query}")
+  expect reply.int_at("unassigned") == services.count(it => it is :unassigned)
+  expect reply.json_at("carriers") == "[{carriers.join(",")}]"
+}
+
+// Compares one date at a time, and then joins equal neighbors. Nothing changes after the 4th.
+fn model_changes(was: [Batch], now: [Batch], block: SampleBlock, dates: Dates?) -> List<Text> {
+  (from, until) = dates?.days() else (1, 9)
+  var rows = List<Text>()
+  for it in SampleLine.all {
+    pairs = List.filled_by(until - from, i => {
+      (from + i, model_on(was, block, it.line, from + i), model_on(now, block, it.line, from + i))
+    })
+
+    for run in pairs.chunks_by(((_, before, after)) => (before, after)) {
+      (first, before, after) = run[0]
+      if before == after { continue }
+      end = if first + run.size == 9 { "" } else { date_text(first + run.size) }
+      (old_words, new_words) = (words_for(before), words_for(after))
+      answers = "{old_words.0}|{old_words.1}|{new_words.0}|{new_words.1}"
+      rows.push("{number_text(block, it.line)}|{date_text(first)}|{end}|{answers}")
+    }
+  }
+
+  rows
+}
+
+fn check_changes(
+  analyst: TestClient,
+  was: Snapshot,
+  now: Snapshot,
+  block: SampleBlock,
+  dates: Dates?,
+) {
+  var query = "since={was.as_of}&as_of={now.as_of}"
+  if dates?.days() is some((from, until)) {
+    query.add("&from={date_text(from)}&until={date_text(until)}")
+  }
+
+  rows = model_changes(was.sent, now.sent, block, dates)
+  expect analyst.get("/blocks/{block.digits}/changes?{query}").json_at("changes")
+    == "[{rows.map(row => queries.change_json(row)).join(",")}]"
+  sheet = analyst.get("/blocks/{block.digits}/changes.csv?{query}").body
+  expect csv.rows(sheet, ',')[1..].map(cells => cells.join("|")) == rows
+}
+
+// The model has no idea of a moment either. It keeps a copy of all that counted at the time.
+data Snapshot { as_of: Text, sent: List<Batch> }
+
+fn snapshot(analyst: TestClient, sent: [Batch]) -> Snapshot {
+  reply = analyst.get("/blocks/1212555/days?from=2026-03-01&until=2026-03-02")
+  Snapshot { as_of: reply.text_at("as_of"), sent }
+}
+
+test "each receipt, answer, history, sheet and audit agrees with the model" (
   batches: Batches,
   voids: Voids,
   watched: SampleDay,
+  dates: Dates,
 ) {
   set_time_limit(120s)
   with_server(() => {
@@ -150,6 +237,7 @@ test "each receipt, answer, history and sheet agrees with the model" (
     expect exchange.admin.post("/blocks", `{"block":"12125550"}`).status() == 201
     expect exchange.admin.post("/carriers", `{"carrier":"cora"}`).status() == 201
     var sent = List<Batch>(), keys = Map<(SampleCarrier, SampleKey), Reply>()
+    var snapshots: List<Snapshot> = [snapshot(exchange.analyst, sent)]
     for at, batch in batches {
       events = batch.said.map(said => {
         event_json(
@@ -170,11 +258,13 @@ test "each receipt, answer, history and sheet agrees with the model" (
       expect receipt.status() == 200
       expect receipt.body == json.encode(model_receipt(sent, batch))
       sent.push(batch)
+      snapshots.push(snapshot(exchange.analyst, sent))
       if voids.any(position => position == at) {
         check_answer(exchange.analyst, sent, batch.block, watched)
         expect exchange.admin.post("{keys_path}/{issued.text_at("id")}/void", "").status() == 204
         forget_key(edit sent, batch)
         _ = keys.swap_remove((batch.carrier, batch.key))
+        snapshots.push(snapshot(exchange.analyst, sent))
       }
 
       if batch.is_followed_by_crash {
@@ -190,6 +280,22 @@ test "each receipt, answer, history and sheet agrees with the model" (
       check_answer(exchange.analyst, sent, block, watched)
       check_sheet(exchange.analyst, sent, block)
       for it in SampleLine.all { check_history(exchange.analyst, sent, block, it.line) }
+    }
+
+    block = batches.first()?.block else :short
+    for at, known in snapshots {
+      query = "as_of={known.as_of}"
+      check_days(exchange.analyst, known, block, dates)
+      check_changes(exchange.analyst, known, snapshots[snapshots.size - 1], block, none)
+      check_changes(exchange.analyst, snapshots[at / 2], known, block, dates)
+      for it in SampleLine.all {
+        check_history(exchange.analyst, known.sent, block, it.line, query)
+      }
+
+      if at == snapshots.size / 2 {
+        check_answer(exchange.analyst, known.sent, block, watched, query)
+        check_sheet(exchange.analyst, known.sent, block, query)
+      }
     }
   })
 }

@@ -488,7 +488,7 @@ test "a question as of a moment needs a member, a registered block and a moment 
   })
 }
 
-fn days_json(carrier: Str, served: Int, disputed: Int = 0) -> Text {
+pub fn days_json(carrier: Str, served: Int, disputed: Int = 0) -> Text {
   "\{\"carrier\":\"{carrier}\",\"served\":{served},\"disputed\":{disputed}}"
 }
 
