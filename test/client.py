@@ -12,6 +12,7 @@ from datetime import date, timedelta
 BLOCK = "999999999999"
 MAX_BATCH = 1000
 MAX_EVENTS = 100_000
+LONG_AGO = "2020-01-01T00:00:00Z"
 
 
 def start():
@@ -31,7 +32,7 @@ def call(token, path, body=None, method=None):
         text = reply.read().decode("utf-8-sig")
     if reply.status == 204:
         return None
-    return list(csv.reader(io.StringIO(text))) if path.endswith(".csv") else json.loads(text)
+    return list(csv.reader(io.StringIO(text))) if ".csv" in path else json.loads(text)
 
 
 def timed_get(token, path):

@@ -63,14 +63,15 @@ def check_events(admin):
     assert len(items) == 1000
 
 
-server = start()
-try:
-    admin = call(None, "/login", {"name": "root", "password": "a long password"})["token"]
-    call(admin, "/blocks", {"block": BLOCK})
-    crowd_number(admin)
-    check_answer(admin, DAYS - 1)
-    check_history(admin)
-    check_sheet(admin)
-    check_events(admin)
-finally:
-    server.kill()
+if __name__ == "__main__":
+    server = start()
+    try:
+        admin = call(None, "/login", {"name": "root", "password": "a long password"})["token"]
+        call(admin, "/blocks", {"block": BLOCK})
+        crowd_number(admin)
+        check_answer(admin, DAYS - 1)
+        check_history(admin)
+        check_sheet(admin)
+        check_events(admin)
+    finally:
+        server.kill()

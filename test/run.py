@@ -4,7 +4,7 @@ import json
 import urllib.error
 from concurrent.futures import ThreadPoolExecutor
 
-from client import BLOCK, MAX_EVENTS, add_carrier, call, day, event, start, submit, timed_get
+from client import BLOCK, LONG_AGO, MAX_EVENTS, add_carrier, call, day, event, start, submit, timed_get
 
 ACME, BELL, CORA = (name.ljust(32, "x") for name in ("acme", "bell", "cora"))
 
@@ -61,6 +61,16 @@ def check_full_block(admin):
         list(pool.map(lambda path: call(admin, path), paths + [f"/blocks/{BLOCK}/history.csv"] * 2))
 
 
+def check_full_audit(admin):
+    days = timed_get(admin, f"/blocks/{BLOCK}/days?from={day(0)}&until={day(200)}")
+    assert [(row["carrier"], row["served"]) for row in days["carriers"]] == [(ACME, 100_000), (BELL, 100_000)]
+    as_of = days["as_of"]
+    assert timed_get(admin, f"/blocks/{BLOCK}/serving?on={day(100)}&as_of={as_of}")["numbers"][0]["carrier"] == ACME
+    assert len(timed_get(admin, f"/blocks/{BLOCK}/history.csv?as_of={as_of}")) == 1 + 1000 * 201 + 50_000
+    assert timed_get(admin, f"/blocks/{BLOCK}/changes?since={as_of}")["changes"] == []
+    assert len(timed_get(admin, f"/blocks/{BLOCK}/changes?since={LONG_AGO}")["changes"]) == 1000 * 200 + 25_000
+
+
 server = start()
 try:
     admin = call(None, "/login", {"name": "root", "password": "a long password"})["token"]
@@ -74,6 +84,7 @@ try:
     server.wait()
     server = start()
     check_full_block(admin)
+    check_full_audit(admin)
 
     server.terminate()
     assert server.wait(30) == 0, "the server didn't stop cleanly"
