@@ -137,6 +137,37 @@ pub proof fn void_is_as_if_unsent(
   same_events_same_periods(voided, unsent, block, line, as_of)
 }
 
+// Rule 11. What's worked out as of a settled moment is the same in every later state.
+pub proof fn settled_answers_never_change(
+  earlier: Ledger,
+  later: Ledger,
+  block: Block,
+  line: Line,
+  on: Date,
+  as_of: Moment,
+) {
+  number = numbering.join(block, line)
+
+  require later.follows(earlier), earlier.is_settled(as_of)
+
+  claim block_on(earlier, block, on, as_of) == block_on(later, block, on, as_of)
+  claim number_history(earlier, number, as_of) == number_history(later, number, as_of)
+
+  prove every each_line in 0..1000 {
+    agree_through(
+      earlier.counted(block, each_line, as_of),
+      later.counted(block, each_line, as_of),
+      on,
+    )
+  } by {
+    ledger.settled_events_stay(earlier, later, block, each_line, as_of)
+  }
+
+  ledger.settled_events_stay(earlier, later, block, line, as_of)
+  same_events_same_block_answer(earlier, later, block, on, as_of)
+  same_events_same_periods(earlier, later, block, line, as_of)
+}
+
 // A number's history and its block's answer never contradict each other.
 pub proof fn periods_agree_with_block_answers(
   ledger: Ledger,

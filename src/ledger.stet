@@ -239,6 +239,13 @@ pub fn Ledger.record(
 
   claim identical(@void_keys, old @void_keys)
 
+  // A batch has one stamp, so it counts whole or not at all.
+  claim every key: Key {
+    if (old @entries).row(key) is none and @entries.row(key) is some(entry) {
+      entry.received_at == @latest
+    }
+  }
+
   // The block's revision stays the same only if its events do.
   claim @follows(old self)
   claim if succeeds { @revision(block) == (old self).revision(block) + result }
@@ -251,6 +258,7 @@ pub fn Ledger.record(
   var stored = 0
   for at, report in reports {
     invariant @follows(old self)
+    invariant @latest <= received_at and identical(@void_keys, old @void_keys)
     invariant @count_from(by.carrier, block) <= (old self).count_from(by.carrier, block) + at
     invariant every done in reports[..at] { @has(by, block, done) }
     invariant @entries.count_in(:under(block)) == (old @entries).count_in(:under(block)) + stored
@@ -320,11 +328,13 @@ pub fn Ledger.revision(self, block: Block) -> Int {
 }
 
 // True if this ledger has every entry and void of the earlier one, and each that it has gained has
-// raised the revision. State.rules proves that of every change.
+// raised the revision, and is stamped after what was settled. State.rules proves that of every
+// change.
 pub spec fn Ledger.follows(self, earlier: Ledger) -> Bool {
-  (every key: Key {
-    if earlier.entries.row(key) is some(entry) { @entries.row(key) == entry }
-  })
+  @is_stamped_after(earlier)
+    and (every key: Key {
+      if earlier.entries.row(key) is some(entry) { @entries.row(key) == entry }
+    })
     and (every block: Text {
       @entries.count_in(:under(block)) >= earlier.entries.count_in(:under(block))
     })
@@ -338,6 +348,21 @@ pub spec fn Ledger.follows(self, earlier: Ledger) -> Bool {
     and every key: Key {
       if earlier.entries.row(key) is none and @entries.row(key) is not none {
         @entries.count_in(:under(key.0)) > earlier.entries.count_in(:under(key.0))
+      }
+    }
+}
+
+spec fn Ledger.is_stamped_after(self, earlier: Ledger) -> Bool {
+  @settled_through >= earlier.settled_through
+    and @latest >= earlier.latest
+    and (every key: Key {
+      if earlier.entries.row(key) is none and @entries.row(key) is some(entry) {
+        earlier.settled_through < entry.received_at <= @latest
+      }
+    })
+    and every id: Text {
+      if not earlier.is_void(id) and @void_keys.row(id) is some(key) {
+        earlier.settled_through < key.voided_at <= @latest
       }
     }
 }
@@ -358,6 +383,43 @@ pub proof fn same_revision_same_events(
   require later.follows(earlier), later.revision(block) == earlier.revision(block)
   claim every event: Event {
     earlier.counted(block, line, as_of).has(event) == later.counted(block, line, as_of).has(event)
+  }
+}
+
+pub proof fn settled_events_stay(
+  earlier: Ledger,
+  later: Ledger,
+  block: Block,
+  line: Line,
+  as_of: Moment,
+) {
+  require later.follows(earlier), earlier.is_settled(as_of)
+  claim every event: Event {
+    earlier.counted(block, line, as_of).has(event) == later.counted(block, line, as_of).has(event)
+  }
+}
+
+spec fn Ledger.is_all_stamped_by(self, moment: Moment) -> Bool {
+  (every key: Key {
+    if @entries.row(key) is some(entry) { entry.received_at <= moment }
+  })
+    and every id: Text {
+      if @void_keys.row(id) is some(key) { key.voided_at <= moment }
+    }
+}
+
+// As of its latest moment or after, a ledger counts just what it counts with no moment. `first` is
+// a new ledger, or an older build's once `moments.settle_older_data` has run.
+pub proof fn latest_covers_everything(
+  first: Ledger,
+  now: Ledger,
+  block: Block,
+  line: Line,
+  as_of: Moment,
+) {
+  require first.is_all_stamped_by(first.latest), now.follows(first), as_of >= now.latest
+  claim every event: Event {
+    now.counted(block, line, as_of).has(event) == now.counted(block, line, none).has(event)
   }
 }
 

@@ -4,6 +4,7 @@
 import error
 import server/mailbox
 import server/rules
+import server/saved_state
 import ./numbering { Block }
 import ./state { State, database }
 
@@ -44,6 +45,11 @@ pub fn latest() -> Moment { database.state().ledger.latest }
 
 // Returns a state that can answer for this block as of this moment, or as of now if there's none.
 pub fn state_as_of(block: Block, as_of: Moment?) -> Frozen<State> {
+  claim if succeeds and as_of is some(moment) { result.ledger.is_settled(moment) }
+  claim if succeeds {
+    any saved_state.Database<State>.state(_) returned now { identical(now, result) }
+  }
+
   state = database.state()
   if as_of is some(moment) {
     error.check(moment <= max(Clock.now(), state.ledger.latest), "that moment is in the future")
