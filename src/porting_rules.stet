@@ -87,6 +87,16 @@ pub proof fn stays_right(service: Service, a: [Event], b: [Event], date: Date) {
   same_events_same_outcome(service, in_force(a, date), in_force(b, date))
 }
 
+pub proof fn same_events_same_answers(a: [Event], b: [Event]) {
+  require every event: Event { a.has(event) == b.has(event) }
+  claim every service: Service {
+    every date: Date { is_right(service, a, date) == is_right(service, b, date) }
+  } by {
+    if is_right(service, a, date) { stays_right(service, a, b, date) }
+    if is_right(service, b, date) { stays_right(service, b, a, date) }
+  }
+}
+
 // The rules never allow two answers.
 pub proof fn only_one_is_right(a: Service, b: Service, events: [Event], date: Date) {
   require is_right(a, events, date), is_right(b, events, date)

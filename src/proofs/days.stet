@@ -64,12 +64,6 @@ proof fn same_events_same_days(a: [Event], b: [Event], from: Int, until: Int) {
     number_days(service, a, from, until) == number_days(service, b, from, until)
   }
 
-  if from < until {
-    same_events_same_days(a, b, from, until - 1)
-    date = date_of_epoch_day(until - 1)
-    prove every service: Service { is_right(service, a, date) == is_right(service, b, date) } by {
-      if is_right(service, a, date) { porting_rules.stays_right(service, a, b, date) }
-      if is_right(service, b, date) { porting_rules.stays_right(service, b, a, date) }
-    }
-  }
+  porting_rules.same_events_same_answers(a, b)
+  if from < until { same_events_same_days(a, b, from, until - 1) }
 }
