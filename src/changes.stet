@@ -244,6 +244,7 @@ pub fn block_changes(
       )
     }
 
+    // A later line's number sorts after those so far.
     invariant are_apart(changes)
 
     changes.append(number_changes(ledger, block, next, since, as_of, window))

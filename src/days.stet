@@ -101,12 +101,10 @@ fn Tally.add_number(edit self, events: [Event], from: Date, until: Date) {
     @days_of(other) == (old self).days_of(other) + number_days(other, events, first, stop)
   }
 
-  proof time.epoch_day_is_monotonic(from, until)
   changes = replay.history(events)
   var start = from.day_number()
   for count in 0..changes.size + 1 {
     invariant start == end_of(changes, count - 1, first, stop)
-    invariant @total() == (old self).total() + start - first
     invariant every other: Service {
       @days_of(other) == (old self).days_of(other) + number_days(other, events, first, start)
     }
@@ -140,6 +138,8 @@ pub fn days_served(
   var tally = Tally {}
   for line in 0..block_size {
     invariant tally.total() == line * (epoch_day(until) - epoch_day(from))
+
+    // The tally is right for the numbers so far.
     invariant every service: Service {
       tally.days_of(service) == block_days(service, ledger, block, line, from, until, as_of)
     }

@@ -153,16 +153,7 @@ pub proof fn settled_answers_never_change(
   claim block_on(earlier, block, on, as_of) == block_on(later, block, on, as_of)
   claim number_history(earlier, number, as_of) == number_history(later, number, as_of)
 
-  prove every each_line in 0..1000 {
-    agree_through(
-      earlier.counted(block, each_line, as_of),
-      later.counted(block, each_line, as_of),
-      on,
-    )
-  } by {
-    ledger.settled_events_stay(earlier, later, block, each_line, as_of)
-  }
-
+  // The same events count as of that moment, so rule 2 applies.
   ledger.settled_events_stay(earlier, later, block, line, as_of)
   same_events_same_block_answer(earlier, later, block, on, as_of)
   same_events_same_periods(earlier, later, block, line, as_of)

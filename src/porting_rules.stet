@@ -93,6 +93,8 @@ pub proof fn same_events_same_answers(a: [Event], b: [Event]) {
     every date: Date { is_right(service, a, date) == is_right(service, b, date) }
   } by {
     if is_right(service, a, date) { stays_right(service, a, b, date) }
+
+    // The same holds the other way round.
     if is_right(service, b, date) { stays_right(service, b, a, date) }
   }
 }
@@ -154,9 +156,6 @@ pub proof fn only_a_port_in_takes_a_number(
   }
 
   claim service == :served(port.carrier)
-
-  live = in_force(events, date)
-  prove live.has(port) and is_claimant(port.carrier, live)
 }
 
 // A number is never unassigned while a carrier claims it, whatever its rivals have done.

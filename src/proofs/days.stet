@@ -17,15 +17,7 @@ proof fn one_more_run(held: Service, events: [Event], first: Int, start: Int, en
       == number_days(other, events, first, start) + if other == held { end - start } else { 0 }
   }
 
-  if start < end {
-    one_more_run(held, events, first, start, end - 1)
-    date = date_of_epoch_day(end - 1)
-    prove every other: Service {
-      if is_right(other, events, date) { other == held }
-    } by {
-      porting_rules.only_one_is_right(other, held, events, date)
-    }
-  }
+  if start < end { one_more_run(held, events, first, start, end - 1) }
 }
 
 proof fn one_more_period(changes: [Change], events: [Event], count: Int, first: Int, stop: Int) {
@@ -42,15 +34,8 @@ proof fn one_more_period(changes: [Change], events: [Event], count: Int, first: 
       == number_days(other, events, first, start) + if other == held { end - start } else { 0 }
   }
 
-  if 0 < count < changes.size {
-    time.epoch_day_is_monotonic(changes[count - 1].from, changes[count].from)
-  }
-
   prove every day in start..end { is_right(held, events, date_of_epoch_day(day)) } by {
     date = date_of_epoch_day(day)
-    time.date_round_trip_from_day(day)
-    if count > 0 { time.epoch_day_is_monotonic(date, changes[count - 1].from) }
-    if count < changes.size { time.epoch_day_is_monotonic(date, changes[count].from) }
     replay.between_changes(changes, count, date)
   }
 
