@@ -53,7 +53,7 @@ None.
   removed admin issued keep working. Removing a member who doesn't exist gets 404.
 - An empty `ADMIN_RANK` counts as unset.
 - An admin who logged in over ten minutes ago has to send their `password` to issue a key.
-- The sheet is for spreadsheets: it begins with a byte-order mark, and puts a ' before a number or a
+- A sheet is for spreadsheets: it begins with a byte-order mark, and puts a ' before a number or a
   code that a spreadsheet would change or run. An empty date in it, like a null one, means no limit.
 - A moment may be in any RFC 3339 form, and a reply gives it back in UTC. An empty `as_of`, `since`,
   `from` or `until` is malformed, and doesn't count as left out.

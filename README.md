@@ -1,6 +1,6 @@
 # Block Ownership History
 
-An HTTP service that stores carriers' porting events, and answers who served each number in a block on a date. It works an answer out by replaying events in effective-date order, and remembers it until that block gets another event, or any key is voided.
+An HTTP service that stores carriers' porting events, and answers who served each number in a block on a date. It works an answer out by replaying events in effective-date order, and remembers it until that block gets another event, or any key is voided. For an audit, it also answers as of an earlier moment, counts the days that each carrier served, and lists what has changed.
 
 ## Running it
 
@@ -28,7 +28,7 @@ In another shell, register a block and a carrier, submit an event with the carri
 
 ## Routes
 
-A member is an analyst or an admin. A list takes `?limit=` and `?from=`, which is the `next` of the page before.
+A member is an analyst or an admin. A list takes `?limit=` and `?from=`, which is the `next` of the page before. An answer, a history, days, changes and both sheets take `?as_of=MOMENT`, and aren't paged.
 
 | Route | Who | What it does |
 |-|-|-|
@@ -36,6 +36,9 @@ A member is an analyst or an admin. A list takes `?limit=` and `?from=`, which i
 | `GET /blocks/:block/serving?on=DATE` | member | Gives the `status` and `carrier` of each of the block's 1,000 numbers |
 | `GET /numbers/:number/history` | member | Gives the number's `periods`, each `from` a date and `until` the next one begins |
 | `GET /blocks/:block/history.csv` | member | Exports those periods for every number in the block |
+| `GET /blocks/:block/days?from=DATE&until=DATE` | member | Counts the `unassigned` days, and each carrier's `served` and `disputed` days, up to but not including `until` |
+| `GET /blocks/:block/changes?since=MOMENT` | member | Lists each run of dates on which a number's answer has changed, cut to any `from` and `until` |
+| `GET /blocks/:block/changes.csv?since=MOMENT` | member | Exports those `changes` |
 | `GET /numbers/:number/events` | member | Lists what was submitted, with which key and when, and whether it's `void` |
 | `GET /blocks`, `GET /carriers` | member | Lists what's registered |
 | `POST /blocks`, `POST /carriers` | admin | Registers a `block` or a `carrier` |
@@ -59,13 +62,43 @@ The receipt shows that. Its `overridden` has the positions in the batch, from 0,
 
 A number's claimants on a date are the carriers that ported it in on its latest port-in date so far, and haven't released it on that date or since. Replaced and withdrawn events don't count. With no claimant it's `unassigned`, with one it's `served`, and with more it's `disputed`, under the code that sorts first.
 
+## Auditing a bill
+
+A moment is written as `received_at` is, with or without its fraction, as in `2026-04-01T09:30:00Z`. As of a moment, an event counts if its `received_at` is at or before it, unless its key's `voided_at` is too. A moment in the future gets 400. These steps go on from the commands above.
+
+1. Count the month, and file the reply's `as_of` with the bill. It covers every event and void that was acknowledged before the request. Here acme has `served` 27. A disputed day counts only as `disputed`, under the carrier that's named.
+
+       march='from=2026-03-01&until=2026-04-01'
+       billed=$(curl -s "$url/blocks/1212555/days?$march" -H "$admin" | field as_of)
+
+2. Weeks later, a correction arrives.
+
+       curl $url/blocks/1212555/events -H "$acme" --json '{"events": [{"number": "1212555007", "effective": "2026-03-25", "action": "release"}]}'
+
+3. See what the bill rested on. These replies never change.
+
+       curl "$url/blocks/1212555/days?$march&as_of=$billed" -H "$admin"
+       curl "$url/numbers/1212555007/history?as_of=$billed" -H "$admin"
+
+4. See what to bill again. Here that's one row, from 03-25 until 04-01, which was served by acme and is unassigned. File this reply's `as_of` too, as the next `since`. The sheet doesn't say its moment, so pass it that `as_of` to get the same rows.
+
+       curl "$url/blocks/1212555/changes?since=$billed&$march" -H "$admin"
+
+Before it answers as of a moment, the service *settles* it, by saving that nothing more may be stamped at or before it. That takes one small write, unless this moment or a later one is settled already. So while the disk can't be written, a request for a newer moment fails with a 5xx, and so may one that leaves the moment to the service. Other reads go on.
+
+### If the clock is set back
+
+No answer that was given as of a moment changes, even across a restart. Any moment that the service has listed or answered for can still be used, though it's now ahead of the clock, and a moment that it picks still covers everything.
+
+What suffers is how exact `received_at` and `voided_at` are. They never go back, so until the clock catches up, new ones stay at the latest moment that was used, or a millisecond after it if it's settled. They're then later than the clock says, and several batches may share one. So an answer as of the clock's own time leaves those events out. A clock that ran far ahead has that effect for as long as it was ahead by, so check it before you start the server.
+
 ## Undoing a stolen or faulty key
 
 1. Find the key's id, which is the `key_id` of its events. Revoke it to stop it at once. That alone voids nothing.
 2. Issue the carrier another key, with which it resends its good events. It can do that before the void if it has room for them, or else after.
 3. Call `POST /carriers/:carrier/keys/:id/void`, which also revokes the key. This can't be undone.
 
-The key's events then count for nothing in answers, histories, sheets, `overridden` or the carrier's limit, in any block. They stay listed, and they and the key have `void` true.
+The key's events then count for nothing in answers, histories, sheets, `overridden` or the carrier's limit, in any block. They stay listed, and they and the key have `void` true. As of a moment before the key's `voided_at`, which is null until then, they still count.
 
 ## Removing an admin
 
@@ -78,14 +111,20 @@ The key's events then count for nothing in answers, histories, sheets, `overridd
 
 src/porting_rules.stet defines who serves a number, apart from the code that works it out. The proofs trust the store, the cache and the key library, and cover the calls that return.
 
-Proved, of a block's answer and a number's history, up to where they're written as JSON:
+Proved, of a block's answer and a number's history, now or as of a moment, up to where they're written as JSON:
 - A block's answer has each of its 1,000 numbers, with one carrier or marked unassigned. A history's periods cover every date exactly once.
-- Each row, and each period on all of its dates, is the one answer that the rules give for that number's stored events, leaving out the void ones. That includes releases, withdrawals, versions and disputes. So a history never contradicts a block's answer.
+- Each row, and each period on all of its dates, is the one answer that the rules give for that number's stored events, leaving out those that were void or not yet received. That includes releases, withdrawals, versions and disputes. So a history never contradicts a block's answer.
 - No carrier is named for a port-in that it didn't make, or that it withdrew or replaced, or once its release or a later port-in has taken effect. A carrier that has said nothing more keeps the number until another ports it in, whatever others release or withdraw.
 - A number is never unassigned while it has a claimant.
 - The same events give the same answers and histories, in whatever order they were stored.
 - A correction changes no answer for an earlier date. In a history, the period that covers the day before it may get another end, and earlier periods stay as they were.
-- Once a key is void, they're the same as if it had sent nothing.
+- From the moment that a key is void, they're the same as if it had sent nothing.
+
+Proved, of an audit, up to the same point:
+- Once a moment is settled, no change alters which events count as of it, so answers and histories as of it stay the same. A batch has one `received_at`. That a settled moment gains nothing is also checked on every write.
+- The days add up to 1,000 for each date. Each count is the number of times that the rules give that answer, over the block's numbers and those dates, so the days agree with the block's answers. The carriers are in order of code, and each has some day.
+- A number's date, within any `from` and `until`, is in a row of changes exactly when the rules answer differently at the two moments. It's then in just one row, which has both answers. The rows are in order of number and date, and no two could be joined.
+- The moment that the service picks counts every stored event and void, given that it did so when the server started. Finding that moment in an older build's data is only tested.
 
 Proved, of remembered answers:
 - Any change that adds an event to a block, or voids a key, raises the block's revision, and a block whose revision is unchanged has unchanged answers.
@@ -99,17 +138,18 @@ Proved, of what's stored:
 
 Also proved:
 - A port-in that loses to none of its carrier's events makes that carrier a claimant on its date. Finding those events for a receipt is only tested.
-- The sheet is given a row for each period of each number's history, in order.
+- The history sheet is given a row for each period of each number's history, in order.
 - Every route but `POST /login` and `GET /healthz` needs a session or a key.
 
 Only tested:
-- Reading requests, writing JSON, and the sheet's cells and download. Whole replies are compared with a separate model, on generated batches with crashes and voids between them.
+- Reading requests, writing JSON, and the sheets' cells and download. Whole replies are compared with a separate model, on generated batches with crashes and voids between them.
 - That a valid request is accepted, all of its receipt, and the limit on a carrier's events.
+- That each route settles its moment before it answers, and uses the moments and dates that it was given. Readers are raced against events and voids, with crashes, disk faults and the clock set back in simulation, and against events on real cores (test/audit.py).
 - That the cache keeps different questions apart, and that a read sees every acknowledged event. Corrections are raced against readers, in simulation and on real cores, and voids in simulation.
 - Which members and keys may call each route, and that nothing a carrier or a stranger is sent depends on another carrier's events. How long a reply takes isn't compared.
 - That acknowledged events survive crashes and disk faults, and the list of a number's events.
 - That every key that was issued stays listed, that a void revokes its key, and that the lists show what's void.
 - Removing an admin, and `ADMIN_RANK`.
-- That a very large block can still be read, with 1,200,000 events for one number (test/crowded.py).
+- That a very large block can still be read, with 1,200,000 events for one number (test/crowded.py), and audited (slow/crowded_audit.py, which the gate doesn't run).
 
-With 300,000 events in one block, a replay took about 0.13 s, a remembered answer 2 ms and the sheet 1 s (test/run.py).
+With 300,000 events in one block, a replay or a count of days took about 0.13 s, a remembered answer 2 ms, the changes 0.3 to 0.8 s and the history sheet 1 s (test/run.py).
