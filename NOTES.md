@@ -13,14 +13,17 @@ None.
 7. Only analysts and admins can read who served a number.
 8. A number is never unassigned while it has a claimant.
 9. A receipt never depends on another carrier's events.
-10. Once a void is acknowledged, every answer is as if that key had sent nothing, unless it's asked
-    for as of an earlier moment. The key's events are still listed.
-11. An answer that was given as of a moment never changes, whatever is submitted or voided, during
-    the request or later, and across restarts.
+10. Once a void is acknowledged, and until it's taken back, every answer is as if that key had sent
+    nothing, unless it's asked for as of an earlier moment. The key's events are still listed.
+11. An answer that was given as of a moment never changes, whatever is submitted, voided or taken
+    back, during the request or later, and across restarts.
 12. The days served add up to 1,000 for each date, and agree with the block's answers on those dates,
     as of the same moment.
 13. A number's date is in a row of changes exactly when its answer differs between the two moments,
     and then in just one row, which has both answers.
+14. Once taking a void back is acknowledged, the key's events count again in every block, also after
+    a restart, unless an answer is asked for as of an earlier moment.
+15. Only an admin can take a void back, and that never lets the key submit again.
 
 ## Other rules
 - A number is 7 to 15 digits, with no plus sign or leading 0. Its block is all but the last three,
@@ -40,11 +43,16 @@ None.
   and counted again.
 - A carrier may store 100,000 events in one block, not counting void ones. A batch that goes past
   that gets 409. Its total over all blocks has no limit.
+- Taking a void back can leave a carrier over that limit. All of its events count, and a batch with
+  any new event gets 409. A batch of duplicates stores nothing, so it still gets its receipt.
 - Every member can read every block. A carrier's key can submit for any registered block, and can't
   read anything. Its events still count after it's revoked.
-- An admin can void a key, which revokes it and voids its events in every block, for good. They then
-  count for nothing in answers, histories, sheets or receipts, except as of a moment before the key
-  was first voided. Only a listed key can be voided.
+- An admin can void a key, which revokes it and voids its events in every block. They then count for
+  nothing in answers, histories, sheets or receipts, except as of a moment when the key wasn't void.
+  Only a listed key can be voided.
+- Taking a void back doesn't rewrite the past. As of a moment from the void until it was taken back,
+  the key's events still don't count, so the changes since such a moment show them coming back.
+- Any admin can take back any void. No list shows a void that was taken back.
 - If some 400 of a carrier's void keys each sent the same 1,000 numbers and dates, a batch of all of
   those takes too long and gets 422. It has to be sent in smaller batches.
 - A carrier may have any number of keys. A revoked one stays listed for good, so that an event can
