@@ -1,5 +1,5 @@
-// Every event that carriers have submitted, and which keys are void. The tables are private, so an
-// event can only be added under a carrier's key, and can't be edited or removed.
+// Every event that carriers have submitted, and which keys are or were void. The tables are
+// private, so an event can only be added under a carrier's key, and can't be edited or removed.
 import error
 import time { Date }
 import server/api_keys
@@ -87,13 +87,18 @@ EntryIndexes is store.Indexes<Key, Entry> {
 
 data VoidKey { carrier: Carrier, voided_at: Moment }
 
+// A void that was taken back. It still holds as of the moments in between.
+data PastVoid { voided_at: Moment, taken_back_at: Moment }
+
 pub type Ledger {
   entries: store.Table<Key, Entry, store.InMemory, EntryIndexes> = store.Table(),
   // These are by key id. A void is one small change, however many events the key sent.
   void_keys: store.Table<Text, VoidKey> = store.Table(),
-  // The latest moment that's been settled, or that an event or a void is stamped with.
+  // These are by key id, and then by how many voids of any key had been taken back before.
+  past_voids: store.Table<(Text, Int), PastVoid> = store.Table(),
+  // The latest moment that's been settled, or that anything is stamped with.
   pub readonly latest: Moment = Moment.epoch(),
-  // No event or void is ever again stamped with this moment or an earlier one.
+  // Nothing is ever again stamped with this moment or an earlier one.
   settled_through: Moment = Moment.epoch(),
 }
 
@@ -115,7 +120,8 @@ pub fn Ledger.settle(edit self, moment: Moment) {
   @latest = max(@latest, moment)
 }
 
-// Returns the moment to stamp an event or a void with. It's `now`, unless the clock was set back.
+// Returns the moment to stamp an event, a void or its taking back with. It's `now`, unless the
+// clock was set back.
 fn Ledger.next_stamp(self, now: Moment) -> Moment {
   claim result >= @latest and not @is_settled(result)
 
@@ -129,12 +135,18 @@ pub fn Ledger.find_latest_stamp(self) -> Moment? {
   stamps.max()
 }
 
-// True if the entry had been received by that moment, and its key hadn't been voided by then. With
-// no moment, it only has to be not void.
+// True if the key had been voided by that moment, and that void hadn't been taken back by then.
+pub spec fn Ledger.was_void(self, key_id: Text, moment: Moment) -> Bool {
+  (@void_keys.row(key_id) is some(key) and key.voided_at <= moment) or any nth: Int {
+    @past_voids.row((key_id, nth)) is some(past) and past.voided_at <= moment < past.taken_back_at
+  }
+}
+
+// True if the entry had been received by that moment, and its key wasn't void then. With no moment,
+// it only has to be not void.
 spec fn Ledger.was_known(self, entry: Entry, as_of: Moment?) -> Bool {
   moment = as_of else return not @is_void(entry.key_id)
-  entry.received_at <= moment
-    and if @void_keys.row(entry.key_id) is some(key) { moment < key.voided_at } else { true }
+  entry.received_at <= moment and not @was_void(entry.key_id, moment)
 }
 
 // A number's events that count, now or as of a moment.
@@ -292,6 +304,18 @@ pub fn Ledger.void(edit self, carrier: Carrier, key_id: Text, now: Moment) {
   }
 }
 
+// Makes the key's events count again from now on, whatever room their carrier has.
+pub fn Ledger.take_back_void(edit self, key_id: Text, now: Moment) {
+  claim every id: Text { @is_void(id) == (id != key_id and (old self).is_void(id)) }
+  claim identical(@entries, old @entries)
+  claim if not (old self).is_void(key_id) { identical(self, old self) }
+
+  voided_at = @voided_at(key_id) else return
+  @latest = @next_stamp(now)
+  @past_voids.insert((key_id, @past_voids.size()), PastVoid { voided_at, taken_back_at: @latest })
+  @void_keys.remove(key_id)
+}
+
 // Returns the highest rank of a carrier's events for a number and a date that aren't void.
 fn Ledger.top_rank(self, block: Block, line: Line, effective: Date, carrier: Carrier) -> Rank? {
   var top: Rank? = none
@@ -322,10 +346,12 @@ pub fn Ledger.overridden(self, carrier: Carrier, block: Block, reports: [Report]
   positions
 }
 
-// A void raises every block's revision, so nothing has to find the blocks that its key reached.
-pub fn Ledger.revision(self, block: Block) -> Int {
-  @entries.count_under(block) + @void_keys.size()
-}
+// Counts each time that a key was voided, and each time that a void was taken back.
+fn Ledger.void_changes(self) -> Int { @void_keys.size() + 2 * @past_voids.size() }
+
+// Making a void or taking it back raises every block's revision, so nothing has to find the blocks
+// that its key reached.
+pub fn Ledger.revision(self, block: Block) -> Int { @entries.count_under(block) + @void_changes() }
 
 // True if this ledger has every entry and void of the earlier one, and each that it has gained has
 // raised the revision, and is stamped after what was settled. State.rules proves that of every
@@ -437,11 +463,18 @@ pub spec fn Ledger.is_without(self, key_id: Text, other: Ledger) -> Bool {
     }
 }
 
+fn Ledger.is_void_as_of(self, key_id: Text, moment: Moment) -> Bool {
+  claim result == @was_void(key_id, moment)
+
+  (@voided_at(key_id) is some(at) and at <= moment)
+    or @past_voids.all().under(key_id).values().any(it => it.voided_at <= moment < it.taken_back_at)
+}
+
 fn Ledger.counts(self, entry: Entry, as_of: Moment?) -> Bool {
   claim result == @was_known(entry, as_of)
 
   moment = as_of else return not @is_void(entry.key_id)
-  entry.received_at <= moment and not (@voided_at(entry.key_id) is some(at) and at <= moment)
+  entry.received_at <= moment and not @is_void_as_of(entry.key_id, moment)
 }
 
 pub fn Ledger.events_of(self, block: Block, line: Line, as_of: Moment?) -> List<Event> {
@@ -466,11 +499,23 @@ pub fn Ledger.keeps_entries_of(self, before: Ledger) -> Bool {
   @entries.all_old_rows(before.entries, _ => false)
 }
 
-pub fn Ledger.only_adds_voids(self, before: Ledger, may_void: Bool) -> Bool {
-  @void_keys.all_changes(before.void_keys, (_, was, _) => may_void and was is none)
+pub fn Ledger.has_same_voids_as(self, before: Ledger) -> Bool {
+  @void_keys.all_changes(before.void_keys, (_, _, _) => false)
+    and @past_voids.all_changes(before.past_voids, (_, _, _) => false)
 }
 
-// True if what was settled stays so, and each new entry and void is stamped after it.
+// True if a void is only changed by becoming a past void, and past voids change in no other way.
+pub fn Ledger.remembers_voids_of(self, before: Ledger) -> Bool {
+  nth = before.past_voids.size()
+  @void_keys.all_changes(before.void_keys, (id, was, now) => {
+    was is none or (now is none and @past_voids.get((id, nth))?.voided_at == was?.voided_at)
+  })
+    and @past_voids.all_changes(before.past_voids, (key, was, now) => {
+      was is none and now?.voided_at == before.voided_at(key.0) and not @is_void(key.0)
+    })
+}
+
+// True if what was settled stays so, and each new entry, void and taking back is stamped after it.
 pub fn Ledger.keeps_settled_moments_of(self, before: Ledger) -> Bool {
   @is_settled(before.settled_through)
     and @entries.all_new_values(
@@ -481,6 +526,11 @@ pub fn Ledger.keeps_settled_moments_of(self, before: Ledger) -> Bool {
     and @void_keys.all_new_values(
       before.void_keys,
       it => it.voided_at,
+      at => not before.is_settled(at),
+    )
+    and @past_voids.all_new_values(
+      before.past_voids,
+      it => it.taken_back_at,
       at => not before.is_settled(at),
     )
 }

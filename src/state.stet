@@ -57,13 +57,17 @@ pub State is saved_state.Stored {
     under_own_key = after.ledger.adds_only_under_own_keys(before.ledger, tx)
     tx.guard_rule("an event's key is one of its carrier's", under_own_key)
 
-    voids_by_admin = after.ledger.only_adds_voids(before.ledger, may_void: is_admin)
-    kept_voids_by_admin = tx.keeps_rule("a key is voided by an admin, and for good", voids_by_admin)
+    voids_by_admin = is_admin or after.ledger.has_same_voids_as(before.ledger)
+    kept_voids_by_admin = tx.keeps_rule("a void is made or taken back by an admin", voids_by_admin)
     proved require kept_voids_by_admin
 
-    // This is rule 11, since an answer is only given as of a settled moment.
+    // These two are rule 11, since an answer is only given as of a settled moment.
+    voids_remembered = after.ledger.remembers_voids_of(before.ledger)
+    kept_voids_remembered = tx.keeps_rule("a void is never edited or forgotten", voids_remembered)
+    proved require kept_voids_remembered
+
     past_is_final = after.ledger.keeps_settled_moments_of(before.ledger)
-    kept_past_is_final = tx.keeps_rule("a settled moment gains no event or void", past_is_final)
+    kept_past_is_final = tx.keeps_rule("nothing is stamped with a settled moment", past_is_final)
     proved require kept_past_is_final
 
     // This is what makes it safe to remember answers under a block's revision.

@@ -50,13 +50,27 @@ test "an event can't be added by a key that its carrier wasn't issued" {
   expect rule_broken_by_adding_event("key:k") == "an event's key is one of its carrier's"
 }
 
-test "a key is voided by an admin, and for good" {
+test "a key is voided by an admin, and that's never forgotten" {
   expect is_allowed(admin_role, state => state.ledger.void("acme", "k", Moment.epoch()))
   expect not is_allowed(0, state => state.ledger.void("acme", "k", Moment.epoch()))
 
   var before = State {}, tx = saved_state.fake_tx("root", Moment.epoch(), role: admin_role)
   before.ledger.void("acme", "k", Moment.epoch())
   saved_state.run_rules(before, State {}, edit tx)
+  expect tx.broken_rule is not none
+}
+
+test "a void is taken back by an admin, and that's never forgotten" {
+  role = each(0, admin_role)
+  var before = State {}, tx = saved_state.fake_tx("ann", Moment.epoch(), role: role)
+  before.ledger.void("acme", "k", Moment.epoch())
+  var after = copy before
+  after.ledger.take_back_void("k", Moment.epoch())
+  saved_state.run_rules(before, after, edit tx)
+  expect (tx.broken_rule is none) == (role == admin_role)
+
+  tx = saved_state.fake_tx("root", Moment.epoch(), role: admin_role)
+  saved_state.run_rules(after, before, edit tx)
   expect tx.broken_rule is not none
 }
 
