@@ -1,6 +1,6 @@
 # Block Ownership History
 
-An HTTP service that stores carriers' porting events, and answers who served each number in a block on a date. It works an answer out by replaying events in effective-date order, and remembers it until that block gets another event, or any key is voided. For an audit, it also answers as of an earlier moment, counts the days that each carrier served, and lists what has changed.
+An HTTP service that stores carriers' porting events, and answers who served each number in a block on a date. It works an answer out by replaying events in effective-date order, and remembers it until that block gets another event, or any key is voided or has its void taken back. For an audit, it also answers as of an earlier moment, counts the days that each carrier served, and lists what has changed.
 
 ## Running it
 
@@ -44,6 +44,7 @@ A member is an analyst or an admin. A list takes `?limit=` and `?from=`, which i
 | `POST /blocks`, `POST /carriers` | admin | Registers a `block` or a `carrier` |
 | `POST`, `GET /carriers/:carrier/keys`, `DELETE /carriers/:carrier/keys/:id` | admin | Issues a key with a `label`, shows them all, or revokes one |
 | `POST /carriers/:carrier/keys/:id/void` | admin | Revokes a key, and voids its events in every block |
+| `DELETE /carriers/:carrier/keys/:id/void` | admin | Takes that void back, and leaves the key revoked |
 | `POST`, `GET /members`, `DELETE /members/:id` | admin | Adds an analyst with a `name` and `password`, lists members, or removes one of lower rank |
 | `POST /login`, `GET /healthz` | anyone | Gives a `token` for a `name` and `password`, or says that the server is up |
 | `POST /logout`, `POST /password` | member | Ends the session, or changes `password` to `new_password` |
@@ -64,9 +65,9 @@ A number's claimants on a date are the carriers that ported it in on its latest 
 
 ## Auditing a bill
 
-A moment is written as `received_at` is, with or without its fraction, as in `2026-04-01T09:30:00Z`. As of a moment, an event counts if its `received_at` is at or before it, unless its key's `voided_at` is too. A moment in the future gets 400. These steps go on from the commands above.
+A moment is written as `received_at` is, with or without its fraction, as in `2026-04-01T09:30:00Z`. As of a moment, an event counts if its `received_at` is at or before it, unless its key was void at that moment. A moment in the future gets 400. These steps go on from the commands above.
 
-1. Count the month, and file the reply's `as_of` with the bill. It covers every event and void that was acknowledged before the request. Here acme has `served` 27. A disputed day counts only as `disputed`, under the carrier that's named.
+1. Count the month, and file the reply's `as_of` with the bill. It covers everything that was acknowledged before the request. Here acme has `served` 27. A disputed day counts only as `disputed`, under the carrier that's named.
 
        march='from=2026-03-01&until=2026-04-01'
        billed=$(curl -s "$url/blocks/1212555/days?$march" -H "$admin" | field as_of)
@@ -96,9 +97,16 @@ What suffers is how exact `received_at` and `voided_at` are. They never go back,
 
 1. Find the key's id, which is the `key_id` of its events. Revoke it to stop it at once. That alone voids nothing.
 2. Issue the carrier another key, with which it resends its good events. It can do that before the void if it has room for them, or else after.
-3. Call `POST /carriers/:carrier/keys/:id/void`, which also revokes the key. This can't be undone.
+3. Call `POST /carriers/:carrier/keys/:id/void`, which also revokes the key.
 
-The key's events then count for nothing in answers, histories, sheets, `overridden` or the carrier's limit, in any block. They stay listed, and they and the key have `void` true. As of a moment before the key's `voided_at`, which is null until then, they still count.
+The key's events then count for nothing in answers, histories, sheets, `overridden` or the carrier's limit, in any block. They stay listed, and they and the key have `void` true. As of a moment before the key's `voided_at`, which is null until then, they still count, except during an earlier void.
+
+If you voided the wrong key, take the void back with `DELETE /carriers/:carrier/keys/:id/void`. That gives 204, and changes nothing if the key isn't void.
+
+- The key's events count again in every block, along with whatever the carrier has sent since. The key and its events have `void` false, and its `voided_at` is null.
+- The key stays revoked, so the carrier needs another. It can be voided again.
+- The carrier's limit never stops this, but it may be left with no room in a block.
+- Answers as of a moment while the key was void stay as they were. To mend a bill from that time, ask for the changes since its `as_of`.
 
 ## Removing an admin
 

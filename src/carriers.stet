@@ -8,6 +8,7 @@ import server/account
 import server/api_keys
 import server/http { Created, Reply, Request, Response, SignedIn, Staff }
 import server/members
+import server/saved_state { Tx }
 import server/verbs { Verbs }
 import ./ledger
 import ./paging { Wanted }
@@ -21,6 +22,7 @@ pub fn add_routes(edit router: http.Router<Text>) {
   router.read("GET /carriers/:carrier/keys", list_keys)
   router.write("DELETE /carriers/:carrier/keys/:id", revoke_key)
   router.write("POST /carriers/:carrier/keys/:id/void", void_key)
+  router.write("DELETE /carriers/:carrier/keys/:id/void", take_back_void)
 }
 
 data NamedCarrier is Json { carrier: Carrier }
@@ -90,6 +92,11 @@ fn revoke_key(admin: Staff<Text>, request: Request, carrier: Carrier, id: Str) -
   })
 }
 
+fn find_key(tx: Tx, carrier: Carrier, id: Str) -> api_keys.Key {
+  keys = api_keys.list(tx.members, :team(carrier))
+  error.found(keys.first_where(it => it.id == id))
+}
+
 fn void_key(admin: Staff<Text>, request: Request, carrier: Carrier, id: Str) -> Response {
   database.write(request, admin, (state, tx) => {
     claim if succeeds { state.ledger.is_void(id) }
@@ -97,13 +104,23 @@ fn void_key(admin: Staff<Text>, request: Request, carrier: Carrier, id: Str) -> 
       its_carrier == carrier and key_id == id
     }
 
-    keys = api_keys.list(tx.members, :team(carrier))
-    key = error.found(keys.first_where(it => it.id == id))
-    if not key.revoked {
+    if not find_key(tx, carrier, id).revoked {
       api_keys.revoke(edit tx, :team(carrier), id, keep_listed: true)
     }
 
     state.ledger.void(carrier, id, tx.now)
+    http.empty(204)
+  })
+}
+
+// The void revoked the key, and it stays revoked.
+fn take_back_void(admin: Staff<Text>, request: Request, carrier: Carrier, id: Str) -> Response {
+  database.write(request, admin, (state, tx) => {
+    claim if succeeds { not state.ledger.is_void(id) }
+    claim before ledger.Ledger.take_back_void(_, key_id, _) { key_id == id }
+
+    _ = find_key(tx, carrier, id)
+    state.ledger.take_back_void(id, tx.now)
     http.empty(204)
   })
 }

@@ -35,8 +35,9 @@ data OnDate is http.Query { on: Date }
 data AsOf { as_of: Moment? }
 AsOf is http.Query { null_is_none = false }
 
-// What an answer is remembered under. Any void, or new event in the block, raises its revision, so
-// what was remembered before is never asked for again, and the cache drops it in time.
+// What an answer is remembered under. A new event in the block raises its revision, as does any
+// void that's made or taken back. So what was remembered before is never asked for again, and the
+// cache drops it in time.
 data Question is Json { block: Block, revision: Int, on: Date, as_of: Moment? }
 
 fn serving(

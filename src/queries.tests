@@ -642,3 +642,145 @@ test "the sheet of changes is a download, whose codes can't be taken for formula
     expect csv.rows(reply.body, ',')[1].join("|") == "{number}|2026-02-01||served|'0042|served|'-a1"
   })
 }
+
+// Bell's first key was voided by mistake, after March was billed. `path` is that void's.
+data Mistake { exchange: main.Exchange, spare: TestClient, path: Text, billed: Text }
+
+fn send_in_other_block(carrier: TestClient, action: Str, version: Int = 1) -> Reply {
+  submit(carrier, [event_json("1313555001", action, "2026-03-10", version)], "1313555")
+}
+
+fn check_march(analyst: TestClient) -> Reply {
+  bill = analyst.get("/blocks/1212555/days?{march}")
+  expect bill.json_at("carriers") == "[{days_json("acme", 40)},{days_json("bell", 22)}]"
+  expect bill.int_at("unassigned") == 30_938
+  bill
+}
+
+fn set_up_mistake() -> Mistake {
+  exchange = set_up_exchange()
+  expect exchange.admin.post("/blocks", `{"block":"1313555"}`).status() == 201
+  spare = main.issue_key(exchange.admin, "bell")
+  step(exchange.acme, [("001", "port_in", "01-01"), ("002", "port_in", "01-01")])
+  step(exchange.bell, [("001", "port_in", "03-10")])
+  expect send_in_other_block(exchange.bell, "port_in", version: 2).status() == 200
+  scenarios.wait(10ms)
+  billed = check_march(exchange.analyst).text_at("as_of")
+  scenarios.wait(10ms)
+  _ = void_key(exchange.admin, "bell")
+  Mistake { exchange, spare, path: "{main.key_path(exchange.admin, "bell")}/void", billed }
+}
+
+// Who serves 1212555001 and 1313555001 on March 15.
+fn Mistake.services(self) -> List<Text> {
+  ["1212555", "1313555"].map(block => {
+    answer = @exchange.analyst.get("/blocks/{block}/serving?on=2026-03-15")
+    "{answer.text_at("numbers.1.status")} {answer.json_at("numbers.1.carrier")}"
+  })
+}
+
+fn Mistake.listed(self, field: Str) -> Text {
+  @exchange.admin.get("/carriers/bell/keys").json_at("items.0.{field}")
+}
+
+fn Mistake.events(self, field: Str) -> List<Text> {
+  [("1212555001", 1), ("1313555001", 0)].map(((its_number, nth)) => {
+    @exchange.analyst.get("/numbers/{its_number}/events").json_at("items.{nth}.{field}")
+  })
+}
+
+fn Mistake.check_repaired(self) {
+  expect @services() == [`served "bell"`, `served "bell"`]
+  periods = [
+    `{"from":null,"until":"2026-01-01","status":"unassigned","carrier":null}`,
+    `{"from":"2026-01-01","until":"2026-03-10","status":"served","carrier":"acme"}`,
+    `{"from":"2026-03-10","until":null,"status":"served","carrier":"bell"}`,
+  ]
+  expect @exchange.analyst.get("/numbers/1212555001/history").json_at("periods")
+    == "[{periods.join(",")}]"
+  expect exported_rows(@exchange.analyst).filter(row => row.starts_with("1212555001")) == [
+    "1212555001||2026-01-01|unassigned|",
+    "1212555001|2026-01-01|2026-03-10|served|acme",
+    "1212555001|2026-03-10||served|bell",
+  ]
+
+  _ = check_march(@exchange.analyst)
+  expect @exchange.analyst.get("/blocks/1212555/changes?since={@billed}").json_at("changes") == "[]"
+}
+
+test "a void that's taken back leaves a key that's only revoked, and can be made again" {
+  with_server(() => {
+    mistake = set_up_mistake()
+    main.Exchange { admin, analyst, acme, bell } = mistake.exchange
+    (first_voided_at, stamps) = (mistake.listed("voided_at"), mistake.events("received_at"))
+    expect mistake.services() == [`served "acme"`, "unassigned null"]
+    expect send_in_other_block(mistake.spare, "release").body
+      == `{"stored":1,"duplicates":0,"overridden":[]}`
+
+    path = mistake.path
+    expect analyst.delete(path).status() == 403
+    for client in [mistake.spare, anonymous()] { expect client.delete(path).status() == 401 }
+    for (right, wrong) in [("/bell/", "/acme/"), ("/void", "0/void"), ("/bell/", "/cora/")] {
+      expect admin.delete(path.replace(right, wrong)).status() == 404
+    }
+
+    expect mistake.listed("void") == "true"
+
+    expect admin.delete(path).status() == 204
+    mistake.check_repaired()
+    expect ["revoked", "void", "voided_at"].map(it => mistake.listed(it))
+      == ["true", "false", "null"]
+    expect mistake.events("void") == ["false", "false"] and mistake.events("received_at") == stamps
+    expect send_in_other_block(bell, "release").status() == 401
+    expect send_in_other_block(mistake.spare, "release").body
+      == `{"stored":0,"duplicates":1,"overridden":[0]}`
+
+    // Neither of these keys is void.
+    expect admin.delete(path).status() == 204
+    expect admin.delete("{main.key_path(admin, "acme")}/void").status() == 204
+    expect not is_replayed(analyst, "2026-03-15")
+    mistake.check_repaired()
+    expect admin.get("/carriers/acme/keys").json_at("items.0.revoked") == "false"
+    expect submit(acme, [event_json("1212555003", "port_in", "2026-05-01")]).int_at("stored") == 1
+
+    expect admin.post(path, "").status() == 204
+    expect mistake.listed("void") == "true" and mistake.listed("voided_at") > first_voided_at
+    expect mistake.services()[0] == `served "acme"`
+    expect admin.delete(path).status() == 204
+    kill()
+    start([])
+    expect mistake.services() == [`served "bell"`, `served "bell"`]
+    expect send_in_other_block(bell, "release").status() == 401
+  })
+}
+
+test "what was answered while a key was void stays so, and taking it back is a change since then" {
+  with_server(() => {
+    mistake = set_up_mistake()
+    main.Exchange { admin, analyst, .. } = mistake.exchange
+    during = analyst.get("/blocks/1212555/days?{march}").text_at("as_of")
+    paths = [
+      "/blocks/1212555/serving?on=2026-03-15&",
+      "/numbers/1212555001/history?",
+      "/blocks/1212555/history.csv?",
+      "/blocks/1212555/days?{march}&",
+      "/blocks/1212555/changes?since={mistake.billed}&",
+      "/blocks/1212555/changes.csv?since={mistake.billed}&",
+    ].map(path => "{path}as_of={during}")
+    answers = paths.map(path => analyst.get(path).body)
+    expect answers.all(answer => answer.contains("acme"))
+
+    scenarios.move_clock(each(0s, -1h))
+    for _ in 0..2 {
+      expect admin.delete(mistake.path).status() == 204
+      expect paths.map(path => analyst.get(path).body) == answers
+      expect analyst.get("/blocks/1212555/changes?since={during}").json_at("changes")
+        == "[{change_json("1212555001|2026-03-10||served|acme|served|bell")}]"
+
+      expect admin.post(mistake.path, "").status() == 204
+      scenarios.power_loss()
+      start([])
+      expect paths.map(path => analyst.get(path).body) == answers
+    }
+  })
+}
