@@ -9,7 +9,7 @@ An HTTP service that stores carriers' porting events, and answers who served eac
 
 It listens on `HOST` (127.0.0.1) and `PORT` (8080), and saves its data in the folder `DATA` (data). Set `HOSTS` to its names if it's called by one. It also keeps every event in memory, at about 380 bytes each. Reading a block needs more memory in proportion to its events, and `STET_MEMORY` is the only limit on that. With 1,200,000 events for one number, 2G was enough and 1G wasn't.
 
-A carrier may store 100,000 events in each block, and nothing limits its total. So one key can take about 38 MB for every registered block, or 38 GB over 1,000 blocks. Once three quarters of `STET_MEMORY` is in use, every carrier's new events get 507. A void frees none of that memory, since the events stay listed, and it gives the carrier its room again.
+A carrier may store 100,000 events in each block, or have more if a void is taken back, and nothing limits its total. So one key can take about 38 MB for every registered block, or 38 GB over 1,000 blocks. Once three quarters of `STET_MEMORY` is in use, every carrier's new events get 507. A void frees none of that memory, since the events stay listed, and it gives the carrier its room again.
 
 The admin is added the first time that its name is given, with `ADMIN_RANK` as its `role`. That's a whole number from 1, and is 1 if it's unset. Anything else stops the start. A later `ADMIN_PASSWORD` or `ADMIN_RANK` is ignored for that name, so change the password with `POST /password`.
 
@@ -105,7 +105,7 @@ If you voided the wrong key, take the void back with `DELETE /carriers/:carrier/
 
 - The key's events count again in every block, along with whatever the carrier has sent since. The key and its events have `void` false, and its `voided_at` is null.
 - The key stays revoked, so the carrier needs another. It can be voided again.
-- The carrier's limit never stops this, but it may be left with no room in a block.
+- The carrier's limit never stops this, but it may be left with no room in a block. Its new events there then get 409, though a batch of duplicates still gets its receipt.
 - Answers as of a moment while the key was void stay as they were. To mend a bill from that time, ask for the changes since its `as_of`.
 
 ## Removing an admin

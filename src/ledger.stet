@@ -283,7 +283,10 @@ pub fn Ledger.record(
     stored += 1
   }
 
-  if @entries.count_by(it => it.block_and_carrier, (block, by.carrier)) - void_count > max_events {
+  // Taking a void back can leave a carrier over its limit, and a retry still has to get its
+  // receipt.
+  count = @entries.count_by(it => it.block_and_carrier, (block, by.carrier)) - void_count
+  if stored > 0 and count > max_events {
     fail error.conflict(
       "a carrier may store {max_events} events in one block",
       code: "too_many_events",

@@ -78,6 +78,23 @@ test "a void gives back the room that its key used, in that block and for that c
   }
 }
 
+test "taking a void back may leave a carrier over its limit, where only duplicates are accepted" {
+  var ledger = Ledger {}, tx = saved_state.fake_tx("key:k", Moment.epoch())
+  _ = ledger.record(edit tx, fake_submitter("acme", "a"), "1212555", [port_in(9)])
+  ledger.void("acme", "a", Moment.epoch())
+  for line in 0..2 {
+    expect add_port_in(edit ledger, edit tx, "acme", "1212555", line) == 1
+  }
+
+  ledger.take_back_void("a", Moment.epoch())
+  expect [0, 1, 9].all(line => ledger.events_of("1212555", line, none).size == 1)
+  expect add_port_in(edit ledger, edit tx, "acme", "1212555", 1) == 0
+  expect add_port_in(edit ledger, edit tx, "acme", "1212555", 2) fails error.Error {
+    status: 409,
+    ..,
+  }
+}
+
 fn at_ms(ms: Int) -> Moment { Moment.from_ms(ms) }
 
 // Returns the stamp that a port-in gets, when the clock says this.

@@ -1,5 +1,6 @@
 #!/usr/bin/env python3
-"""Voids keys that have used up their carrier's room, and checks that the carrier can carry on."""
+"""Voids keys that have used up their carrier's room, and checks that the carrier can carry on,
+and that such a void can be taken back."""
 import urllib.error
 
 from client import BLOCK, MAX_BATCH, MAX_EVENTS, add_carrier, call, day, event, issue_key, start, submit
@@ -35,6 +36,12 @@ def check_void_gives_room_back(admin, analyst):
         assert call(admin, f"{path}/void", method="POST") is None
     assert call(new["key"], EVENTS_PATH, one_more) == {"stored": 1, "duplicates": 0, "overridden": []}
     assert carriers_on(analyst, 0) == ["bell"] + [None] * 999
+
+    # This leaves bell over its limit.
+    assert call(admin, f"{path}/void", method="DELETE") is None
+    assert carriers_on(analyst, 0) == ["bell"] * 1000
+    assert refusal(new["key"], EVENTS_PATH, {"events": [event(0, 0), event(1, 0)]}) == 409
+    assert call(new["key"], EVENTS_PATH, one_more) == {"stored": 0, "duplicates": 1, "overridden": [0]}
 
 
 def check_costliest_receipt(admin):
