@@ -42,9 +42,30 @@ type Batches = List<Batch> where it.size <= 6
 type Position = Int where 0 <= it < 6
 type Voids = List<Position> where it.size <= 2
 
-// The model has no idea of a void event. It just forgets all that the key sent.
-fn forget_key(edit sent: List<Batch>, of: Batch) {
-  sent.retain(batch => (batch.carrier, batch.key) != (of.carrier, of.key))
+// The model has no idea of a void event. It just sets aside all that the key sent.
+data RevokedKey { carrier: SampleCarrier, id: Text, sent: List<Batch>, is_void: Bool }
+
+// `live` is what was sent under the keys that are still in use.
+data Model { live: List<Batch> = [], revoked: List<RevokedKey> = [] }
+
+fn Model.void_key(edit self, of: Batch, id: Str) {
+  sent = @live.filter(batch => (batch.carrier, batch.key) == (of.carrier, of.key))
+  @live.retain(batch => (batch.carrier, batch.key) != (of.carrier, of.key))
+  @revoked.push(RevokedKey { carrier: of.carrier, id, sent, is_void: true })
+}
+
+// After this batch, one of the revoked keys has its void taken back, or is voided again.
+data Flip { after: Position, nth: Position }
+type Flips = List<Flip> where it.size <= 4
+
+fn Model.flip(edit self, flip: Flip) -> RevokedKey {
+  edit key = @revoked[flip.nth % @revoked.size]
+  key.is_void = not key.is_void
+  key
+}
+
+fn Model.counted(self) -> List<Batch> {
+  @live + @revoked.filter(key => not key.is_void).flat_map(key => copy key.sent)
 }
 
 fn date_text(day: Int) -> Text { "2026-03-0{day}" }
@@ -71,9 +92,11 @@ fn model_loses(said: Said, other: Said) -> Bool {
 data ModelReceipt is Json { stored: Int, duplicates: Int, overridden: List<Int> }
 
 // This only looks at the carrier's own batches, so the real receipt can't depend on another's.
-fn model_receipt(earlier: [Batch], batch: Batch) -> ModelReceipt {
-  own = earlier.filter(it => it.carrier == batch.carrier and it.block == batch.block)
-  by_same_key = own.filter(it => it.key == batch.key).flat_map(it => copy it.said)
+fn model_receipt(earlier: Model, batch: Batch) -> ModelReceipt {
+  own = earlier.counted().filter(it => it.carrier == batch.carrier and it.block == batch.block)
+  by_same_key = earlier.live
+    .filter(it => (it.carrier, it.key, it.block) == (batch.carrier, batch.key, batch.block))
+    .flat_map(it => copy it.said)
   stored = Set.of(batch.said).count(said => not by_same_key.has(said))
 
   rivals = own.flat_map(it => copy it.said) + batch.said
@@ -228,6 +251,7 @@ fn snapshot(analyst: TestClient, sent: [Batch]) -> Snapshot {
 test "each receipt, answer, history, sheet and audit agrees with the model" (
   batches: Batches,
   voids: Voids,
+  flips: Flips,
   watched: SampleDay,
   dates: Dates,
 ) {
@@ -236,8 +260,8 @@ test "each receipt, answer, history, sheet and audit agrees with the model" (
     exchange = set_up_exchange()
     expect exchange.admin.post("/blocks", `{"block":"12125550"}`).status() == 201
     expect exchange.admin.post("/carriers", `{"carrier":"cora"}`).status() == 201
-    var sent = List<Batch>(), keys = Map<(SampleCarrier, SampleKey), Reply>()
-    var snapshots: List<Snapshot> = [snapshot(exchange.analyst, sent)]
+    var so_far = Model {}, keys = Map<(SampleCarrier, SampleKey), Reply>()
+    var snapshots: List<Snapshot> = [snapshot(exchange.analyst, [])]
     for at, batch in batches {
       events = batch.said.map(said => {
         event_json(
@@ -256,15 +280,30 @@ test "each receipt, answer, history, sheet and audit agrees with the model" (
       sender = as_user(batch.carrier.name).with_login(issued, token_at: "key")
       receipt = submit(sender, events, batch.block.digits)
       expect receipt.status() == 200
-      expect receipt.body == json.encode(model_receipt(sent, batch))
-      sent.push(batch)
-      snapshots.push(snapshot(exchange.analyst, sent))
+      expect receipt.body == json.encode(model_receipt(so_far, batch))
+      so_far.live.push(batch)
+      snapshots.push(snapshot(exchange.analyst, so_far.counted()))
       if voids.any(position => position == at) {
-        check_answer(exchange.analyst, sent, batch.block, watched)
+        check_answer(exchange.analyst, so_far.counted(), batch.block, watched)
         expect exchange.admin.post("{keys_path}/{issued.text_at("id")}/void", "").status() == 204
-        forget_key(edit sent, batch)
+        so_far.void_key(batch, issued.text_at("id"))
         _ = keys.swap_remove((batch.carrier, batch.key))
-        snapshots.push(snapshot(exchange.analyst, sent))
+        snapshots.push(snapshot(exchange.analyst, so_far.counted()))
+      }
+
+      for flip in flips {
+        if flip.after != at or so_far.revoked.is_empty() { continue }
+        check_answer(exchange.analyst, so_far.counted(), batch.block, watched)
+        key = so_far.flip(flip)
+        path = "/carriers/{key.carrier.name}/keys/{key.id}/void"
+        reply = if key.is_void {
+          exchange.admin.post(path, "")
+        } else {
+          exchange.admin.delete(path)
+        }
+
+        expect reply.status() == 204
+        snapshots.push(snapshot(exchange.analyst, so_far.counted()))
       }
 
       if batch.is_followed_by_crash {
@@ -273,9 +312,10 @@ test "each receipt, answer, history, sheet and audit agrees with the model" (
       }
 
       // The same date is asked for each time, so there's usually an older answer in the cache.
-      check_answer(exchange.analyst, sent, batch.block, watched)
+      check_answer(exchange.analyst, so_far.counted(), batch.block, watched)
     }
 
+    sent = so_far.counted()
     for block in SampleBlock.all {
       check_answer(exchange.analyst, sent, block, watched)
       check_sheet(exchange.analyst, sent, block)
@@ -301,9 +341,13 @@ test "each receipt, answer, history, sheet and audit agrees with the model" (
 }
 
 // With no server, this has time for many more batches, so more of their events collide.
-test "the ledger's receipts agree with the model" (batches: List<Batch>, voids: Voids) {
+test "the ledger's receipts agree with the model" (
+  batches: List<Batch>,
+  voids: Voids,
+  flips: Flips,
+) {
   var stored = ledger.Ledger.empty(), tx = saved_state.fake_tx("key:k", Moment.epoch())
-  var sent = List<Batch>(), key_ids = Map<(SampleCarrier, SampleKey), Text>()
+  var so_far = Model {}, key_ids = Map<(SampleCarrier, SampleKey), Text>()
   for at, batch in batches {
     (carrier, block) = (batch.carrier.name, batch.block.digits)
     key_id = key_ids.get_or_insert((batch.carrier, batch.key), "key {at}")
@@ -314,15 +358,25 @@ test "the ledger's receipts agree with the model" (batches: List<Batch>, voids: 
       action: said.action,
     })
 
-    expected = model_receipt(sent, batch)
+    expected = model_receipt(so_far, batch)
     expect stored.record(edit tx, ledger.fake_submitter(carrier, key_id), block, reports)
       == expected.stored
     expect stored.overridden(carrier, block, reports) == expected.overridden
-    sent.push(batch)
+    so_far.live.push(batch)
     if voids.any(position => position == at) {
       stored.void(carrier, key_id, Moment.epoch())
-      forget_key(edit sent, batch)
+      so_far.void_key(batch, key_id)
       _ = key_ids.swap_remove((batch.carrier, batch.key))
+    }
+
+    for flip in flips {
+      if flip.after != at or so_far.revoked.is_empty() { continue }
+      key = so_far.flip(flip)
+      if key.is_void {
+        stored.void(key.carrier.name, key.id, Moment.epoch())
+      } else {
+        stored.take_back_void(key.id, Moment.epoch())
+      }
     }
   }
 }

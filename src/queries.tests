@@ -784,3 +784,41 @@ test "what was answered while a key was void stays so, and taking it back is a c
     }
   })
 }
+
+test "whatever fails or overlaps it, a void is taken back whole, and its key never submits" {
+  with_server(() => {
+    mistake = set_up_mistake()
+    main.Exchange { admin, analyst, bell, .. } = mistake.exchange
+    (replies, _, (asked, answer), _) = simulate(
+      () => tasks.all(
+        () => tasks.map_index(2, _ => admin.delete(mistake.path)),
+        () => send_in_other_block(bell, "release", version: 3),
+        () => {
+          path = "/numbers/1212555001/history?as_of={Clock.now()}"
+          (copy path, analyst.get(path))
+        },
+        () => block_on(analyst, "2026-03-15"),
+      )
+    )
+
+    for is_restarted in [false, true] {
+      if is_restarted {
+        scenarios.power_loss()
+        start([])
+      }
+
+      is_void = mistake.listed("void") == "true"
+      if replies.any(reply => reply.end is :status(204)) { expect not is_void }
+      expect mistake.listed("revoked") == "true"
+      expect mistake.services()
+        == if is_void {
+          [`served "acme"`, "unassigned null"]
+        } else {
+          [`served "bell"`, `served "bell"`]
+        }
+
+      expect analyst.get("/numbers/1313555001/events").int_at("items.size") == 1
+      if answer.end is :status(200) { expect analyst.get(asked).body == answer.body }
+    }
+  })
+}
