@@ -466,18 +466,20 @@ pub spec fn Ledger.is_without(self, key_id: Text, other: Ledger) -> Bool {
     }
 }
 
-fn Ledger.is_void_as_of(self, key_id: Text, moment: Moment) -> Bool {
-  claim result == @was_void(key_id, moment)
-
-  (@voided_at(key_id) is some(at) and at <= moment)
-    or @past_voids.all().under(key_id).values().any(it => it.voided_at <= moment < it.taken_back_at)
+// Returns the keys that a past void covered at that moment.
+fn Ledger.past_void_keys(self, as_of: Moment?) -> Set<Text> {
+  moment = as_of else return Set()
+  covering =
+    @past_voids.all().to_list().filter(((_, past)) => past.voided_at <= moment < past.taken_back_at)
+  Set.of(covering.map(((key, _)) => key.0))
 }
 
-fn Ledger.counts(self, entry: Entry, as_of: Moment?) -> Bool {
-  claim result == @was_known(entry, as_of)
-
+// `past_void_keys` are those of this moment. Looking them up for each entry would slow every audit.
+fn Ledger.counts(self, entry: Entry, as_of: Moment?, past_void_keys: Set<Text>) -> Bool {
   moment = as_of else return not @is_void(entry.key_id)
-  entry.received_at <= moment and not @is_void_as_of(entry.key_id, moment)
+  entry.received_at <= moment
+    and not (@voided_at(entry.key_id) is some(at) and at <= moment)
+    and not past_void_keys.has(entry.key_id)
 }
 
 pub fn Ledger.events_of(self, block: Block, line: Line, as_of: Moment?) -> List<Event> {
@@ -490,7 +492,12 @@ pub fn Ledger.events_of(self, block: Block, line: Line, as_of: Moment?) -> List<
     }
   }
 
-  entries.filter_map(entry => if @counts(entry, as_of) { entry.event } else { none })
+  past_void_keys = @past_void_keys(as_of)
+  entries.filter_map(entry => if @counts(entry, as_of, past_void_keys) {
+    entry.event
+  } else {
+    none
+  })
 }
 
 // Returns some of a number's entries, in the order that they arrived.

@@ -185,7 +185,7 @@ test "a void is taken back after every settled moment, whatever the clock says" 
   var after = copy before
   after.take_back_void("k", at_ms(each(10, 50)))
   expect after.latest == at_ms(51) and after.keeps_settled_moments_of(before)
-  expect after.is_void_as_of("k", at_ms(50)) and not after.is_void_as_of("k", at_ms(51))
+  expect after.past_void_keys(at_ms(50)).has("k") and after.past_void_keys(at_ms(51)).is_empty()
 
   _ = after.past_voids.update(("k", 0), past => { past.taken_back_at = at_ms(50) })
   expect not after.keeps_settled_moments_of(before)
