@@ -126,22 +126,23 @@ Proved, of a block's answer and a number's history, now or as of a moment, up to
 - A number is never unassigned while it has a claimant.
 - The same events give the same answers and histories, in whatever order they were stored.
 - A correction changes no answer for an earlier date. In a history, the period that covers the day before it may get another end, and earlier periods stay as they were.
-- From the moment that a key is void, they're the same as if it had sent nothing.
+- While a key is void, and as of any moment when it was, they're the same as if it had sent nothing.
 
 Proved, of an audit, up to the same point:
 - Once a moment is settled, no change alters which events count as of it, so answers and histories as of it stay the same. A batch has one `received_at`. That a settled moment gains nothing is also checked on every write.
 - The days add up to 1,000 for each date. Each count is the number of times that the rules give that answer, over the block's numbers and those dates, so the days agree with the block's answers. The carriers are in order of code, and each has some day.
 - A number's date, within any `from` and `until`, is in a row of changes exactly when the rules answer differently at the two moments. It's then in just one row, which has both answers. The rows are in order of number and date, and no two could be joined.
-- The moment that the service picks counts every stored event and void, given that it did so when the server started. Finding that moment in an older build's data is only tested.
+- The moment that the service picks covers every stored event, void and taking back, given that it did so when the server started. Finding that moment in an older build's data is only tested.
 
 Proved, of remembered answers:
-- Any change that adds an event to a block, or voids a key, raises the block's revision, and a block whose revision is unchanged has unchanged answers.
+- Any change that adds an event to a block, voids a key or takes a void back raises the block's revision, and a block whose revision is unchanged has unchanged answers.
 - The route asks the cache under the block's current revision, and fills it from the same state that it read the revision from. No other code puts an answer there.
 
 Proved, of what's stored:
 - A batch that's accepted adds just the events that were sent, under their own numbers and the carrier whose key sent them. The ledger takes any batch that the carrier has room for, whatever it contradicts. Counting the room that a void gives back is only tested.
-- No route edits or removes an event or undoes a void, and only an admin registers a block or a carrier, or voids a key. These are also checked on every write.
+- No route edits or removes an event, or forgets when a key was void. Only an admin registers a block or a carrier, voids a key or takes a void back. These are also checked on every write.
 - A void that succeeds has voided the key that was named, and it changes no event.
+- Taking a void back makes every event of the key that was named count again, in every block, and changes no other event or void. If the key isn't void, the ledger stays as it was. It never changes a key, so one that's revoked stays so. No other route takes a void back.
 - No code adds an event unless it's called with the key that the event names, so no member can, even an admin. That this key is one of the carrier's own, and isn't revoked, is checked on every write.
 
 Also proved:
@@ -150,12 +151,12 @@ Also proved:
 - Every route but `POST /login` and `GET /healthz` needs a session or a key.
 
 Only tested:
-- Reading requests, writing JSON, and the sheets' cells and download. Whole replies are compared with a separate model, on generated batches with crashes and voids between them.
-- That a valid request is accepted, all of its receipt, and the limit on a carrier's events.
-- That each route settles its moment before it answers, and uses the moments and dates that it was given. Readers are raced against events and voids, with crashes, disk faults and the clock set back in simulation, and against events on real cores (test/audit.py).
-- That the cache keeps different questions apart, and that a read sees every acknowledged event. Corrections are raced against readers, in simulation and on real cores, and voids in simulation.
+- Reading requests, writing JSON, and the sheets' cells and download. Whole replies are compared with a separate model, on generated batches with crashes, voids and voids taken back between them.
+- That a valid request is accepted, all of its receipt, and the limit on a carrier's events, which never stops a void from being taken back.
+- That each route settles its moment before it answers, and uses the moments and dates that it was given. Readers are raced against events, voids and voids taken back, with crashes, disk faults and the clock set back in simulation, and against events on real cores (test/audit.py).
+- That the cache keeps different questions apart, and that a read sees every acknowledged event. Corrections are raced against readers, in simulation and on real cores, and voids and their taking back in simulation.
 - Which members and keys may call each route, and that nothing a carrier or a stranger is sent depends on another carrier's events. How long a reply takes isn't compared.
-- That acknowledged events survive crashes and disk faults, and the list of a number's events.
+- That acknowledged events, and a void's taking back, survive crashes and disk faults, and the list of a number's events.
 - That every key that was issued stays listed, that a void revokes its key, and that the lists show what's void.
 - Removing an admin, and `ADMIN_RANK`.
 - That a very large block can still be read, with 1,200,000 events for one number (test/crowded.py), and audited (slow/crowded_audit.py, which the gate doesn't run).

@@ -117,6 +117,7 @@ fn void_key(admin: Staff<Text>, request: Request, carrier: Carrier, id: Str) -> 
 fn take_back_void(admin: Staff<Text>, request: Request, carrier: Carrier, id: Str) -> Response {
   database.write(request, admin, (state, tx) => {
     claim if succeeds { not state.ledger.is_void(id) }
+    claim identical(tx.members, old tx.members)
     claim before ledger.Ledger.take_back_void(_, key_id, _) { key_id == id }
 
     _ = find_key(tx, carrier, id)

@@ -104,18 +104,18 @@ pub proof fn same_revision_same_answer(
   require later.follows(earlier), later.revision(block) == earlier.revision(block)
   claim block_on(earlier, block, on, as_of) == block_on(later, block, on, as_of)
 
-  // The block has gained no event or void, so rules 2 and 3 apply.
+  // The block has gained no event, and the voids are the same, so rules 2 and 3 apply.
   prove every line in 0..1000 {
     agree_through(earlier.counted(block, line, as_of), later.counted(block, line, as_of), on)
   } by {
-    // Either would have raised its revision.
+    // Any such change would have raised its revision.
     ledger.same_revision_same_events(earlier, later, block, line, as_of)
   }
 
   same_events_same_block_answer(earlier, later, block, on, as_of)
 }
 
-// Rule 10. From the moment that a key is void, answers and histories are as if it had sent nothing.
+// Rule 10. While a key is void, answers and histories are as if it had sent nothing.
 pub proof fn void_is_as_if_unsent(
   voided: Ledger,
   unsent: Ledger,
@@ -127,7 +127,12 @@ pub proof fn void_is_as_if_unsent(
 ) {
   number = numbering.join(block, line)
 
-  require voided.voided_at(key_id) is some(voided_at) and voided_at <= (as_of else voided_at)
+  require if as_of is some(moment) {
+    voided.was_void(key_id, moment)
+  } else {
+    voided.is_void(key_id)
+  }
+
   require unsent.is_without(key_id, voided)
 
   claim block_on(voided, block, on, as_of) == block_on(unsent, block, on, as_of)

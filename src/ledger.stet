@@ -137,8 +137,15 @@ pub fn Ledger.find_latest_stamp(self) -> Moment? {
 
 // True if the key had been voided by that moment, and that void hadn't been taken back by then.
 pub spec fn Ledger.was_void(self, key_id: Text, moment: Moment) -> Bool {
-  (@void_keys.row(key_id) is some(key) and key.voided_at <= moment) or any nth: Int {
-    @past_voids.row((key_id, nth)) is some(past) and past.voided_at <= moment < past.taken_back_at
+  (@void_keys.row(key_id) is some(key) and key.voided_at <= moment)
+    or @had_past_void(key_id, moment)
+}
+
+spec fn Ledger.had_past_void(self, key_id: Text, moment: Moment) -> Bool {
+  any key: (Text, Int) {
+    key.0 == key_id
+      and @past_voids.row(key) is some(past)
+      and past.voided_at <= moment < past.taken_back_at
   }
 }
 
@@ -178,6 +185,16 @@ spec fn Ledger.has(self, by: Submitter, block: Block, report: Report) -> Bool {
       and entry.event.effective == report.effective
       and entry.event.version == report.version
       and entry.event.action == report.action
+  }
+}
+
+spec fn Ledger.was_sent_under(self, key_id: Text, block: Block, line: Line, event: Event) -> Bool {
+  any key: Key {
+    key.0 == block
+      and key.1 == line
+      and @entries.row(key) is some(entry)
+      and entry.key_id == key_id
+      and entry.event == event
   }
 }
 
@@ -249,7 +266,7 @@ pub fn Ledger.record(
     (old self).count_from(by.carrier, block) - (old self).void_count_from(by.carrier, block)
   claim if used + reports.size <= max_events { succeeds }
 
-  claim identical(@void_keys, old @void_keys)
+  claim identical(@void_keys, old @void_keys) and identical(@past_voids, old @past_voids)
 
   // A batch has one stamp, so it counts whole or not at all.
   claim every key: Key {
@@ -271,6 +288,7 @@ pub fn Ledger.record(
   for at, report in reports {
     invariant @follows(old self)
     invariant @latest <= received_at and identical(@void_keys, old @void_keys)
+    invariant identical(@past_voids, old @past_voids)
     invariant @count_from(by.carrier, block) <= (old self).count_from(by.carrier, block) + at
     invariant every done in reports[..at] { @has(by, block, done) }
     invariant @entries.count_in(:under(block)) == (old @entries).count_in(:under(block)) + stored
@@ -312,6 +330,18 @@ pub fn Ledger.take_back_void(edit self, key_id: Text, now: Moment) {
   claim every id: Text { @is_void(id) == (id != key_id and (old self).is_void(id)) }
   claim identical(@entries, old @entries)
   claim if not (old self).is_void(key_id) { identical(self, old self) }
+  claim @follows(old self)
+
+  // In every block, a number gains just the events that this key sent for it, and loses none.
+  claim every block: Block {
+    every line: Line {
+      every event: Event {
+        @counted(block, line, none).has(event)
+          == ((old self).counted(block, line, none).has(event)
+            or @was_sent_under(key_id, block, line, event))
+      }
+    }
+  }
 
   voided_at = @voided_at(key_id) else return
   @latest = @next_stamp(now)
@@ -356,9 +386,9 @@ fn Ledger.void_changes(self) -> Int { @void_keys.size() + 2 * @past_voids.size()
 // that its key reached.
 pub fn Ledger.revision(self, block: Block) -> Int { @entries.count_under(block) + @void_changes() }
 
-// True if this ledger has every entry and void of the earlier one, and each that it has gained has
-// raised the revision, and is stamped after what was settled. State.rules proves that of every
-// change.
+// True if this ledger has every entry of the earlier one, and the same keys were void at each
+// moment that was settled. Whatever is new has raised the revision, and is stamped after those
+// moments. State.rules proves that of every change.
 pub spec fn Ledger.follows(self, earlier: Ledger) -> Bool {
   @is_stamped_after(earlier)
     and (every key: Key {
@@ -368,12 +398,12 @@ pub spec fn Ledger.follows(self, earlier: Ledger) -> Bool {
       @entries.count_in(:under(block)) >= earlier.entries.count_in(:under(block))
     })
     and (every id: Text {
-      if earlier.void_keys.row(id) is some(key) { @void_keys.row(id) == key }
+      every moment: Moment {
+        if earlier.is_settled(moment) { @was_void(id, moment) == earlier.was_void(id, moment) }
+      }
     })
-    and @void_keys.size() >= earlier.void_keys.size()
-    and (every id: Text {
-      if @is_void(id) and not earlier.is_void(id) { @void_keys.size() > earlier.void_keys.size() }
-    })
+    and (@void_changes() > earlier.void_changes()
+      or (identical(@void_keys, earlier.void_keys) and identical(@past_voids, earlier.past_voids)))
     and every key: Key {
       if earlier.entries.row(key) is none and @entries.row(key) is not none {
         @entries.count_in(:under(key.0)) > earlier.entries.count_in(:under(key.0))
@@ -389,9 +419,14 @@ spec fn Ledger.is_stamped_after(self, earlier: Ledger) -> Bool {
         earlier.settled_through < entry.received_at <= @latest
       }
     })
-    and every id: Text {
-      if not earlier.is_void(id) and @void_keys.row(id) is some(key) {
+    and (every id: Text {
+      if @void_keys.row(id) is some(key) and earlier.void_keys.row(id) != key {
         earlier.settled_through < key.voided_at <= @latest
+      }
+    })
+    and every key: (Text, Int) {
+      if @past_voids.row(key) is some(past) and earlier.past_voids.row(key) != past {
+        earlier.settled_through < past.taken_back_at <= @latest
       }
     }
 }
@@ -432,8 +467,11 @@ spec fn Ledger.is_all_stamped_by(self, moment: Moment) -> Bool {
   (every key: Key {
     if @entries.row(key) is some(entry) { entry.received_at <= moment }
   })
-    and every id: Text {
+    and (every id: Text {
       if @void_keys.row(id) is some(key) { key.voided_at <= moment }
+    })
+    and every key: (Text, Int) {
+      if @past_voids.row(key) is some(past) { past.taken_back_at <= moment }
     }
 }
 
@@ -457,6 +495,9 @@ pub spec fn Ledger.is_without(self, key_id: Text, other: Ledger) -> Bool {
   (every id: Text {
     id == key_id or @void_keys.row(id) == other.void_keys.row(id)
   })
+    and (every key: (Text, Int) {
+      key.0 == key_id or @past_voids.row(key) == other.past_voids.row(key)
+    })
     and every key: Key {
       if other.entries.row(key) is some(entry) and entry.key_id == key_id {
         @entries.row(key) is none
@@ -468,14 +509,27 @@ pub spec fn Ledger.is_without(self, key_id: Text, other: Ledger) -> Bool {
 
 // Returns the keys that a past void covered at that moment.
 fn Ledger.past_void_keys(self, as_of: Moment?) -> Set<Text> {
+  claim if as_of is some(moment) {
+    every id: Text { result.has(id) == @had_past_void(id, moment) }
+  }
+
   moment = as_of else return Set()
-  covering =
-    @past_voids.all().to_list().filter(((_, past)) => past.voided_at <= moment < past.taken_back_at)
+  rows = @past_voids.all().to_list()
+  prove every row in rows { @past_voids.row(row.0) == row.1 }
+
+  covering = rows.filter(((_, past)) => past.voided_at <= moment < past.taken_back_at)
+  prove every row in covering { @had_past_void(row.0.0, moment) }
   Set.of(covering.map(((key, _)) => key.0))
 }
 
 // `past_void_keys` are those of this moment. Looking them up for each entry would slow every audit.
 fn Ledger.counts(self, entry: Entry, as_of: Moment?, past_void_keys: Set<Text>) -> Bool {
+  proved require if as_of is some(moment) {
+    past_void_keys.has(entry.key_id) == @had_past_void(entry.key_id, moment)
+  }
+
+  claim result == @was_known(entry, as_of)
+
   moment = as_of else return not @is_void(entry.key_id)
   entry.received_at <= moment
     and not (@voided_at(entry.key_id) is some(at) and at <= moment)
@@ -493,11 +547,24 @@ pub fn Ledger.events_of(self, block: Block, line: Line, as_of: Moment?) -> List<
   }
 
   past_void_keys = @past_void_keys(as_of)
-  entries.filter_map(entry => if @counts(entry, as_of, past_void_keys) {
-    entry.event
-  } else {
-    none
+  prove every entry in entries {
+    @counts(entry, as_of, past_void_keys) == @was_known(entry, as_of)
+  }
+
+  prove every event: Event {
+    @counted(block, line, as_of).has(event)
+      == any entry in entries { entry.event == event and @was_known(entry, as_of) }
+  }
+
+  events = entries.filter_map(entry => {
+    if @counts(entry, as_of, past_void_keys) { entry.event } else { none }
   })
+
+  prove every entry in entries {
+    if @was_known(entry, as_of) { events.has(entry.event) }
+  }
+
+  events
 }
 
 // Returns some of a number's entries, in the order that they arrived.

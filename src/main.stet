@@ -26,6 +26,9 @@ claim never uses cached.any_answer except [queries.serving]
 // Only the route whose claims tie a batch to its request and its key may record one.
 claim never uses ledger.Ledger.record except [events.submit]
 
+// A void holds until it's taken back by this route, which checks the key and its carrier.
+claim never uses ledger.Ledger.take_back_void except [carriers.take_back_void]
+
 fn add_routes(edit router: http.Router<Text>) {
   // Every other route needs a session or a key.
   claim before http.Router.adds(_, route, _) {
