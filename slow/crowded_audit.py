@@ -21,16 +21,23 @@ def check_first_changes(admin):
 
 
 def check_void_after_bill(admin):
-    """Each of the void key's days goes to the carrier of the day before."""
+    """Each of the void key's days goes to the carrier of the day before, until it's taken back."""
     bill = timed_get(admin, f"/blocks/{BLOCK}/days?from=0000-01-01&until={day(DAYS)}")
     assert bill["carriers"] == [{"carrier": code, "served": MAX_EVENTS, "disputed": 0} for code in sorted(CARRIERS)]
 
     keys = f"/carriers/{CARRIERS[1]}/keys"
-    call(admin, f"{keys}/{call(admin, keys)['items'][0]['id']}/void", method="POST")
-    rows = timed_get(admin, f"/blocks/{BLOCK}/changes?since={bill['as_of']}")["changes"]
+    void = f"{keys}/{call(admin, keys)['items'][0]['id']}/void"
+    call(admin, void, method="POST")
+    since_bill = f"/blocks/{BLOCK}/changes?since={bill['as_of']}"
+    during = timed_get(admin, since_bill)
+    rows = during["changes"]
     assert [(row["from"], row["until"], row["was_carrier"], row["carrier"]) for row in rows] == [
         (day(offset), day(offset + 1), CARRIERS[1], CARRIERS[0]) for offset in range(1, DAYS, len(CARRIERS))
     ]
+
+    call(admin, void, method="DELETE")
+    assert timed_get(admin, since_bill)["changes"] == []
+    assert timed_get(admin, f"{since_bill}&as_of={during['as_of']}") == during
 
 
 server = start()
