@@ -117,47 +117,50 @@ If you voided the wrong key, take the void back with `DELETE /carriers/:carrier/
 
 ## What's proved, and what's tested
 
-src/porting_rules.stet defines who serves a number, apart from the code that works it out. The proofs trust the store, the cache and the key library, and cover the calls that return.
+"The rules" here are those under Events and corrections. src/porting_rules.stet states them, separately from the code that works out an answer. The proofs trust the store, the cache and the key library. They don't promise that a request gets an answer, since it may run out of memory or time. Reading a request and writing its reply are only tested.
 
-Proved, of a block's answer and a number's history, now or as of a moment, up to where they're written as JSON:
+Proved, of a block's answer and a number's history, now or as of a moment:
 - A block's answer has each of its 1,000 numbers, with one carrier or marked unassigned. A history's periods cover every date exactly once.
 - Each row, and each period on all of its dates, is the one answer that the rules give for that number's stored events, leaving out those that were void or not yet received. That includes releases, withdrawals, versions and disputes. So a history never contradicts a block's answer.
 - No carrier is named for a port-in that it didn't make, or that it withdrew or replaced, or once its release or a later port-in has taken effect. A carrier that has said nothing more keeps the number until another ports it in, whatever others release or withdraw.
 - A number is never unassigned while it has a claimant.
 - The same events give the same answers and histories, in whatever order they were stored.
 - A correction changes no answer for an earlier date. In a history, the period that covers the day before it may get another end, and earlier periods stay as they were.
-- While a key is void, and as of any moment when it was, they're the same as if it had sent nothing.
+- While a key is void, current answers and histories are as if it had sent nothing. So are those as of any moment when it was void.
 
-Proved, of an audit, up to the same point:
-- Once a moment is settled, no change alters which events count as of it, so answers and histories as of it stay the same. A batch has one `received_at`. That a settled moment gains nothing is also checked on every write.
+Proved, of an audit:
+- Once a moment is settled, the same events always count as of it, so answers and histories as of it stay the same. Every write is also checked for adding nothing at or before a settled moment.
+- A batch's new events share one `received_at`, so as of any moment they've all arrived or none has.
 - The days add up to 1,000 for each date. Each count is the number of times that the rules give that answer, over the block's numbers and those dates, so the days agree with the block's answers. The carriers are in order of code, and each has some day.
 - A number's date, within any `from` and `until`, is in a row of changes exactly when the rules answer differently at the two moments. It's then in just one row, which has both answers. The rows are in order of number and date, and no two could be joined.
-- The moment that the service picks covers every stored event, void and taking back, given that it did so when the server started. Finding that moment in an older build's data is only tested.
+- The service keeps a latest moment, and answers as of it are the current ones, with nothing left out. That it picks this moment when you give no `as_of` is only tested, and so is finding it in an older build's data.
 
 Proved, of remembered answers:
-- Any change that adds an event to a block, voids a key or takes a void back raises the block's revision, and a block whose revision is unchanged has unchanged answers.
-- The route asks the cache under the block's current revision, and fills it from the same state that it read the revision from. No other code puts an answer there.
+- Each block has a count, its revision, which goes up whenever the block gets an event, or any key is voided or has its void taken back. While the revision stays the same, so do the block's answers.
+- An answer is remembered under the revision that it was worked out at, and is looked up only under the current one. Nothing else is put in the cache.
 
 Proved, of what's stored:
-- A batch that's accepted adds just the events that were sent, under their own numbers and the carrier whose key sent them. The ledger takes any batch that the carrier has room for, whatever it contradicts. Counting the room that a void gives back is only tested.
+- A batch that's accepted adds just the events that were sent, under their own numbers and the carrier whose key sent them. The step that stores it refuses it only for lack of room, and never for contradicting other events. Counting the room that a void gives back is only tested.
 - No route edits or removes an event, or forgets when a key was void. Only an admin registers a block or a carrier, voids a key or takes a void back. These are also checked on every write.
 - A void that succeeds has voided the key that was named, and it changes no event.
-- Taking a void back makes every event of the key that was named count again, in every block, and changes no other event or void. If the key isn't void, the ledger stays as it was. It never changes a key, so one that's revoked stays so. No other route takes a void back.
-- No code adds an event unless it's called with the key that the event names, so no member can, even an admin. That this key is one of the carrier's own, and isn't revoked, is checked on every write.
+- Taking a void back makes all of that key's events count again in every block's current answers, and changes no other event or void. It does nothing if the key isn't void. No other route takes a void back.
+- Taking a void back changes no key, so one that's revoked stays so. That the void revoked it is only tested.
+- An event is only added by a request that's made with the key in its `key_id`, so no member can add one, even an admin. That this key is one of the carrier's own, and isn't revoked, is checked on every write.
 
 Also proved:
 - A port-in that loses to none of its carrier's events makes that carrier a claimant on its date. Finding those events for a receipt is only tested.
-- The history sheet is given a row for each period of each number's history, in order.
+- The history sheet is given a row for each period of each number's history, in order. The rows of the changes sheet are only tested.
 - Every route but `POST /login` and `GET /healthz` needs a session or a key.
 
 Only tested:
 - Reading requests, writing JSON, and the sheets' cells and download. Whole replies are compared with a separate model, on generated batches with crashes, voids and voids taken back between them.
 - That a valid request is accepted, all of its receipt, and the limit on a carrier's events, which never stops a void from being taken back.
-- That each route settles its moment before it answers, and uses the moments and dates that it was given. Readers are raced against events, voids and voids taken back, with crashes, disk faults and the clock set back in simulation, and against events on real cores (test/audit.py).
+- That `received_at`, `voided_at` and the end of a void follow the clock. The proofs take those moments as they're stored.
+- That each route settles its moment before it answers, and answers for the block, moments and dates that it was given. Readers are raced against events, voids and voids taken back, with crashes, disk faults and the clock set back in simulation, and against events on real cores (test/audit.py).
 - That the cache keeps different questions apart, and that a read sees every acknowledged event. Corrections are raced against readers, in simulation and on real cores, and voids and their taking back in simulation.
 - Which members and keys may call each route, and that nothing a carrier or a stranger is sent depends on another carrier's events. How long a reply takes isn't compared.
 - That acknowledged events, and a void's taking back, survive crashes and disk faults, and the list of a number's events.
-- That every key that was issued stays listed, that a void revokes its key, and that the lists show what's void.
+- That every key that was issued stays listed, that the lists show what's void, and that a void and its taking back need the key's own carrier in the path.
 - Removing an admin, and `ADMIN_RANK`.
 - That a very large block can still be read, with 1,200,000 events for one number (test/crowded.py), and audited (slow/crowded_audit.py, which the gate doesn't run).
 
