@@ -70,6 +70,25 @@ pub fn received_at(member: TestClient, number: Str, nth: Int) -> Text {
   member.get("/numbers/{number}/events").text_at("items.{nth}.received_at")
 }
 
+// March was billed to acme as of `billed`. Bell's first key then ported its number in, and another.
+pub data LatePorts { exchange: Exchange, spare: TestClient, billed: Text }
+
+pub fn set_up_late_ports() -> LatePorts {
+  exchange = set_up_exchange()
+  spare = issue_key(exchange.admin, "bell")
+  expect submit(exchange.acme, [event_json("1212555001", "port_in", "2026-01-01")]).status() == 200
+  scenarios.wait(10ms)
+  bill = exchange.analyst.get("/blocks/1212555/days?from=2026-03-01&until=2026-04-01")
+  scenarios.wait(10ms)
+  ports = [
+    event_json("1212555001", "port_in", "2026-03-10"),
+    event_json("1212555004", "port_in", "2026-05-01"),
+  ]
+  expect submit(exchange.bell, ports).status() == 200
+  scenarios.wait(10ms)
+  LatePorts { exchange, spare, billed: bill.text_at("as_of") }
+}
+
 // A customer here is an analyst and a carrier, who have one event in a block of their own.
 fn set_up_customer(name: Str) -> Customer {
   admin = log_in("root")

@@ -1,0 +1,67 @@
+import server/scenarios { Reply, anonymous }
+import ./main { set_up_exchange, set_up_late_ports, with_server }
+
+with scenarios
+
+fn is_refused_for(reply: Reply, name: Str) -> Bool {
+  reply.status() == 400 and reply.text_at("field") == name
+}
+
+test "a misspelt as_of is refused, and doesn't get today's answer" {
+  with_server(() => {
+    main.LatePorts { exchange, billed, .. } = set_up_late_ports()
+    periods = [
+      `{"from":null,"until":"2026-01-01","status":"unassigned","carrier":null}`,
+      `{"from":"2026-01-01","until":null,"status":"served","carrier":"acme"}`,
+    ]
+    for name in ["as_of", "as%5Fof"] {
+      expect exchange.analyst.get("/numbers/1212555001/history?{name}={billed}").json_at("periods")
+        == "[{periods.join(",")}]"
+    }
+
+    for path in [
+      "/numbers/1212555001/history?",
+      "/blocks/1212555/serving?on=2026-03-15&",
+      "/blocks/1212555/days?from=2026-03-01&until=2026-04-01&",
+      "/blocks/1212555/changes?since={billed}&",
+      "/blocks/1212555/history.csv?",
+      "/blocks/1212555/changes.csv?since={billed}&",
+    ] {
+      expect exchange.analyst.get(path).status() == 200
+      for name in ["asof", "asOf", "as-of"] {
+        expect is_refused_for(exchange.analyst.get("{path}{name}={billed}"), name)
+      }
+    }
+  })
+}
+
+test "a read refuses the first parameter that it doesn't take, after 401 and 403, and before 404" {
+  with_server(() => {
+    main.LatePorts { exchange, billed, .. } = set_up_late_ports()
+    refusals: List<(Text, Text)> = [
+      ("/numbers/1212555001/events?as_of={billed}", "as_of"),
+      ("/numbers/1212555001/history?from=2026-06-01", "from"),
+      ("/blocks/1212555/history.csv?from=2026-06-01", "from"),
+      ("/blocks/1212555/serving?on=2026-03-15&limit=5", "limit"),
+      ("/blocks/1212555/serving?on=never&x=", "x"),
+      ("/blocks?x", "x"),
+      ("/blocks/1999999/serving?on=2026-03-15&y=1&x=1", "y"),
+      ("/blocks/no-block/serving?on=2026-03-15&y=1&x=1", "y"),
+    ]
+    for (path, name) in refusals { expect is_refused_for(exchange.analyst.get(path), name) }
+
+    expect exchange.analyst.get("/members?x=1").status() == 403
+    for client in [anonymous(), exchange.acme] { expect client.get("/members?x=1").status() == 401 }
+    expect is_refused_for(exchange.admin.get("/members?x=1"), "x")
+  })
+}
+
+test "the health check and writes ignore a parameter, and a list ignores a from that isn't its own" {
+  with_server(() => {
+    exchange = set_up_exchange()
+    expect anonymous().get("/healthz?x=1").status() == 200
+    expect exchange.admin.post("/blocks?x=1", `{"block":"1212556"}`).status() == 201
+    expect exchange.analyst.get("/blocks/1212555/serving?on=2026-03-15&").status() == 200
+    expect exchange.analyst.get("/blocks?from=2026-06-01").int_at("items.size") == 2
+  })
+}
