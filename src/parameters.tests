@@ -1,4 +1,4 @@
-import server/scenarios { Reply, anonymous }
+import server/scenarios { Reply, TestClient, anonymous }
 import ./main { set_up_exchange, set_up_late_ports, with_server }
 
 with scenarios
@@ -63,5 +63,46 @@ test "the health check and writes ignore a parameter, and a list ignores a from 
     expect exchange.admin.post("/blocks?x=1", `{"block":"1212556"}`).status() == 201
     expect exchange.analyst.get("/blocks/1212555/serving?on=2026-03-15&").status() == 200
     expect exchange.analyst.get("/blocks?from=2026-06-01").int_at("items.size") == 2
+  })
+}
+
+// Returns a request that works, up to where more parameters can go, for each route that's a read.
+fn working_reads(admin: TestClient) -> List<Text> {
+  key = main.key_path(admin, "acme")
+  reads =
+    scenarios.served_routes().filter(((method, path)) => method == "GET" and path != "/healthz")
+  reads.map(((_, pattern)) => {
+    path = pattern
+      .replace("/carriers/:carrier/keys/:id", key)
+      .replace(":carrier", "acme")
+      .replace(":block", "1212555")
+      .replace(":number", "1212555001")
+    "{path}?{needed_by(pattern)}"
+  })
+}
+
+table needed_by(pattern: Str) -> Str {
+  "/blocks/:block/serving" => "on=2026-03-15&"
+  "/blocks/:block/days"    => "from=2026-03-01&until=2026-04-01&"
+  "/blocks/:block/changes" or "/blocks/:block/changes.csv" => "since=2020-01-01T00:00:00Z&"
+  else                     => ""
+}
+
+type OddName = Text where it.size <= 40
+
+// A route that reads a parameter refuses to be given it twice. So whether or not it takes this one,
+// any other reply means that it was ignored.
+test "no read ignores a parameter" (odd_name: OddName) {
+  with_server(() => {
+    admin = set_up_exchange().admin
+    reads = working_reads(admin)
+    expect not reads.is_empty()
+    for path in reads {
+      expect admin.get(path).status() == 200
+      for name in ["as_of", "on", "since", "from", "until", "limit", "block", odd_name] {
+        sent = name.percent_encode()
+        expect is_refused_for(admin.get("{path}{sent}=1&{sent}=2"), name)
+      }
+    }
   })
 }
