@@ -24,6 +24,7 @@ None.
 14. Once taking a void back is acknowledged, the key's events count again in every block, also after
     a restart, unless an answer is asked for as of an earlier moment.
 15. Only an admin can take a void back, and that never lets the key submit again.
+16. A read that's given a parameter that it doesn't take is never answered.
 
 ## Other rules
 - A number is 7 to 15 digits, with no plus sign or leading 0. Its block is all but the last three,
@@ -70,3 +71,5 @@ None.
 - The moment that the service picks is the latest that it has listed or answered for, or `since` if
   that's later. So it may be long before the request, and on a new server it's the start of 1970.
 - A request that's wrong, and also names a block that isn't registered, gets 400.
+- A parameter with no name, as in `?=1`, gets a read 400 with no `field`. A write ignores every
+  parameter, and a list gives its first page for a `from` that isn't its own `next`.

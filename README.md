@@ -28,7 +28,9 @@ In another shell, register a block and a carrier, submit an event with the carri
 
 ## Routes
 
-A member is an analyst or an admin. A list takes `?limit=` and `?from=`, which is the `next` of the page before. An answer, a history, days, changes and both sheets take `?as_of=MOMENT`, and aren't paged.
+A member is an analyst or an admin. A list takes `?limit=` and `?from=`, which is the `next` of the page before, except that a carrier's keys come all at once. An answer, a history, days, changes and both sheets take `?as_of=MOMENT`, and aren't paged.
+
+Every `GET` but `/healthz` gives 400 for a parameter that it doesn't take, with or without a value, and the reply's `field` is the first such name. That comes after 401 and 403, and before 404.
 
 | Route | Who | What it does |
 |-|-|-|
@@ -154,6 +156,7 @@ Also proved:
 
 Only tested:
 - Reading requests, writing JSON, and the sheets' cells and download. Whole replies are compared with a separate model, on generated batches with crashes, voids and voids taken back between them.
+- That no read ignores a parameter, on each route that there is.
 - That a valid request is accepted, all of its receipt, and the limit on a carrier's events, which never stops a void from being taken back.
 - That `received_at`, `voided_at` and the end of a void follow the clock. The proofs take those moments as they're stored.
 - That each route settles its moment before it answers, and answers for the block, moments and dates that it was given. Readers are raced against events, voids and voids taken back, with crashes, disk faults and the clock set back in simulation, and against events on real cores (test/audit.py).

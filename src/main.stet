@@ -17,6 +17,7 @@ import ./carriers
 import ./events
 import ./ledger
 import ./moments
+import ./parameters
 import ./queries
 import ./state { admin_role, database }
 
@@ -75,6 +76,7 @@ fn main() {
         http.coded_errors,
         add_routes,
         store: database.upkeep(),
+        order: parameters.CheckedAfterCaller {},
       )
     })
   }

@@ -1,10 +1,14 @@
+import json { Json }
 import server/scenarios { Reply, TestClient, anonymous }
 import ./main { set_up_exchange, set_up_late_ports, with_server }
 
 with scenarios
 
+// A parameter with no name, as in `?=1`, leaves the reply with no `field`.
+data Refusal is Json { field: Text = "" }
+
 fn is_refused_for(reply: Reply, name: Str) -> Bool {
-  reply.status() == 400 and reply.text_at("field") == name
+  reply.status() == 400 and json.decode<Refusal>(reply.body).field == name
 }
 
 test "a misspelt as_of is refused, and doesn't get today's answer" {
@@ -51,7 +55,11 @@ test "a read refuses the first parameter that it doesn't take, after 401 and 403
     for (path, name) in refusals { expect is_refused_for(exchange.analyst.get(path), name) }
 
     expect exchange.analyst.get("/members?x=1").status() == 403
-    for client in [anonymous(), exchange.acme] { expect client.get("/members?x=1").status() == 401 }
+    for client in [anonymous(), exchange.acme] {
+      for path in ["/members?x=1", "/blocks?x=1"] { expect client.get(path).status() == 401 }
+    }
+
+    expect exchange.admin.call("HEAD", "/members?x=1", "").status() == 400
     expect is_refused_for(exchange.admin.get("/members?x=1"), "x")
   })
 }
