@@ -150,3 +150,60 @@ test "an event is only a duplicate under the key that sent it, but can lose to a
     }
   })
 }
+
+// Sends a batch for one number, as actions, days in 2026 and versions, and returns the receipt.
+fn receipt(carrier: TestClient, number: Str, events: [(Str, Str, Int)]) -> Text {
+  batch = events.map(((action, day, version)) => event_json(number, action, "2026-{day}", version))
+  main.submit(carrier, batch).body
+}
+
+test "a receipt says when a withdrawal misses, even if another carrier has an event there" {
+  with_server(() => {
+    main.LatePorts { exchange, spare, .. } = main.set_up_late_ports()
+    number: Str = "1212555002"
+    expect receipt(spare, number, [("port_in", "03-05", 1)])
+      == `{"stored":1,"duplicates":0,"overridden":[],"unmatched":[]}`
+    expect receipt(spare, number, [("withdraw", "03-06", 2)])
+      == `{"stored":1,"duplicates":0,"overridden":[],"unmatched":[0]}`
+    expect receipt(spare, number, [("withdraw", "03-06", 2)])
+      == `{"stored":0,"duplicates":1,"overridden":[],"unmatched":[0]}`
+    expect receipt(exchange.acme, number, [("withdraw", "03-05", 1)])
+      == `{"stored":1,"duplicates":0,"overridden":[],"unmatched":[0]}`
+    expect exchange.analyst.get("/blocks/1212555/serving?on=2026-03-15").json_at("numbers.2")
+      == `{"number":"1212555002","status":"served","carrier":"bell"}`
+
+    expect receipt(exchange.bell, number, [("withdraw", "03-05", 2)])
+      == `{"stored":1,"duplicates":0,"overridden":[],"unmatched":[]}`
+    expect exchange.analyst.get("/numbers/{number}/history").json_at("periods")
+      == `[{"from":null,"until":null,"status":"unassigned","carrier":null}]`
+  })
+}
+
+test "a withdrawal is matched at any version, and one that isn't still takes back a later event" {
+  with_server(() => {
+    spare = main.set_up_late_ports().spare
+    batch: List<(Str, Str, Int)> = [
+      ("withdraw", "04-01", 1),
+      ("port_in", "04-01", 2),
+      ("withdraw", "04-02", 1),
+      ("withdraw", "04-02", 2),
+    ]
+    expect receipt(spare, "1212555003", batch)
+      == `{"stored":4,"duplicates":0,"overridden":[0,2],"unmatched":[2,3]}`
+    expect receipt(spare, "1212555003", [("port_in", "04-02", 1)])
+      == `{"stored":1,"duplicates":0,"overridden":[0],"unmatched":[]}`
+  })
+}
+
+test "a void key's event doesn't match a withdrawal, until the void is taken back" {
+  with_server(() => {
+    main.LatePorts { exchange, spare, .. } = main.set_up_late_ports()
+    path = "{main.key_path(exchange.admin, "bell")}/void"
+    expect exchange.admin.post(path, "").status() == 204
+    expect receipt(spare, "1212555004", [("withdraw", "05-01", 1)])
+      == `{"stored":1,"duplicates":0,"overridden":[],"unmatched":[0]}`
+    expect exchange.admin.delete(path).status() == 204
+    expect receipt(spare, "1212555004", [("withdraw", "05-01", 1)])
+      == `{"stored":0,"duplicates":1,"overridden":[],"unmatched":[]}`
+  })
+}
