@@ -89,7 +89,12 @@ fn model_loses(said: Said, other: Said) -> Bool {
   }
 }
 
-data ModelReceipt is Json { stored: Int, duplicates: Int, overridden: List<Int> }
+data ModelReceipt is Json {
+  stored: Int,
+  duplicates: Int,
+  overridden: List<Int>,
+  unmatched: List<Int>,
+}
 
 // This only looks at the carrier's own batches, so the real receipt can't depend on another's.
 fn model_receipt(earlier: Model, batch: Batch) -> ModelReceipt {
@@ -100,12 +105,16 @@ fn model_receipt(earlier: Model, batch: Batch) -> ModelReceipt {
   stored = Set.of(batch.said).count(said => not by_same_key.has(said))
 
   rivals = own.flat_map(it => copy it.said) + batch.said
-  var overridden = List<Int>()
+  var overridden = List<Int>(), unmatched = List<Int>()
   for position, said in batch.said {
     if rivals.any(other => model_loses(said, other)) { overridden.push(position) }
+    same_day = rivals.filter(other => (other.line, other.day) == (said.line, said.day))
+    if said.action is :withdraw and not same_day.any(other => other.action is :port_in | :release) {
+      unmatched.push(position)
+    }
   }
 
-  ModelReceipt { stored, duplicates: batch.said.size - stored, overridden }
+  ModelReceipt { stored, duplicates: batch.said.size - stored, overridden, unmatched }
 }
 
 // A status and a carrier, as they're written.

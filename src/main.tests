@@ -139,7 +139,7 @@ test "a carrier or a stranger can't tell what another carrier has reported" with
     _ = worlds.secretly(
       owner: exchange.acme,
       outsiders: [exchange.bell, anonymous()],
-      () => submit(exchange.acme, [port, marker]),
+      () => submit(exchange.acme, [port, port.replace("007", "009"), marker]),
     )
 
     // Acme can tell the worlds apart, since this is a duplicate in one. An analyst could too, but
@@ -149,7 +149,9 @@ test "a carrier or a stranger can't tell what another carrier has reported" with
     _ = submit(exchange.acme, [marker])
     scenarios.wait(resume_at - Clock.now())
 
-    // Bell's receipts are compared too. It contradicts the secret, repeats itself, and releases.
+    // Bell's receipts are compared too. It withdraws one secret port, contradicts the other,
+    // repeats itself, and releases.
+    _ = submit(exchange.bell, [event_json("1212555009", "withdraw", "2026-03-05")])
     release = event_json("1212555007", "release", "2026-03-06")
     for events in [[port, port], [port, release]] { _ = submit(exchange.bell, events) }
     worlds.also_get(["/blocks/1212555/serving?on=2026-03-05"])
