@@ -34,7 +34,7 @@ Every `GET` but `/healthz` gives 400 for a parameter that it doesn't take, with 
 
 | Route | Who | What it does |
 |-|-|-|
-| `POST /blocks/:block/events` | a carrier's key | Stores 1 to 1,000 `events`, all or none, counts those `stored` and the `duplicates`, and lists the `overridden` |
+| `POST /blocks/:block/events` | a carrier's key | Stores 1 to 1,000 `events`, all or none, counts those `stored` and the `duplicates`, and lists the `overridden` and the `unmatched` |
 | `GET /blocks/:block/serving?on=DATE` | member | Gives the `status` and `carrier` of each of the block's 1,000 numbers |
 | `GET /numbers/:number/history` | member | Gives the number's `periods`, each `from` a date and `until` the next one begins |
 | `GET /blocks/:block/history.csv` | member | Exports those periods for every number in the block |
@@ -62,6 +62,10 @@ An event has a `number`, an `effective` date, an `action` and a `version`, which
 Of one carrier's events for a number and a date, only the highest version counts. A correction is just another event. To move a port from March 5 to March 9, send a `withdraw` for the 5th and a `port_in` for the 9th in one batch. Give each correction a higher `version` than any that you've sent for that number. Otherwise it may be accepted and change nothing, as when the port is moved back to the 5th.
 
 The receipt shows that. Its `overridden` has the positions in the batch, from 0, of the events that lose to the carrier's own others for that number and date, once the batch is stored. Duplicates are included, and an event is a duplicate only if the same key sent it before. Any event loses to a higher version. At the same version, a `port_in` loses to a `release` or a `withdraw`, and a `release` loses to a `withdraw`.
+
+The receipt's `unmatched` has the positions of each `withdraw` for whose number and date the carrier has no `port_in` or `release`, once the batch is stored. That's how one that's a day off shows. Events of any version count, under any of the carrier's keys that isn't void. Duplicates are included, and a position may be in `overridden` too. The withdrawal is still stored, and still takes back an event that comes later.
+
+**A second `port_in` on another date leaves the first in force,** whatever its `version`. It can't be told from a correction, so the receipt doesn't warn of it. Send a `withdraw` for the first date too.
 
 A number's claimants on a date are the carriers that ported it in on its latest port-in date so far, and haven't released it on that date or since. Replaced and withdrawn events don't count. With no claimant it's `unassigned`, with one it's `served`, and with more it's `disputed`, under the code that sorts first.
 
@@ -101,7 +105,7 @@ What suffers is how exact `received_at` and `voided_at` are. They never go back,
 2. Issue the carrier another key, with which it resends its good events. It can do that before the void if it has room for them, or else after.
 3. Call `POST /carriers/:carrier/keys/:id/void`, which also revokes the key.
 
-The key's events then count for nothing in answers, histories, sheets, `overridden` or the carrier's limit, in any block. They stay listed, and they and the key have `void` true. As of a moment before the key's `voided_at`, which is null until then, they still count, except during an earlier void.
+The key's events then count for nothing in answers, histories, sheets, `overridden`, `unmatched` or the carrier's limit, in any block. They stay listed, and they and the key have `void` true. As of a moment before the key's `voided_at`, which is null until then, they still count, except during an earlier void.
 
 If you voided the wrong key, take the void back with `DELETE /carriers/:carrier/keys/:id/void`. That gives 204, and changes nothing if the key isn't void.
 

@@ -4,7 +4,7 @@ import json { Json }
 import time { Date }
 import server/http { Request, Response, SignedIn }
 import server/verbs { Verbs }
-import ./ledger { Report }
+import ./ledger { Report, Warnings }
 import ./numbering { Block, Number }
 import ./paging { Wanted }
 import ./replay { Action, Carrier, Event, Version }
@@ -22,7 +22,7 @@ pub fn add_routes(edit router: http.Router<Text>) {
 data SentEvent { number: Number, effective: Date, action: Action, version: Version = 1 }
 type SentEvents = List<SentEvent> where 1 <= it.size <= 1000, "must have 1 to 1,000 events"
 data Batch is Json { events: SentEvents }
-data Receipt is Json { stored: Int, duplicates: Int, overridden: List<Int> }
+data Receipt is Json { stored: Int, duplicates: Int, overridden: List<Int>, unmatched: List<Int> }
 
 spec fn SentEvent.is_reported_as(self, block: Block, report: Report) -> Bool {
   numbering.split(@number) == (block, report.line)
@@ -62,8 +62,8 @@ fn submit(caller: SignedIn<Text>, request: Request, block: Block, batch: Batch) 
     reports = batch.events.map(event => event.to_report(block))
     submitter = ledger.submitter(tx, caller)
     stored = state.ledger.record(edit tx, submitter, block, reports)
-    overridden = state.ledger.overridden(submitter.carrier, block, reports)
-    http.json_of(200, Receipt { stored, duplicates: reports.size - stored, overridden })
+    Warnings { overridden, unmatched } = state.ledger.warnings(submitter.carrier, block, reports)
+    http.json_of(200, Receipt { stored, duplicates: reports.size - stored, overridden, unmatched })
   })
 }
 

@@ -14,11 +14,11 @@ test "an event is stored once, under the carrier whose key sent it" {
   with_server(() => {
     exchange = set_up_exchange()
     expect main.submit(exchange.bell, [port(), port()]).body
-      == `{"stored":1,"duplicates":1,"overridden":[]}`
+      == `{"stored":1,"duplicates":1,"overridden":[],"unmatched":[]}`
     expect main.submit(exchange.bell, [port()]).body
-      == `{"stored":0,"duplicates":1,"overridden":[]}`
+      == `{"stored":0,"duplicates":1,"overridden":[],"unmatched":[]}`
     expect main.submit(exchange.acme, [port()]).body
-      == `{"stored":1,"duplicates":0,"overridden":[]}`
+      == `{"stored":1,"duplicates":0,"overridden":[],"unmatched":[]}`
 
     listed = exchange.analyst.get("/numbers/1212555007/events")
     expect listed.int_at("items.size") == 2
@@ -107,7 +107,7 @@ test "a receipt says when moving a port back does nothing" {
     expect moved.json_at("overridden") == "[]"
     moved_back = main.submit(exchange.acme, [said("withdraw", "03-09"), said("port_in", "03-05")])
     expect moved_back.status() == 200
-    expect moved_back.body == `{"stored":1,"duplicates":1,"overridden":[1]}`
+    expect moved_back.body == `{"stored":1,"duplicates":1,"overridden":[1],"unmatched":[]}`
 
     restored = main.submit(exchange.acme, [said("port_in", "03-05", version: 2)])
     expect restored.json_at("overridden") == "[]"
@@ -130,7 +130,7 @@ test "an event can lose to a later one in its batch, but never to another carrie
       said("port_in", "04-01", version: 2),
     ]
     expect main.submit(exchange.acme, batch).body
-      == `{"stored":4,"duplicates":0,"overridden":[0,2]}`
+      == `{"stored":4,"duplicates":0,"overridden":[0,2],"unmatched":[]}`
   })
 }
 
@@ -139,14 +139,16 @@ test "an event is only a duplicate under the key that sent it, but can lose to a
     exchange = set_up_exchange()
     keys = [exchange.acme, main.issue_key(exchange.admin, "acme")]
     for key in keys {
-      expect main.submit(key, [port()]).body == `{"stored":1,"duplicates":0,"overridden":[]}`
+      expect main.submit(key, [port()]).body
+        == `{"stored":1,"duplicates":0,"overridden":[],"unmatched":[]}`
     }
 
     expect event_count(exchange.analyst) == 2
 
     expect main.submit(keys[each(0, 1)], [said("withdraw", "03-05")]).status() == 200
     for key in keys {
-      expect main.submit(key, [port()]).body == `{"stored":0,"duplicates":1,"overridden":[0]}`
+      expect main.submit(key, [port()]).body
+        == `{"stored":0,"duplicates":1,"overridden":[0],"unmatched":[]}`
     }
   })
 }

@@ -370,7 +370,8 @@ test "the ledger's receipts agree with the model" (
     expected = model_receipt(so_far, batch)
     expect stored.record(edit tx, ledger.fake_submitter(carrier, key_id), block, reports)
       == expected.stored
-    expect stored.overridden(carrier, block, reports) == expected.overridden
+    expect stored.warnings(carrier, block, reports)
+      == ledger.Warnings { overridden: expected.overridden, unmatched: expected.unmatched }
     so_far.live.push(batch)
     if voids.any(position => position == at) {
       stored.void(carrier, key_id, Moment.epoch())

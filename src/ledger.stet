@@ -63,11 +63,12 @@ pub proof fn unbeaten_port_in_takes_effect(port: Event, events: [Event]) {
 }
 
 // An event that the same key sends again has the same content, and isn't stored twice. Content ends
-// with the rank, so that a key's highest can be found without reading the rest.
+// with the action and the version, so that a key's highest of each action can be found without
+// reading the rest.
 type Content = (Text, Int, Date, Text, Text, Int, Int)
 
 fn content_of(block: Str, line: Int, event: Event, key_id: Str) -> Content {
-  (block, line, event.effective, event.carrier, key_id, event.version, precedence(event.action))
+  (block, line, event.effective, event.carrier, key_id, precedence(event.action), event.version)
 }
 
 data EntryIndexes {
@@ -349,34 +350,52 @@ pub fn Ledger.take_back_void(edit self, key_id: Text, now: Moment) {
   @void_keys.remove(key_id)
 }
 
-// Returns the highest rank of a carrier's events for a number and a date that aren't void.
-fn Ledger.top_rank(self, block: Block, line: Line, effective: Date, carrier: Carrier) -> Rank? {
-  var top: Rank? = none
+// What a receipt has to know of a carrier's events for a number and a date that aren't void.
+data Standing { top: Rank? = none, has_port_in_or_release: Bool = false }
+
+fn Ledger.standing(self, block: Block, line: Line, effective: Date, carrier: Carrier) -> Standing {
+  var standing = Standing {}
   var own = @entries.all_by(it => it.content).under((block, line, effective, carrier))
 
-  // This reads just the highest event of each key, since one key may have sent 100,000.
-  while own.reversed().limit(1).values().first() is some(entry) {
-    rank = rank_of(entry.event)
-    if not @is_void(entry.key_id) { top = max(rank, top else rank) }
-    own = @entries
-      .all_by(it => it.content)
-      .under((block, line, effective, carrier))
-      .before((block, line, effective, carrier, entry.key_id))
+  // This reads just a key's highest version of each action, since one key may have sent 100,000.
+  while own.reversed().limit(1).values().first() is some(Entry { event, key_id, .. }) {
+    own = @entries.all_by(it => it.content).under((block, line, effective, carrier))
+    if @is_void(key_id) {
+      own = own.before((block, line, effective, carrier, key_id))
+      continue
+    }
+
+    rank = rank_of(event)
+    standing.top = max(rank, standing.top else rank)
+    if event.action is :port_in | :release { standing.has_port_in_or_release = true }
+    own = own.before((block, line, effective, carrier, key_id, precedence(event.action)))
   }
 
-  top
+  standing
 }
 
-// Returns the positions of the reports that lose to one of the carrier's events that count.
-pub fn Ledger.overridden(self, carrier: Carrier, block: Block, reports: [Report]) -> List<Int> {
-  var positions = List<Int>(), tops = Map<(Line, Date), Rank?>()
+// Positions in a batch. An `overridden` report loses to one of the carrier's events that count, and
+// an `unmatched` one is a withdrawal that has no port-in or release among them.
+pub data Warnings { overridden: List<Int> = [], unmatched: List<Int> = [] }
+
+pub fn Ledger.warnings(self, carrier: Carrier, block: Block, reports: [Report]) -> Warnings {
+  var warnings = Warnings {}, standings = Map<(Line, Date), Standing>()
   for position, report in reports {
-    Report { line, effective, .. } = report
-    top = tops.get_or_insert_by((line, effective), () => @top_rank(block, line, effective, carrier))
-    if top is some(rank) and rank_of(report.by(carrier)) < rank { positions.push(position) }
+    Report { line, effective, action, .. } = report
+    standing = standings.get_or_insert_by(
+      (line, effective),
+      () => @standing(block, line, effective, carrier),
+    )
+    if standing.top is some(rank) and rank_of(report.by(carrier)) < rank {
+      warnings.overridden.push(position)
+    }
+
+    if action is :withdraw and not standing.has_port_in_or_release {
+      warnings.unmatched.push(position)
+    }
   }
 
-  positions
+  warnings
 }
 
 // Counts each time that a key was voided, and each time that a void was taken back.

@@ -315,7 +315,8 @@ test "a void undoes a key's events in every block, and leaves those that another
     for _ in 0..2 {
       expect service_on(exchange.analyst, "2026-02-01") == `served "acme"`
       expect service_on(exchange.analyst, "2026-02-01", "1212556") == "unassigned null"
-      expect submit(spare, [port]).body == `{"stored":0,"duplicates":1,"overridden":[]}`
+      expect submit(spare, [port]).body
+        == `{"stored":0,"duplicates":1,"overridden":[],"unmatched":[]}`
       expect submit(stolen, [port]).status() == 401
 
       events = exchange.analyst.get("/numbers/{number}/events")
@@ -715,7 +716,7 @@ test "a void that's taken back leaves a key that's only revoked, and can be made
     (first_voided_at, stamps) = (mistake.listed("voided_at"), mistake.events("received_at"))
     expect mistake.services() == [`served "acme"`, "unassigned null"]
     expect send_in_other_block(mistake.spare, "release").body
-      == `{"stored":1,"duplicates":0,"overridden":[]}`
+      == `{"stored":1,"duplicates":0,"overridden":[],"unmatched":[]}`
 
     path = mistake.path
     expect analyst.delete(path).status() == 403
@@ -733,7 +734,7 @@ test "a void that's taken back leaves a key that's only revoked, and can be made
     expect mistake.events("void") == ["false", "false"] and mistake.events("received_at") == stamps
     expect send_in_other_block(bell, "release").status() == 401
     expect send_in_other_block(mistake.spare, "release").body
-      == `{"stored":0,"duplicates":1,"overridden":[0]}`
+      == `{"stored":0,"duplicates":1,"overridden":[0],"unmatched":[]}`
 
     // Neither of these keys is void.
     expect admin.delete(path).status() == 204

@@ -34,14 +34,14 @@ def check_void_gives_room_back(admin, analyst):
     assert refusal(admin, f"{path}/void".replace("bell", "acme"), {}) == 404
     for _ in range(2):
         assert call(admin, f"{path}/void", method="POST") is None
-    assert call(new["key"], EVENTS_PATH, one_more) == {"stored": 1, "duplicates": 0, "overridden": []}
+    assert call(new["key"], EVENTS_PATH, one_more) == {"stored": 1, "duplicates": 0, "overridden": [], "unmatched": []}
     assert carriers_on(analyst, 0) == ["bell"] + [None] * 999
 
     # This leaves bell over its limit.
     assert call(admin, f"{path}/void", method="DELETE") is None
     assert carriers_on(analyst, 0) == ["bell"] * 1000
     assert refusal(new["key"], EVENTS_PATH, {"events": [event(0, 0), event(1, 0)]}) == 409
-    assert call(new["key"], EVENTS_PATH, one_more) == {"stored": 0, "duplicates": 1, "overridden": [0]}
+    assert call(new["key"], EVENTS_PATH, one_more) == {"stored": 0, "duplicates": 1, "overridden": [0], "unmatched": []}
 
 
 def check_costliest_receipt(admin):
@@ -55,7 +55,16 @@ def check_costliest_receipt(admin):
 
     for key in keys[:-1]:
         call(admin, f"/carriers/cora/keys/{key['id']}/void", method="POST")
-    assert call(keys[-1]["key"], EVENTS_PATH, batch) == {"stored": 0, "duplicates": MAX_BATCH, "overridden": []}
+    assert call(keys[-1]["key"], EVENTS_PATH, batch) == {"stored": 0, "duplicates": MAX_BATCH, "overridden": [], "unmatched": []}
+
+
+def check_costliest_withdrawals(admin):
+    """One port-in lies under as many withdrawals as there's room for, on its date and the next."""
+    key = add_carrier(admin, "dana")
+    withdrawals = [event(0, 2 + i % 2, "withdraw", version=2 + i) for i in range(MAX_EVENTS - 1)]
+    submit(key, [event(0, 2)] + withdrawals)
+    receipt = call(key, EVENTS_PATH, {"events": withdrawals[:MAX_BATCH]})
+    assert receipt["unmatched"] == list(range(1, MAX_BATCH, 2))
 
 
 server = start()
@@ -66,5 +75,6 @@ try:
     call(admin, "/blocks", {"block": BLOCK})
     check_void_gives_room_back(admin, call(None, "/login", ann)["token"])
     check_costliest_receipt(admin)
+    check_costliest_withdrawals(admin)
 finally:
     server.kill()
