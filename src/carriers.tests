@@ -1,6 +1,6 @@
 import json
 import time
-import server/scenarios { day, wait }
+import server/scenarios { TestClient, day, wait }
 import ./main { add_analyst, add_carrier, log_in, with_server }
 
 with scenarios
@@ -129,5 +129,78 @@ test "a key is listed with the moment that it was first voided" {
     expect admin.post(path, "").status() == 204
     expect admin.get("/carriers/bell/keys").text_at("items.0.voided_at") == voided_at
     expect admin.get("/carriers/acme/keys").json_at("items.0.voided_at") == "null"
+  })
+}
+
+// Who served 1212555001 on March 15, as of a moment.
+fn served_as_of(analyst: TestClient, moment: Str) -> Text {
+  answer = analyst.get("/blocks/1212555/serving?on=2026-03-15&as_of={moment}")
+  "{answer.text_at("numbers.1.status")} {answer.text_at("numbers.1.carrier")}"
+}
+
+test "a key's list of voids explains an answer from during one that was taken back" {
+  with_server(() => {
+    main.Exchange { admin, analyst, .. } = main.set_up_late_ports().exchange
+    key = main.key_path(admin, "bell")
+    expect analyst.get("{key}/voids").body == `{"items":[],"next":null}`
+
+    expect admin.post("{key}/void", "").status() == 204
+    voided_at = admin.get("/carriers/bell/keys").json_at("items.0.voided_at")
+    expect analyst.get("{key}/voids").json_at("items")
+      == "[\{\"voided_at\":{voided_at},\"taken_back_at\":null}]"
+
+    wait(10ms)
+    expect admin.delete("{key}/void").status() == 204
+    wait(10ms)
+    expect admin.post("{key}/void", "").status() == 204
+    scenarios.kill()
+    scenarios.start([])
+    expect analyst.get("{key}/voids").int_at("items.size") == 2
+    first = analyst.get("{key}/voids?limit=1")
+    second = analyst.get("{key}/voids?limit=1&from={first.text_at("next")}")
+    expect first.json_at("items.0.voided_at") == voided_at
+    expect second.json_at("items.0.taken_back_at") == "null" and second.json_at("next") == "null"
+
+    expect served_as_of(analyst, first.text_at("items.0.voided_at")) == "served acme"
+    expect served_as_of(analyst, first.text_at("items.0.taken_back_at")) == "served bell"
+    expect served_as_of(analyst, second.text_at("items.0.voided_at")) == "served acme"
+  })
+}
+
+test "a list of voids needs a member, and a key under its own carrier" {
+  with_server(() => {
+    main.LatePorts { exchange, spare, .. } = main.set_up_late_ports()
+    key = main.key_path(exchange.admin, "bell")
+    expect exchange.admin.get("{key}/voids").status() == 200
+    for wrong in [key.replace("bell", "acme"), key.replace("bell", "cora"), "{key}0"] {
+      expect exchange.analyst.get("{wrong}/voids").status() == 404
+    }
+
+    for client in [spare, scenarios.anonymous()] {
+      expect client.get("{key}/voids").status() == 401
+    }
+  })
+}
+
+test "a void that's taken back between two pages is on just one of them" {
+  with_server(() => {
+    admin = main.set_up_exchange().admin
+    (key, other) = (main.key_path(admin, "bell"), main.key_path(admin, "acme"))
+    for path in [key, other] {
+      for method in ["POST", "DELETE", "POST"] {
+        expect admin.call(method, "{path}/void", "").status() == 204
+        wait(10ms)
+      }
+    }
+
+    first = admin.get("{key}/voids?limit=1")
+    for path in [other, key] { expect admin.delete("{path}/void").status() == 204 }
+    rest = admin.get("{key}/voids?from={first.text_at("next")}")
+    expect rest.json_at("items") == "[{admin.get("{key}/voids").json_at("items.1")}]"
+
+    // As in every list, a `from` that isn't its own gets the first page.
+    for from in ["1", "never", admin.get("{other}/voids?limit=1").text_at("next")] {
+      expect admin.get("{key}/voids?from={from}").int_at("items.size") == 2
+    }
   })
 }
