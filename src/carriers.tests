@@ -204,3 +204,66 @@ test "a void that's taken back between two pages is on just one of them" {
     }
   })
 }
+
+// One of bell's two keys.
+type NthKey = Int where 0 <= it <= 1
+
+type Step = port(NthKey) | void(NthKey) | take_back(NthKey) | pause | set_clock_back | crash
+type Steps = List<Step> where it.size <= 12
+
+data SeenEvent is Json { key_id: Text, received_at: Moment }
+data SeenVoid is Json { voided_at: Moment, taken_back_at: Moment? }
+data SeenPage<Item> { items: List<Item>, next: Text? }
+SeenPage<Item: Json> is Json
+
+fn read_list<Item: Json + Owned>(member: TestClient, path: Str) -> List<Item> {
+  var items = List<Item>(), from = ""
+  loop {
+    SeenPage { items: more, next } =
+      json.decode<SeenPage<Item>>(member.get("{path}?limit=2&from={from}").body)
+    items.append(more)
+    from = next else return items
+  }
+}
+
+// Each port is of a number of its own, so that number's history shows whether it counts.
+test "the lists alone tell an auditor whether an event counts, as of any moment" (steps: Steps) {
+  with_server(() => {
+    main.LatePorts { exchange, spare, .. } = main.set_up_late_ports()
+    main.Exchange { admin, analyst, bell, .. } = exchange
+    keys = [0, 1].map(nth => main.key_path(admin, "bell", nth))
+    var numbers: List<Text> = ["1212555004"]
+    for at, step in steps {
+      match step {
+        :port(nth) => {
+          number = "1212555{100 + at}"
+          port = main.event_json(number, "port_in", "2026-03-05")
+          if main.submit([bell, spare][nth], [port]).status() != 401 { numbers.push(number) }
+        }
+        :void(nth) => expect admin.post("{keys[nth]}/void", "").status() == 204
+        :take_back(nth) => expect admin.delete("{keys[nth]}/void").status() == 204
+        :pause => wait(10ms)
+        :set_clock_back => scenarios.move_clock(-1s)
+        :crash => {
+          scenarios.kill()
+          scenarios.start([])
+        }
+      }
+    }
+
+    for number in numbers {
+      event = read_list<SeenEvent>(analyst, "/numbers/{number}/events")[0]
+      voids = read_list<SeenVoid>(analyst, "/carriers/bell/keys/{event.key_id}/voids")
+      stamps = voids.flat_map(it => [it.voided_at, it.taken_back_at].filter_map(stamp => stamp))
+      expect stamps.is_sorted()
+      for stamp in stamps + [event.received_at] {
+        for moment in [stamp - 1us, stamp] {
+          is_void = voids.any(it => it.voided_at <= moment < (it.taken_back_at else moment + 1s))
+          history = analyst.get("/numbers/{number}/history?as_of={moment}")
+          expect history.status() == 200
+          expect history.contains("bell") == (event.received_at <= moment and not is_void)
+        }
+      }
+    }
+  })
+}
