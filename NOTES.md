@@ -25,6 +25,8 @@ None.
     a restart, unless an answer is asked for as of an earlier moment.
 15. Only an admin can take a void back, and that never lets the key submit again.
 16. A read that's given a parameter that it doesn't take is never answered.
+17. As of any moment, an event counts exactly when it was received by then, and none of its key's
+    listed voids held then.
 
 ## Other rules
 - A number is 7 to 15 digits, with no plus sign or leading 0. Its block is all but the last three,
@@ -53,7 +55,8 @@ None.
   Only a listed key can be voided.
 - Taking a void back doesn't rewrite the past. As of a moment from the void until it was taken back,
   the key's events still don't count, so the changes since such a moment show them coming back.
-- Any admin can take back any void. No list shows a void that was taken back.
+- Any admin can take back any void. One that's taken back within its own millisecond is listed with
+  two equal moments, and never held.
 - If some 400 of a carrier's void keys each sent the same 1,000 numbers and dates, a batch of all of
   those takes too long and gets 422. It has to be sent in smaller batches.
 - A carrier may have any number of keys. A revoked one stays listed for good, so that an event can

@@ -47,6 +47,7 @@ Every `GET` but `/healthz` gives 400 for a parameter that it doesn't take, with 
 | `POST`, `GET /carriers/:carrier/keys`, `DELETE /carriers/:carrier/keys/:id` | admin | Issues a key with a `label`, shows them all, or revokes one |
 | `POST /carriers/:carrier/keys/:id/void` | admin | Revokes a key, and voids its events in every block |
 | `DELETE /carriers/:carrier/keys/:id/void` | admin | Takes that void back, and leaves the key revoked |
+| `GET /carriers/:carrier/keys/:id/voids` | member | Lists every void of that key, oldest first, with its `voided_at` and `taken_back_at` |
 | `POST`, `GET /members`, `DELETE /members/:id` | admin | Adds an analyst with a `name` and `password`, lists members, or removes one of lower rank |
 | `POST /login`, `GET /healthz` | anyone | Gives a `token` for a `name` and `password`, or says that the server is up |
 | `POST /logout`, `POST /password` | member | Ends the session, or changes `password` to `new_password` |
@@ -91,6 +92,11 @@ A moment is written as `received_at` is, with or without its fraction, as in `20
 
        curl "$url/blocks/1212555/changes?since=$billed&$march" -H "$admin"
 
+5. To check a number by hand, list its events, and the voids of each one's `carrier` and `key_id`. An event counted for the bill if it was received by that moment, and none of those voids held then. A void holds from its `voided_at`, up to but not including its `taken_back_at`, which is null while it still holds. Don't go by an event's `void`, which is only about now. Here there are no voids.
+
+       key_id=$(curl -s $url/numbers/1212555007/events -H "$admin" | python3 -c "import json, sys; print(json.load(sys.stdin)['items'][0]['key_id'])")
+       curl $url/carriers/acme/keys/$key_id/voids -H "$admin"
+
 Before it answers as of a moment, the service *settles* it, by saving that nothing more may be stamped at or before it. That takes one small write, unless this moment or a later one is settled already. So while the disk can't be written, a request for a newer moment fails with a 5xx, and so may one that leaves the moment to the service. Other reads go on.
 
 ### If the clock is set back
@@ -112,7 +118,7 @@ If you voided the wrong key, take the void back with `DELETE /carriers/:carrier/
 - The key's events count again in every block, along with whatever the carrier has sent since. The key and its events have `void` false, and its `voided_at` is null.
 - The key stays revoked, so the carrier needs another. It can be voided again.
 - The carrier's limit never stops this, but it may be left with no room in a block. Its new events there then get 409, though a batch of duplicates still gets its receipt.
-- Answers as of a moment while the key was void stay as they were. To mend a bill from that time, ask for the changes since its `as_of`.
+- Answers as of a moment while the key was void stay as they were, and the key's list of voids shows why. To mend a bill from that time, ask for the changes since its `as_of`.
 
 ## Removing an admin
 
@@ -136,6 +142,7 @@ Proved, of a block's answer and a number's history, now or as of a moment:
 
 Proved, of an audit:
 - Once a moment is settled, the same events always count as of it, so answers and histories as of it stay the same. Every write is also checked for adding nothing at or before a settled moment.
+- As of any moment, an event counts exactly when it was received by then, and none of the voids that are found for its key held then. That the route lists those, oldest first and in pages, is only tested.
 - A batch's new events share one `received_at`, so as of any moment they've all arrived or none has.
 - The days add up to 1,000 for each date. Each count is the number of times that the rules give that answer, over the block's numbers and those dates, so the days agree with the block's answers. The carriers are in order of code, and each has some day.
 - A number's date, within any `from` and `until`, is in a row of changes exactly when the rules answer differently at the two moments. It's then in just one row, which has both answers. The rows are in order of number and date, and no two could be joined.
@@ -167,7 +174,7 @@ Only tested:
 - That the cache keeps different questions apart, and that a read sees every acknowledged event. Corrections are raced against readers, in simulation and on real cores, and voids and their taking back in simulation.
 - Which members and keys may call each route, and that nothing a carrier or a stranger is sent depends on another carrier's events. How long a reply takes isn't compared.
 - That acknowledged events, and a void's taking back, survive crashes and disk faults, and the list of a number's events.
-- That every key that was issued stays listed, that the lists show what's void, and that a void and its taking back need the key's own carrier in the path.
+- That every key that was issued stays listed, that the lists show what's void, and that a void, its taking back and the list of voids need the key's own carrier in the path.
 - Removing an admin, and `ADMIN_RANK`.
 - That a very large block can still be read, with 1,200,000 events for one number (test/crowded.py), and audited (slow/crowded_audit.py, which the gate doesn't run).
 

@@ -8,7 +8,6 @@ import server/account
 import server/api_keys
 import server/http { Created, Reply, Request, Response, SignedIn, Staff }
 import server/members
-import server/saved_state { Tx }
 import server/verbs { Verbs }
 import ./ledger
 import ./paging { Wanted }
@@ -23,6 +22,7 @@ pub fn add_routes(edit router: http.Router<Text>) {
   router.write("DELETE /carriers/:carrier/keys/:id", revoke_key)
   router.write("POST /carriers/:carrier/keys/:id/void", void_key)
   router.write("DELETE /carriers/:carrier/keys/:id/void", take_back_void)
+  router.read("GET /carriers/:carrier/keys/:id/voids", list_voids)
 }
 
 data NamedCarrier is Json { carrier: Carrier }
@@ -92,8 +92,8 @@ fn revoke_key(admin: Staff<Text>, request: Request, carrier: Carrier, id: Str) -
   })
 }
 
-fn find_key(tx: Tx, carrier: Carrier, id: Str) -> api_keys.Key {
-  keys = api_keys.list(tx.members, :team(carrier))
+fn find_key(all: members.Members, carrier: Carrier, id: Str) -> api_keys.Key {
+  keys = api_keys.list(all, :team(carrier))
   error.found(keys.first_where(it => it.id == id))
 }
 
@@ -104,7 +104,7 @@ fn void_key(admin: Staff<Text>, request: Request, carrier: Carrier, id: Str) -> 
       its_carrier == carrier and key_id == id
     }
 
-    if not find_key(tx, carrier, id).revoked {
+    if not find_key(tx.members, carrier, id).revoked {
       api_keys.revoke(edit tx, :team(carrier), id, keep_listed: true)
     }
 
@@ -120,8 +120,19 @@ fn take_back_void(admin: Staff<Text>, request: Request, carrier: Carrier, id: St
     claim identical(tx.members, old tx.members)
     claim before ledger.Ledger.take_back_void(_, key_id, _) { key_id == id }
 
-    _ = find_key(tx, carrier, id)
+    _ = find_key(tx.members, carrier, id)
     state.ledger.take_back_void(id, tx.now)
     http.empty(204)
   })
+}
+
+fn list_voids(
+  _: SignedIn<Text>,
+  request: Request,
+  carrier: Carrier,
+  id: Str,
+  wanted: Wanted,
+) -> paging.Page<ledger.Void> {
+  _ = find_key(database.members(), carrier, id)
+  database.read(request, state => paging.of_list(id, state.ledger.voids_of(id), wanted))
 }

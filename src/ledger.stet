@@ -1,6 +1,7 @@
 // Every event that carriers have submitted, and which keys are or were void. The tables are
 // private, so an event can only be added under a carrier's key, and can't be edited or removed.
 import error
+import json { Json }
 import time { Date }
 import server/api_keys
 import server/http { SignedIn }
@@ -589,6 +590,27 @@ pub fn Ledger.events_of(self, block: Block, line: Line, as_of: Moment?) -> List<
 // Returns some of a number's entries, in the order that they arrived.
 pub fn Ledger.page(self, block: Block, line: Line, cursor: Str, limit: Int) -> store.Page<Entry> {
   @entries.all().under((block, line)).page(cursor, limit, (_, entry) => entry)
+}
+
+// A void holds from its first moment, up to but not including its second.
+pub data Void { voided_at: Moment, taken_back_at: Moment? }
+pub Void is Json { writes_null = true }
+
+spec fn Void.held_at(self, moment: Moment) -> Bool {
+  @voided_at <= moment and if @taken_back_at is some(end) { moment < end } else { true }
+}
+
+// Returns every void of this key, oldest first.
+pub fn Ledger.voids_of(self, key_id: Text) -> List<Void> {
+  // Rule 17. Answers leave out a key's events at just the moments that these cover.
+  claim every moment: Moment {
+    @was_void(key_id, moment) == any void in result { void.held_at(moment) }
+  }
+
+  past = @past_voids.all().under(key_id).values()
+  var voids = past.map(it => Void { voided_at: it.voided_at, taken_back_at: it.taken_back_at })
+  if @voided_at(key_id) is some(voided_at) { voids.push(Void { voided_at, taken_back_at: none }) }
+  voids
 }
 
 pub fn Ledger.keeps_entries_of(self, before: Ledger) -> Bool {

@@ -104,6 +104,7 @@ fn set_up_customer(name: Str) -> Customer {
     "/blocks/{block}/changes.csv?since=2020-01-01T00:00:00Z",
     "/numbers/{block}007/history",
     "/numbers/{block}007/events",
+    "{key_path(admin, name)}/voids",
   ] {
     expect analyst.get(path).status() == 200
   }
@@ -111,7 +112,12 @@ fn set_up_customer(name: Str) -> Customer {
   Customer {
     people: [analyst, carrier],
     staff: [admin],
-    staff_only: ["/members/*", "/carriers/:carrier/keys/*", "POST /carriers", "POST /blocks"],
+    staff_only: [
+      "/members/*",
+      "/carriers/:carrier/keys/* except /carriers/:carrier/keys/:id/voids",
+      "POST /carriers",
+      "POST /blocks",
+    ],
     refused: [
       (carrier, "/* except /blocks/:block/events /login /healthz"),
       (analyst, "/blocks/:block/events"),

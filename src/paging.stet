@@ -14,3 +14,13 @@ pub Page<Item: Json> is Json { writes_null = true }
 pub fn reply<Item: Owned>(take page: store.Page<Item>) -> Page<Item> {
   Page { items: page.items, next: page.next }
 }
+
+// Pages a list that only grows at its end, with a table's cursors. `name` tells it from other
+// lists.
+pub fn of_list<Item: Copy + Owned>(name: Text, items: [Item], wanted: Wanted) -> Page<Item> {
+  var rows = store.Table<(Text, Int), Item, store.Unsaved>()
+
+  // allow(lost-edit): this table is only here to be paged.
+  for position, item in items { rows.insert((name, position), item) }
+  reply(rows.all().under(name).page(wanted.from, wanted.limit, (_, item) => item))
+}

@@ -8,6 +8,7 @@ import server/http
 table taken_by(route: Str) -> List<Str> {
   "/blocks" or "/carriers" or "/members" => ["from", "limit"]
   "/numbers/:number/events"              => ["from", "limit"]
+  "/carriers/:carrier/keys/:id/voids"    => ["from", "limit"]
   "/numbers/:number/history"             => ["as_of"]
   "/blocks/:block/history.csv"           => ["as_of"]
   "/blocks/:block/serving"               => ["on", "as_of"]
