@@ -94,3 +94,25 @@ test "the server doesn't start with a rank that isn't a whole number from 1" {
     expect outcome.stderr.contains("ADMIN_RANK")
   })
 }
+
+test "an analyst is listed with the admin who added them, even once that admin is removed" {
+  with_server(() => {
+    exchange = main.set_up_exchange()
+    listed = exchange.admin.get("/members")
+    root_id = listed.text_at("items.0.id")
+    expect listed.json_at("items.0")
+      == "\{\"id\":\"{root_id}\","
+        + `"name":"root","role":1,"shut":false,"invited":false,"guest":false,"unconfirmed":false,`
+        + `"creator":null}`
+    expect listed.text_at("items.1.creator") == root_id
+
+    restart_with_admin("boss", rank: 2)
+    boss = main.log_in("boss")
+    expect boss.delete("/members/{root_id}").status() == 204
+    start([])
+    left = boss.get("/members")
+    expect [0, 1].map(i => left.text_at("items.{i}.name")) == ["ann", "boss"]
+    expect left.text_at("items.0.creator") == root_id and left.json_at("items.1.creator") == "null"
+    expect exchange.analyst.get("/numbers/1212555001/history").status() == 200
+  })
+}
