@@ -116,3 +116,38 @@ test "an analyst is listed with the admin who added them, even once that admin i
     expect exchange.analyst.get("/numbers/1212555001/history").status() == 200
   })
 }
+
+// There are few names, so one is often used again, by an analyst or by an admin.
+type Name = ann | bo | cy
+
+type Step = add(name: Name, by: Name) | remove(Name) | start_with(Name)
+type Steps = List<Step> where it.size <= 10
+
+data SeenMember is Json { id: Text, name: Text, role: Int, creator: Text? }
+data SeenMembers is Json { items: List<SeenMember> }
+
+test "every member is listed with whoever added them, and nobody else" (steps: Steps) {
+  with_server(() => {
+    restart_with_admin("boss", rank: 2)
+    boss = main.log_in("boss")
+    var creators = Map<Text, Text>()
+    var listed = json.decode<SeenMembers>(boss.get("/members").body).items
+    for step in steps {
+      match step {
+        :add(name, by) => if not listed.any(it => it.name == name.name) {
+          admin = listed.first_where(it => it.name == by.name and it.role > 0) else listed[0]
+          _ = main.add_analyst(main.log_in(admin.name), name.name)
+          creators[name.name] = admin.id
+        }
+        :remove(name) => if listed.first_where(it => it.name == name.name) is some(member) {
+          expect boss.delete("/members/{member.id}").status() == 204
+          _ = creators.swap_remove(name.name)
+        }
+        :start_with(name) => restart_with_admin(name.name, rank: 1)
+      }
+
+      listed = json.decode<SeenMembers>(boss.get("/members").body).items
+      for member in listed { expect member.creator == creators.get(member.name) }
+    }
+  })
+}
