@@ -48,7 +48,7 @@ Every `GET` but `/healthz` gives 400 for a parameter that it doesn't take, with 
 | `POST /carriers/:carrier/keys/:id/void` | admin | Revokes a key, and voids its events in every block |
 | `DELETE /carriers/:carrier/keys/:id/void` | admin | Takes that void back, and leaves the key revoked |
 | `GET /carriers/:carrier/keys/:id/voids` | member | Lists every void of that key, oldest first, with its `voided_at` and `taken_back_at` |
-| `POST`, `GET /members`, `DELETE /members/:id` | admin | Adds an analyst with a `name` and `password`, lists members, or removes one of lower rank |
+| `POST`, `GET /members`, `DELETE /members/:id` | admin | Adds an analyst with a `name` and `password`, lists members with their `creator`, or removes one of lower rank |
 | `POST /login`, `GET /healthz` | anyone | Gives a `token` for a `name` and `password`, or says that the server is up |
 | `POST /logout`, `POST /password` | member | Ends the session, or changes `password` to `new_password` |
 
@@ -125,7 +125,7 @@ If you voided the wrong key, take the void back with `DELETE /carriers/:carrier/
 1. Find their `id` and `role` in `GET /members`. If your own `role` is higher, skip to step 3.
 2. Restart the server with an `ADMIN_NAME` that no member has and no admin ever had, an `ADMIN_PASSWORD`, and an `ADMIN_RANK` above their `role`. Log in as that new admin.
 3. Call `DELETE /members/:id`. That ends their sessions, and a restart with their name doesn't bring them back. An admin of the same rank or a lower one gets 403.
-4. The analysts that they added and the keys that they issued keep working. If you don't trust them, go through `GET /members` and each carrier's keys, whose `creator` is the admin's `id`.
+4. The analysts that they added and the keys that they issued keep working. If you don't trust them, go through `GET /members` and each carrier's keys for those whose `creator` is the admin's `id`, which stays after they're removed. A member's `creator` is null if they're an admin, who is added at a start, or if they were added by an older build, which didn't record it.
 
 ## What's proved, and what's tested
 
@@ -155,6 +155,7 @@ Proved, of remembered answers:
 Proved, of what's stored:
 - A batch that's accepted adds just the events that were sent, under their own numbers and the carrier whose key sent them. The step that stores it refuses it only for lack of room, and never for contradicting other events. Counting the room that a void gives back is only tested.
 - No route edits or removes an event, or forgets when a key was void. Only an admin registers a block or a carrier, voids a key or takes a void back. These are also checked on every write.
+- A member's `creator` can only be set to the admin who's calling, and is never changed or removed. This is also checked on every write. That each new analyst gets one, and is listed with it, is only tested.
 - A void that succeeds has voided the key that was named, and it changes no event.
 - Taking a void back makes all of that key's events count again in every block's current answers, and changes no other event or void. It does nothing if the key isn't void. No other route takes a void back.
 - Taking a void back changes no key, so one that's revoked stays so. That the void revoked it is only tested.

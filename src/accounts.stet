@@ -1,4 +1,5 @@
 // People's accounts. Nobody joins by themselves: an admin adds the analysts, and removes members.
+import format
 import json { Json }
 import server/account
 import server/http { Anyone, NoLimit, Request, Response, SignedIn, Staff }
@@ -46,13 +47,25 @@ data NewAnalyst is Json { name: Text, password: Text }
 
 fn add_analyst(admin: Staff<Text>, request: Request, new: NewAnalyst) -> Response {
   hash = members.hash_password(new.password, database)
-  database.write(request, admin, (_, tx) => {
-    members.add_account(edit tx, new.name, hash, database).to_member().to_response(201)
+  database.write(request, admin, (state, tx) => {
+    analyst = members.add_account(edit tx, new.name, hash, database)
+    state.creators.insert(analyst.id, tx.caller_id)
+    analyst.to_member().to_response(201)
   })
 }
 
-fn list(_: Staff<Text>, wanted: Wanted) -> paging.Page<members.Member> {
-  paging.reply(database.members().list(wanted.from, wanted.limit))
+data ListedMember { member: format.Flat<members.Member>, creator: Text? }
+ListedMember is Json { writes_null = true }
+
+fn list(_: Staff<Text>, wanted: Wanted) -> paging.Page<ListedMember> {
+  // The creators are read last, so that a member who's just been added is shown with theirs.
+  page = database.members().list(wanted.from, wanted.limit)
+  state = database.state()
+  items = page.items.map(member => {
+    ListedMember { member: format.Flat(member), creator: state.creators.get(member.id) }
+  })
+
+  paging.Page { items, next: page.next }
 }
 
 // The library only removes a member of lower rank than the caller, so there's always an admin left.

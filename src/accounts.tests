@@ -1,3 +1,4 @@
+import tasks
 import server/scenarios { TestClient, anonymous, start }
 import ./main { with_server }
 
@@ -148,6 +149,25 @@ test "every member is listed with whoever added them, and nobody else" (steps: S
 
       listed = json.decode<SeenMembers>(boss.get("/members").body).items
       for member in listed { expect member.creator == creators.get(member.name) }
+    }
+  })
+}
+
+test "whatever fails or overlaps it, an analyst is never listed without their creator" {
+  with_server(() => {
+    admin = main.log_in("root")
+    root_id = admin.get("/members").text_at("items.0.id")
+    (_, during) = simulate(
+      () => tasks.all(
+        () => admin.post("/members", `{"name":"ann","password":"a long password"}`),
+        () => admin.get("/members"),
+      )
+    )
+
+    for reply in [during, admin.get("/members")] {
+      if reply.end is :status(200) and reply.int_at("items.size") == 2 {
+        expect reply.text_at("items.1.creator") == root_id
+      }
     }
   })
 }

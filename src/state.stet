@@ -15,6 +15,8 @@ pub type State {
   pub blocks: store.Table<Text, Registration> = store.Table(),
   pub carriers: store.Table<Text, Registration> = store.Table(),
   pub ledger: Ledger = Ledger.empty(),
+  // The id of the admin who added each analyst, by the analyst's. It outlasts both accounts.
+  pub creators: store.Table<Text, Text> = store.Table(),
 }
 
 pub State is store.Tables
@@ -30,7 +32,7 @@ pub State is saved_state.Stored {
 
   fn rules(before: State, after: State, edit tx: Tx) {
     // A new table won't compile until it's listed here.
-    State { blocks, carriers, ledger: _ } = after
+    State { blocks, carriers, ledger: _, creators } = after
 
     is_admin = tx.role >= admin_role
     blocks_by_admin = blocks.all_changes(before.blocks, (_, was, _) => is_admin and was is none)
@@ -43,6 +45,14 @@ pub State is saved_state.Stored {
     kept_carriers_by_admin =
       tx.keeps_rule("a carrier is registered by an admin, and for good", carriers_by_admin)
     proved require kept_carriers_by_admin
+
+    creators_by_admin = creators.all_changes(before.creators, (_, was, now) => {
+      is_admin and was is none and now == tx.caller_id
+    })
+
+    kept_creators_by_admin =
+      tx.keeps_rule("a creator is the admin who's calling, and for good", creators_by_admin)
+    proved require kept_creators_by_admin
 
     only_added = after.ledger.keeps_entries_of(before.ledger)
     kept_only_added = tx.keeps_rule("an event is never edited or removed", only_added)

@@ -4,11 +4,12 @@
 const registration = Registration { registered_at: Moment.epoch() }
 
 // Returns whether the rules let a member with this role make the edit, starting from a State that
-// has one block, one carrier and one event.
+// has one block, one carrier, one creator and one event.
 fn is_allowed(role: Int, make_edit: fn(edit State)) -> Bool {
   var before = State {}, tx = saved_state.fake_tx("ann", Moment.epoch(), role: role)
   before.blocks.insert("1212555", registration)
   before.carriers.insert("acme", registration)
+  before.creators.insert("bo", "root")
   _ = ledger.add_port_in(edit before.ledger, edit tx, "acme", "1212555", 0)
   var after = copy before
   make_edit(edit after)
@@ -26,6 +27,14 @@ test "a carrier is registered by an admin, and for good" {
   expect is_allowed(admin_role, state => state.carriers.insert("bell", registration))
   expect not is_allowed(0, state => state.carriers.insert("bell", registration))
   expect not is_allowed(admin_role, state => state.carriers.remove("acme"))
+}
+
+test "a creator is the admin who's calling, and for good" {
+  expect is_allowed(admin_role, state => state.creators.insert("cy", "ann"))
+  expect not is_allowed(0, state => state.creators.insert("cy", "ann"))
+  expect not is_allowed(admin_role, state => state.creators.insert("cy", "root"))
+  expect not is_allowed(admin_role, state => state.creators.put("bo", "ann"))
+  expect not is_allowed(admin_role, state => state.creators.remove("bo"))
 }
 
 test "an event is never removed, even by an admin" {
