@@ -267,3 +267,23 @@ test "the lists alone tell an auditor whether an event counts, as of any moment"
     }
   })
 }
+
+test "revoking a key again succeeds, and changes nothing" {
+  with_server(() => {
+    main.LatePorts { exchange, spare, .. } = main.set_up_late_ports()
+    admin = exchange.admin
+    (first, second) = (main.key_path(admin, "bell"), main.key_path(admin, "bell", 1))
+    expect admin.post("{first}/void", "").status() == 204
+    expect admin.delete(second).status() == 204
+    listed = admin.get("/carriers/bell/keys")
+    expect [0, 1].map(i => listed.json_at("items.{i}.void")) == ["true", "false"]
+
+    for path in [second, first] { expect admin.delete(path).status() == 204 }
+    expect admin.get("/carriers/bell/keys").body == listed.body
+    expect main.submit(spare, [main.event_json("1212555007", "port_in", "2026-03-05")]).status()
+      == 401
+    for wrong in ["{second}0", second.replace("bell", "acme")] {
+      expect admin.delete(wrong).status() == 404
+    }
+  })
+}
