@@ -1,4 +1,5 @@
 import json
+import tasks
 import time
 import server/scenarios { TestClient, day, wait }
 import ./main { add_analyst, add_carrier, log_in, with_server }
@@ -284,6 +285,36 @@ test "revoking a key again succeeds, and changes nothing" {
       == 401
     for wrong in ["{second}0", second.replace("bell", "acme")] {
       expect admin.delete(wrong).status() == 404
+    }
+  })
+}
+
+table KeyCall | method: Str | suffix: Str {
+  revoke      | "DELETE"    | ""
+  void        | "POST"      | "/void"
+  take_back   | "DELETE"    | "/void"
+}
+
+type KeyCalls = List<KeyCall> where it.size <= 6
+
+test "whatever was done to a listed key, a call on it succeeds, even twice at once" (
+  calls: KeyCalls,
+) {
+  with_server(() => {
+    admin = main.set_up_exchange().admin
+    key = main.key_path(admin, "bell")
+    var is_revoked = false, is_void = false, void_count = 0
+    for call in calls {
+      replies = tasks.map_index(2, _ => admin.call(call.method, "{key}{call.suffix}", ""))
+      expect replies.all(reply => reply.status() == 204)
+
+      if call is :void and not is_void { void_count += 1 }
+      if call is :revoke | :void { is_revoked = true }
+      if call is :void | :take_back { is_void = call is :void }
+      listed = admin.get("/carriers/bell/keys")
+      expect listed.json_at("items.0.revoked") == "{is_revoked}"
+      expect listed.json_at("items.0.void") == "{is_void}"
+      expect admin.get("{key}/voids").int_at("items.size") == void_count
     }
   })
 }
