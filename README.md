@@ -44,7 +44,7 @@ Every `GET` but `/healthz` gives 400 for a parameter that it doesn't take, with 
 | `GET /numbers/:number/events` | member | Lists what was submitted, with which key and when, and whether it's `void` |
 | `GET /blocks`, `GET /carriers` | member | Lists what's registered |
 | `POST /blocks`, `POST /carriers` | admin | Registers a `block` or a `carrier` |
-| `POST`, `GET /carriers/:carrier/keys`, `DELETE /carriers/:carrier/keys/:id` | admin | Issues a key with a `label`, shows them all, or revokes one |
+| `POST`, `GET /carriers/:carrier/keys`, `DELETE /carriers/:carrier/keys/:id` | admin | Issues a key with a `label`, shows them all, or revokes one, which changes nothing if it's revoked already |
 | `POST /carriers/:carrier/keys/:id/void` | admin | Revokes a key, and voids its events in every block |
 | `DELETE /carriers/:carrier/keys/:id/void` | admin | Takes that void back, and leaves the key revoked |
 | `GET /carriers/:carrier/keys/:id/voids` | member | Lists every void of that key, oldest first, with its `voided_at` and `taken_back_at` |
@@ -175,7 +175,7 @@ Only tested:
 - That the cache keeps different questions apart, and that a read sees every acknowledged event. Corrections are raced against readers, in simulation and on real cores, and voids and their taking back in simulation.
 - Which members and keys may call each route, and that nothing a carrier or a stranger is sent depends on another carrier's events. How long a reply takes isn't compared.
 - That acknowledged events, and a void's taking back, survive crashes and disk faults, and the list of a number's events.
-- That every key that was issued stays listed, that the lists show what's void, and that a void, its taking back and the list of voids need the key's own carrier in the path.
+- That every key that was issued stays listed and can be revoked again, that the lists show what's void, and that a void, its taking back and the list of voids need the key's own carrier in the path.
 - Removing an admin, and `ADMIN_RANK`.
 - That a very large block can still be read, with 1,200,000 events for one number (test/crowded.py), and audited (slow/crowded_audit.py, which the gate doesn't run).
 

@@ -8,6 +8,7 @@ import server/account
 import server/api_keys
 import server/http { Created, Reply, Request, Response, SignedIn, Staff }
 import server/members
+import server/saved_state { Tx }
 import server/verbs { Verbs }
 import ./ledger
 import ./paging { Wanted }
@@ -84,10 +85,9 @@ fn list_keys(_: Staff<Text>, carrier: Carrier) -> KeyList {
   }
 }
 
-// A revoked key stays listed, so that an admin can tell which system sent its events.
 fn revoke_key(admin: Staff<Text>, request: Request, carrier: Carrier, id: Str) -> Response {
   database.write(request, admin, (_, tx) => {
-    api_keys.revoke(edit tx, :team(carrier), id, keep_listed: true)
+    revoke(edit tx, carrier, id)
     http.empty(204)
   })
 }
@@ -97,6 +97,14 @@ fn find_key(all: members.Members, carrier: Carrier, id: Str) -> api_keys.Key {
   error.found(keys.first_where(it => it.id == id))
 }
 
+// A revoked key stays listed, so that an admin can tell which system sent its events. The library
+// would give 404 for revoking it again.
+fn revoke(edit tx: Tx, carrier: Carrier, id: Str) {
+  if not find_key(tx.members, carrier, id).revoked {
+    api_keys.revoke(edit tx, :team(carrier), id, keep_listed: true)
+  }
+}
+
 fn void_key(admin: Staff<Text>, request: Request, carrier: Carrier, id: Str) -> Response {
   database.write(request, admin, (state, tx) => {
     claim if succeeds { state.ledger.is_void(id) }
@@ -104,10 +112,7 @@ fn void_key(admin: Staff<Text>, request: Request, carrier: Carrier, id: Str) -> 
       its_carrier == carrier and key_id == id
     }
 
-    if not find_key(tx.members, carrier, id).revoked {
-      api_keys.revoke(edit tx, :team(carrier), id, keep_listed: true)
-    }
-
+    revoke(edit tx, carrier, id)
     state.ledger.void(carrier, id, tx.now)
     http.empty(204)
   })
