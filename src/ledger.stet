@@ -602,7 +602,7 @@ spec fn Void.held_at(self, moment: Moment) -> Bool {
 
 // Returns every void of this key, oldest first.
 pub fn Ledger.voids_of(self, key_id: Text) -> List<Void> {
-  // Rule 17. Answers leave out a key's events at just the moments that these cover.
+  // Rule 10. Answers leave out a key's events at just the moments that these cover.
   claim every moment: Moment {
     @was_void(key_id, moment) == any void in result { void.held_at(moment) }
   }
