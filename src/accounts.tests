@@ -1,13 +1,14 @@
 import tasks
 import server/scenarios { TestClient, anonymous, start }
-import ./main { with_server }
+import ./helpers { event_json, key_path, set_up_exchange, submit, with_server }
+import ./main
 
 with scenarios
 
 test "only an admin adds an analyst" {
   with_server(() => {
-    admin = main.log_in("root")
-    ann = main.add_analyst(admin, "ann")
+    admin = helpers.log_in("root")
+    ann = helpers.add_analyst(admin, "ann")
     bo: Str = `{"name":"bo","password":"a long password"}`
     expect anonymous().post("/members", bo).status() == 401
     expect ann.post("/members", bo).status() == 403
@@ -18,8 +19,8 @@ test "only an admin adds an analyst" {
 
 test "a removed analyst is signed out, and the admin can't be removed" {
   with_server(() => {
-    admin = main.log_in("root")
-    ann = main.add_analyst(admin, "ann")
+    admin = helpers.log_in("root")
+    ann = helpers.add_analyst(admin, "ann")
     first = admin.get("/members?limit=1")
     second = admin.get("/members?limit=1&from={first.text_at("next")}")
     expect second.json_at("next") == "null"
@@ -35,7 +36,7 @@ test "a removed analyst is signed out, and the admin can't be removed" {
 
 test "an analyst can replace the password that the admin chose" {
   with_server(() => {
-    ann = main.add_analyst(main.log_in("root"), "ann")
+    ann = helpers.add_analyst(helpers.log_in("root"), "ann")
     expect ann.post("/password", `{"password":"a guess","new_password":"only ann knows"}`).status()
       == 403
     expect ann.post("/password", `{"password":"ann password","new_password":"only ann knows"}`)
@@ -56,9 +57,9 @@ fn restart_with_admin(name: Str, rank: Int) {
 
 test "an admin of higher rank removes another for good, and the keys that they issued still work" {
   with_server(() => {
-    exchange = main.set_up_exchange()
+    exchange = set_up_exchange()
     restart_with_admin("chief", rank: each(2, Int.max_value()))
-    (root, chief) = (exchange.admin, main.log_in("chief"))
+    (root, chief) = (exchange.admin, helpers.log_in("chief"))
     (root_path, chief_path) = (member_path(chief, 0), member_path(chief, 2))
     for admin in [root, chief] { expect admin.delete(chief_path).status() == 403 }
     expect chief.delete(root_path).status() == 204
@@ -67,13 +68,13 @@ test "an admin of higher rank removes another for good, and the keys that they i
       expect root.get("/blocks").status() == 401
       expect anonymous().post("/login", `{"name":"root","password":"root password"}`).status()
         == 401
-      port = main.event_json("1212555007", "port_in", "2026-03-05")
-      expect main.submit(exchange.acme, [port]).status() == 200
+      port = event_json("1212555007", "port_in", "2026-03-05")
+      expect submit(exchange.acme, [port]).status() == 200
       restart_with_admin("root", rank: 3)
     }
 
     expect chief.post("/blocks", `{"block":"1212556"}`).status() == 201
-    expect chief.post("{main.key_path(chief, "acme")}/void", "").status() == 204
+    expect chief.post("{key_path(chief, "acme")}/void", "").status() == 204
   })
 }
 
@@ -81,7 +82,7 @@ test "an admin can't remove a peer, and a restart doesn't raise their rank" {
   with_server(() => {
     restart_with_admin("peer", rank: 1)
     restart_with_admin("root", rank: 2)
-    root = main.log_in("root")
+    root = helpers.log_in("root")
     expect root.get("/members").int_at("items.0.role") == 1
     expect root.delete(member_path(root, 1)).status() == 403
   })
@@ -98,7 +99,7 @@ test "the server doesn't start with a rank that isn't a whole number from 1" {
 
 test "an analyst is listed with the admin who added them, even once that admin is removed" {
   with_server(() => {
-    exchange = main.set_up_exchange()
+    exchange = set_up_exchange()
     listed = exchange.admin.get("/members")
     root_id = listed.text_at("items.0.id")
     expect listed.json_at("items.0")
@@ -108,7 +109,7 @@ test "an analyst is listed with the admin who added them, even once that admin i
     expect listed.text_at("items.1.creator") == root_id
 
     restart_with_admin("boss", rank: 2)
-    boss = main.log_in("boss")
+    boss = helpers.log_in("boss")
     expect boss.delete("/members/{root_id}").status() == 204
     start([])
     left = boss.get("/members")
@@ -130,14 +131,14 @@ data SeenMembers is Json { items: List<SeenMember> }
 test "every member is listed with whoever added them, and nobody else" (steps: Steps) {
   with_server(() => {
     restart_with_admin("boss", rank: 2)
-    boss = main.log_in("boss")
+    boss = helpers.log_in("boss")
     var creators = Map<Text, Text>()
     var listed = json.decode<SeenMembers>(boss.get("/members").body).items
     for step in steps {
       match step {
         :add(name, by) => if not listed.any(it => it.name == name.name) {
           admin = listed.first_where(it => it.name == by.name and it.role > 0) else listed[0]
-          _ = main.add_analyst(main.log_in(admin.name), name.name)
+          _ = helpers.add_analyst(helpers.log_in(admin.name), name.name)
           creators[name.name] = admin.id
         }
         :remove(name) => if listed.first_where(it => it.name == name.name) is some(member) {
@@ -155,7 +156,7 @@ test "every member is listed with whoever added them, and nobody else" (steps: S
 
 test "whatever fails or overlaps it, an analyst is never listed without their creator" {
   with_server(() => {
-    admin = main.log_in("root")
+    admin = helpers.log_in("root")
     root_id = admin.get("/members").text_at("items.0.id")
     (_, during) = simulate(
       () => tasks.all(

@@ -1,5 +1,5 @@
 import server/scenarios { anonymous, kill, start }
-import ./main { log_in, with_server }
+import ./helpers { add_analyst, add_carrier, log_in, with_server }
 
 with scenarios
 
@@ -27,7 +27,7 @@ test "a block has one spelling" {
 test "an analyst can list the blocks, but not register one" {
   with_server(() => {
     admin = log_in("root")
-    ann = main.add_analyst(admin, "ann")
+    ann = add_analyst(admin, "ann")
     expect admin.post("/blocks", `{"block":"1212555"}`).status() == 201
     expect ann.post("/blocks", `{"block":"1212556"}`).status() == 403
     expect ann.get("/blocks").body == `{"items":[{"block":"1212555"}],"next":null}`
@@ -38,7 +38,7 @@ test "an analyst can list the blocks, but not register one" {
 test "every number of a new block is unassigned, and has no events" {
   with_server(() => {
     admin = log_in("root")
-    _ = main.add_carrier(admin, "acme")
+    _ = add_carrier(admin, "acme")
     expect admin.post("/blocks", `{"block":"1212555"}`).status() == 201
     expect admin.get("/blocks/1212555/serving?on=9999-12-31").body.count("unassigned") == 1000
     expect admin.get("/numbers/1212555000/events").int_at("items.size") == 0

@@ -2,7 +2,10 @@ import json
 import tasks
 import time
 import server/scenarios { TestClient, day, wait }
-import ./main { add_analyst, add_carrier, log_in, with_server }
+import ./helpers {
+  Exchange, LatePorts, add_analyst, add_carrier, event_json, key_path, log_in, set_up_exchange,
+  set_up_late_ports, submit, with_server,
+}
 
 with scenarios
 
@@ -99,28 +102,28 @@ test "a carrier's list has every key that it was ever issued" (systems: Systems)
 
 test "only an admin voids a key, under its own carrier, and may do so again" {
   with_server(() => {
-    exchange = main.set_up_exchange()
-    (admin, path) = (exchange.admin, main.key_path(exchange.admin, "bell"))
-    port = main.event_json("1212555007", "port_in", "2026-03-05")
+    exchange = set_up_exchange()
+    (admin, path) = (exchange.admin, key_path(exchange.admin, "bell"))
+    port = event_json("1212555007", "port_in", "2026-03-05")
     expect exchange.analyst.post("{path}/void", "").status() == 403
     expect exchange.bell.post("{path}/void", "").status() == 401
     for wrong in [path.replace("bell", "acme"), path.replace("bell", "cora"), "{path}0"] {
       expect admin.post("{wrong}/void", "").status() == 404
     }
 
-    expect main.submit(exchange.bell, [port]).status() == 200
+    expect submit(exchange.bell, [port]).status() == 200
 
     if each(true, false) { expect admin.delete(path).status() == 204 }
     for _ in 0..2 { expect admin.post("{path}/void", "").status() == 204 }
-    expect main.submit(exchange.bell, [port]).status() == 401
-    expect main.submit(exchange.acme, [port]).status() == 200
+    expect submit(exchange.bell, [port]).status() == 401
+    expect submit(exchange.acme, [port]).status() == 200
   })
 }
 
 test "a key is listed with the moment that it was first voided" {
   with_server(() => {
-    admin = main.set_up_exchange().admin
-    path = "{main.key_path(admin, "bell")}/void"
+    admin = set_up_exchange().admin
+    path = "{key_path(admin, "bell")}/void"
     began = Clock.now().round_down(1ms)
     expect admin.post(path, "").status() == 204
     voided_at = admin.get("/carriers/bell/keys").text_at("items.0.voided_at")
@@ -141,8 +144,8 @@ fn served_as_of(analyst: TestClient, moment: Str) -> Text {
 
 test "a key's list of voids explains an answer from during one that was taken back" {
   with_server(() => {
-    main.Exchange { admin, analyst, .. } = main.set_up_late_ports().exchange
-    key = main.key_path(admin, "bell")
+    Exchange { admin, analyst, .. } = set_up_late_ports().exchange
+    key = key_path(admin, "bell")
     expect analyst.get("{key}/voids").body == `{"items":[],"next":null}`
 
     expect admin.post("{key}/void", "").status() == 204
@@ -170,8 +173,8 @@ test "a key's list of voids explains an answer from during one that was taken ba
 
 test "a list of voids needs a member, and a key under its own carrier" {
   with_server(() => {
-    main.LatePorts { exchange, spare, .. } = main.set_up_late_ports()
-    key = main.key_path(exchange.admin, "bell")
+    LatePorts { exchange, spare, .. } = set_up_late_ports()
+    key = key_path(exchange.admin, "bell")
     expect exchange.admin.get("{key}/voids").status() == 200
     for wrong in [key.replace("bell", "acme"), key.replace("bell", "cora"), "{key}0"] {
       expect exchange.analyst.get("{wrong}/voids").status() == 404
@@ -185,8 +188,8 @@ test "a list of voids needs a member, and a key under its own carrier" {
 
 test "a void that's taken back between two pages is on just one of them" {
   with_server(() => {
-    admin = main.set_up_exchange().admin
-    (key, other) = (main.key_path(admin, "bell"), main.key_path(admin, "acme"))
+    admin = set_up_exchange().admin
+    (key, other) = (key_path(admin, "bell"), key_path(admin, "acme"))
     for path in [key, other] {
       for method in ["POST", "DELETE", "POST"] {
         expect admin.call(method, "{path}/void", "").status() == 204
@@ -230,16 +233,16 @@ fn read_list<Item: Json + Owned>(member: TestClient, path: Str) -> List<Item> {
 // Each port is of a number of its own, so that number's history shows whether it counts.
 test "the lists alone tell an auditor whether an event counts, as of any moment" (steps: Steps) {
   with_server(() => {
-    main.LatePorts { exchange, spare, .. } = main.set_up_late_ports()
-    main.Exchange { admin, analyst, bell, .. } = exchange
-    keys = [0, 1].map(nth => main.key_path(admin, "bell", nth))
+    LatePorts { exchange, spare, .. } = set_up_late_ports()
+    Exchange { admin, analyst, bell, .. } = exchange
+    keys = [0, 1].map(nth => key_path(admin, "bell", nth))
     var numbers: List<Text> = ["1212555004"]
     for at, step in steps {
       match step {
         :port(nth) => {
           number = "1212555{100 + at}"
-          port = main.event_json(number, "port_in", "2026-03-05")
-          if main.submit([bell, spare][nth], [port]).status() != 401 { numbers.push(number) }
+          port = event_json(number, "port_in", "2026-03-05")
+          if submit([bell, spare][nth], [port]).status() != 401 { numbers.push(number) }
         }
         :void(nth) => expect admin.post("{keys[nth]}/void", "").status() == 204
         :take_back(nth) => expect admin.delete("{keys[nth]}/void").status() == 204
@@ -271,9 +274,9 @@ test "the lists alone tell an auditor whether an event counts, as of any moment"
 
 test "revoking a key again succeeds, and changes nothing" {
   with_server(() => {
-    main.LatePorts { exchange, spare, .. } = main.set_up_late_ports()
+    LatePorts { exchange, spare, .. } = set_up_late_ports()
     admin = exchange.admin
-    (first, second) = (main.key_path(admin, "bell"), main.key_path(admin, "bell", 1))
+    (first, second) = (key_path(admin, "bell"), key_path(admin, "bell", 1))
     expect admin.post("{first}/void", "").status() == 204
     expect admin.delete(second).status() == 204
     listed = admin.get("/carriers/bell/keys")
@@ -281,8 +284,7 @@ test "revoking a key again succeeds, and changes nothing" {
 
     for path in [second, first] { expect admin.delete(path).status() == 204 }
     expect admin.get("/carriers/bell/keys").body == listed.body
-    expect main.submit(spare, [main.event_json("1212555007", "port_in", "2026-03-05")]).status()
-      == 401
+    expect submit(spare, [event_json("1212555007", "port_in", "2026-03-05")]).status() == 401
     for wrong in ["{second}0", second.replace("bell", "acme")] {
       expect admin.delete(wrong).status() == 404
     }
@@ -301,8 +303,8 @@ test "whatever was done to a listed key, a call on it succeeds, even twice at on
   calls: KeyCalls,
 ) {
   with_server(() => {
-    admin = main.set_up_exchange().admin
-    key = main.key_path(admin, "bell")
+    admin = set_up_exchange().admin
+    key = key_path(admin, "bell")
     var is_revoked = false, is_void = false, void_count = 0
     for call in calls {
       replies = tasks.map_index(2, _ => admin.call(call.method, "{key}{call.suffix}", ""))

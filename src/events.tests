@@ -1,6 +1,8 @@
 import tasks
 import server/scenarios { TestClient, anonymous }
-import ./main { event_json, set_up_exchange, with_server }
+import ./helpers {
+  LatePorts, event_json, issue_key, key_path, set_up_exchange, set_up_late_ports, with_server,
+}
 
 with scenarios
 
@@ -13,11 +15,11 @@ fn event_count(analyst: TestClient, number: Str = "1212555007") -> Int {
 test "an event is stored once, under the carrier whose key sent it" {
   with_server(() => {
     exchange = set_up_exchange()
-    expect main.submit(exchange.bell, [port(), port()]).body
+    expect helpers.submit(exchange.bell, [port(), port()]).body
       == `{"stored":1,"duplicates":1,"overridden":[],"unmatched":[]}`
-    expect main.submit(exchange.bell, [port()]).body
+    expect helpers.submit(exchange.bell, [port()]).body
       == `{"stored":0,"duplicates":1,"overridden":[],"unmatched":[]}`
-    expect main.submit(exchange.acme, [port()]).body
+    expect helpers.submit(exchange.acme, [port()]).body
       == `{"stored":1,"duplicates":0,"overridden":[],"unmatched":[]}`
 
     listed = exchange.analyst.get("/numbers/1212555007/events")
@@ -35,7 +37,7 @@ test "only a live key submits events, and a key can't read them" {
     id = exchange.admin.get("/carriers/bell/keys").text_at("items.0.id")
     expect exchange.admin.delete("/carriers/bell/keys/{id}").status() == 204
     for client in [anonymous(), exchange.analyst, exchange.admin, exchange.bell] {
-      expect main.submit(client, [port()]).status() == 401
+      expect helpers.submit(client, [port()]).status() == 401
     }
 
     expect event_count(exchange.analyst) == 0
@@ -56,12 +58,12 @@ test "one bad event refuses its whole batch" {
       port().replace(`"version":1`, `"carrier":"bell"`),
     ]
     for bad in bad_events {
-      expect main.submit(exchange.acme, [port(), bad]).status() == 400
+      expect helpers.submit(exchange.acme, [port(), bad]).status() == 400
     }
 
-    expect main.submit(exchange.acme, []).status() == 400
-    expect main.submit(exchange.acme, List.filled(1001, port())).status() == 400
-    expect main.submit(exchange.acme, [port("1212556007")], block: "1212556").status() == 404
+    expect helpers.submit(exchange.acme, []).status() == 400
+    expect helpers.submit(exchange.acme, List.filled(1001, port())).status() == 400
+    expect helpers.submit(exchange.acme, [port("1212556007")], block: "1212556").status() == 404
     expect exchange.analyst.get("/numbers/1212556007/events").status() == 404
     expect event_count(exchange.analyst) == 0
   })
@@ -72,12 +74,12 @@ test "whatever fails, an acknowledged batch is kept whole, and a retry doesn't s
     exchange = set_up_exchange()
     carriers = [exchange.acme, exchange.bell]
     batch = [port(), port("1212555008")]
-    replies = simulate(() => tasks.map_index(2, i => main.submit(carriers[i], batch)))
+    replies = simulate(() => tasks.map_index(2, i => helpers.submit(carriers[i], batch)))
 
     kept = event_count(exchange.analyst)
     expect event_count(exchange.analyst, "1212555008") == kept
     for i, reply in replies {
-      retry = main.submit(carriers[i], batch)
+      retry = helpers.submit(carriers[i], batch)
       if reply.end is :status(200) { expect retry.int_at("stored") == 0 }
     }
 
@@ -89,7 +91,7 @@ test "the log says which block a submission was for" {
   with_server(() => {
     exchange = set_up_exchange()
     since = scenarios.checkpoint()
-    expect main.submit(exchange.acme, [port()]).status() == 200
+    expect helpers.submit(exchange.acme, [port()]).status() == 200
     expect since.was_logged("1212555")
   })
 }
@@ -102,14 +104,15 @@ fn said(action: Str, day: Str, version: Int = 1) -> Text {
 test "a receipt says when moving a port back does nothing" {
   with_server(() => {
     exchange = set_up_exchange()
-    expect main.submit(exchange.acme, [said("port_in", "03-05")]).json_at("overridden") == "[]"
-    moved = main.submit(exchange.acme, [said("withdraw", "03-05"), said("port_in", "03-09")])
+    expect helpers.submit(exchange.acme, [said("port_in", "03-05")]).json_at("overridden") == "[]"
+    moved = helpers.submit(exchange.acme, [said("withdraw", "03-05"), said("port_in", "03-09")])
     expect moved.json_at("overridden") == "[]"
-    moved_back = main.submit(exchange.acme, [said("withdraw", "03-09"), said("port_in", "03-05")])
+    moved_back =
+      helpers.submit(exchange.acme, [said("withdraw", "03-09"), said("port_in", "03-05")])
     expect moved_back.status() == 200
     expect moved_back.body == `{"stored":1,"duplicates":1,"overridden":[1],"unmatched":[]}`
 
-    restored = main.submit(exchange.acme, [said("port_in", "03-05", version: 2)])
+    restored = helpers.submit(exchange.acme, [said("port_in", "03-05", version: 2)])
     expect restored.json_at("overridden") == "[]"
     expect exchange.analyst.get("/numbers/1212555007/history").json_at("periods.1")
       == `{"from":"2026-03-05","until":null,"status":"served","carrier":"acme"}`
@@ -120,7 +123,7 @@ test "an event can lose to a later one in its batch, but never to another carrie
   with_server(() => {
     exchange = set_up_exchange()
     if each(true, false) {
-      expect main.submit(exchange.bell, [said("port_in", "03-05", version: 9)]).status() == 200
+      expect helpers.submit(exchange.bell, [said("port_in", "03-05", version: 9)]).status() == 200
     }
 
     batch = [
@@ -129,7 +132,7 @@ test "an event can lose to a later one in its batch, but never to another carrie
       said("withdraw", "04-01"),
       said("port_in", "04-01", version: 2),
     ]
-    expect main.submit(exchange.acme, batch).body
+    expect helpers.submit(exchange.acme, batch).body
       == `{"stored":4,"duplicates":0,"overridden":[0,2],"unmatched":[]}`
   })
 }
@@ -137,17 +140,17 @@ test "an event can lose to a later one in its batch, but never to another carrie
 test "an event is only a duplicate under the key that sent it, but can lose to any key's" {
   with_server(() => {
     exchange = set_up_exchange()
-    keys = [exchange.acme, main.issue_key(exchange.admin, "acme")]
+    keys = [exchange.acme, issue_key(exchange.admin, "acme")]
     for key in keys {
-      expect main.submit(key, [port()]).body
+      expect helpers.submit(key, [port()]).body
         == `{"stored":1,"duplicates":0,"overridden":[],"unmatched":[]}`
     }
 
     expect event_count(exchange.analyst) == 2
 
-    expect main.submit(keys[each(0, 1)], [said("withdraw", "03-05")]).status() == 200
+    expect helpers.submit(keys[each(0, 1)], [said("withdraw", "03-05")]).status() == 200
     for key in keys {
-      expect main.submit(key, [port()]).body
+      expect helpers.submit(key, [port()]).body
         == `{"stored":0,"duplicates":1,"overridden":[0],"unmatched":[]}`
     }
   })
@@ -156,12 +159,12 @@ test "an event is only a duplicate under the key that sent it, but can lose to a
 // Sends a batch for one number, as actions, days in 2026 and versions, and returns the receipt.
 fn receipt(carrier: TestClient, number: Str, events: [(Str, Str, Int)]) -> Text {
   batch = events.map(((action, day, version)) => event_json(number, action, "2026-{day}", version))
-  main.submit(carrier, batch).body
+  helpers.submit(carrier, batch).body
 }
 
 test "a receipt says when a withdrawal misses, even if another carrier has an event there" {
   with_server(() => {
-    main.LatePorts { exchange, spare, .. } = main.set_up_late_ports()
+    LatePorts { exchange, spare, .. } = set_up_late_ports()
     number: Str = "1212555002"
     expect receipt(spare, number, [("port_in", "03-05", 1)])
       == `{"stored":1,"duplicates":0,"overridden":[],"unmatched":[]}`
@@ -183,7 +186,7 @@ test "a receipt says when a withdrawal misses, even if another carrier has an ev
 
 test "a withdrawal is matched at any version, and one that isn't still takes back a later event" {
   with_server(() => {
-    spare = main.set_up_late_ports().spare
+    spare = set_up_late_ports().spare
     batch: List<(Str, Str, Int)> = [
       ("withdraw", "04-01", 1),
       ("port_in", "04-01", 2),
@@ -199,8 +202,8 @@ test "a withdrawal is matched at any version, and one that isn't still takes bac
 
 test "a void key's event doesn't match a withdrawal, until the void is taken back" {
   with_server(() => {
-    main.LatePorts { exchange, spare, .. } = main.set_up_late_ports()
-    path = "{main.key_path(exchange.admin, "bell")}/void"
+    LatePorts { exchange, spare, .. } = set_up_late_ports()
+    path = "{key_path(exchange.admin, "bell")}/void"
     expect exchange.admin.post(path, "").status() == 204
     expect receipt(spare, "1212555004", [("withdraw", "05-01", 1)])
       == `{"stored":1,"duplicates":0,"overridden":[],"unmatched":[0]}`

@@ -5,7 +5,7 @@ import json { Json }
 import server/saved_state
 import server/scenarios { Reply, TestClient, as_user, kill, start }
 import ./ledger { Report }
-import ./main { event_json, set_up_exchange, submit, with_server }
+import ./helpers { event_json, set_up_exchange, submit, with_server }
 import ./queries
 import ./replay { Action, Sample, SampleCarrier, SampleDay, SampleVersion, model }
 

@@ -1,7 +1,8 @@
 import tasks
 import server/saved_state
 import server/scenarios { Reply, TestClient, move_clock, run_command, set_disk_fault, start, wait }
-import ./main { event_json, received_at, set_up_exchange, submit, with_server }
+import ./helpers { event_json, key_path, received_at, set_up_exchange, submit, with_server }
+import ./main
 import ./ledger
 
 with scenarios
@@ -60,7 +61,7 @@ test "an answer stays as it was when the clock is set back, with or without a re
     move_clock(each(-5s, -1h))
     if is_restarted { start([]) }
     port_in(exchange.bell, "2026-02-01")
-    expect exchange.admin.post("{main.key_path(exchange.admin, "acme")}/void", "").status() == 204
+    expect exchange.admin.post("{key_path(exchange.admin, "acme")}/void", "").status() == 204
     expect history_as_of(exchange.analyst, moment).body == answer.body
 
     // These are ahead of the clock, and can be used all the same.
@@ -92,7 +93,7 @@ test "whatever fails or overlaps it, an answer that was given as of a moment nev
   with_server(() => {
     exchange = set_up_exchange()
     port_in(exchange.acme, "2026-01-01")
-    path = "{main.key_path(exchange.admin, "acme")}/void"
+    path = "{key_path(exchange.admin, "acme")}/void"
     (_, _, answers) = simulate(
       () => tasks.all(
         () => submit(exchange.bell, [event_json(number, "port_in", "2026-02-01")]),

@@ -1,6 +1,6 @@
 import json { Json }
 import server/scenarios { Reply, TestClient, anonymous }
-import ./main { set_up_exchange, set_up_late_ports, with_server }
+import ./helpers { LatePorts, key_path, set_up_exchange, set_up_late_ports, with_server }
 
 with scenarios
 
@@ -13,7 +13,7 @@ fn is_refused_for(reply: Reply, name: Str) -> Bool {
 
 test "a misspelt as_of is refused, and doesn't get today's answer" {
   with_server(() => {
-    main.LatePorts { exchange, billed, .. } = set_up_late_ports()
+    LatePorts { exchange, billed, .. } = set_up_late_ports()
     periods = [
       `{"from":null,"until":"2026-01-01","status":"unassigned","carrier":null}`,
       `{"from":"2026-01-01","until":null,"status":"served","carrier":"acme"}`,
@@ -41,7 +41,7 @@ test "a misspelt as_of is refused, and doesn't get today's answer" {
 
 test "a read refuses the first parameter that it doesn't take, after 401 and 403, and before 404" {
   with_server(() => {
-    main.LatePorts { exchange, billed, .. } = set_up_late_ports()
+    LatePorts { exchange, billed, .. } = set_up_late_ports()
     refusals: List<(Text, Text)> = [
       ("/numbers/1212555001/events?as_of={billed}", "as_of"),
       ("/numbers/1212555001/history?from=2026-06-01", "from"),
@@ -76,7 +76,7 @@ test "the health check and writes ignore a parameter, and a list ignores a from 
 
 // Returns a request that works, up to where more parameters can go, for each route that's a read.
 fn working_reads(admin: TestClient) -> List<Text> {
-  key = main.key_path(admin, "acme")
+  key = key_path(admin, "acme")
   reads =
     scenarios.served_routes().filter(((method, path)) => method == "GET" and path != "/healthz")
   reads.map(((_, pattern)) => {

@@ -1,7 +1,10 @@
 import csv
 import tasks
 import server/scenarios { Reply, TestClient, anonymous, checkpoint, kill, start }
-import ./main { event_json, set_up_exchange, submit, with_server }
+import ./helpers {
+  Exchange, add_carrier, event_json, issue_key, key_path, received_at, set_up_exchange, submit,
+  with_server,
+}
 
 with scenarios
 
@@ -243,8 +246,8 @@ test "the sheet has every period of every number" {
 test "a spreadsheet can't take a carrier's code for a formula or a number" {
   with_server(() => {
     exchange = set_up_exchange()
-    send(main.add_carrier(exchange.admin, "-a1"), "port_in", "2026-01-01")
-    send(main.add_carrier(exchange.admin, "0042"), "port_in", "2026-02-01")
+    send(add_carrier(exchange.admin, "-a1"), "port_in", "2026-01-01")
+    send(add_carrier(exchange.admin, "0042"), "port_in", "2026-02-01")
     rows = exported_rows(exchange.analyst)
     expect rows[9].ends_with("|'-a1") and rows[10].ends_with("|'0042")
   })
@@ -258,7 +261,7 @@ fn service_on(analyst: TestClient, date: Str, block: Str = "1212555") -> Text {
 test "a disputed number passes from one claimant to the next as each releases it" {
   with_server(() => {
     exchange = set_up_exchange()
-    zeta = main.add_carrier(exchange.admin, "zeta")
+    zeta = add_carrier(exchange.admin, "zeta")
     for carrier in [exchange.acme, exchange.bell, zeta] { send(carrier, "port_in", "2026-03-05") }
     send(exchange.acme, "release", "2026-04-01")
     send(zeta, "release", "2026-05-01")
@@ -285,7 +288,7 @@ test "a disputed number passes from one claimant to the next as each releases it
 test "a rival's release settles a dispute, and the number never goes back to an earlier carrier" {
   with_server(() => {
     exchange = set_up_exchange()
-    zeta = main.add_carrier(exchange.admin, "zeta")
+    zeta = add_carrier(exchange.admin, "zeta")
     send(exchange.bell, "port_in", "2026-01-01")
     for carrier in [exchange.acme, zeta] { send(carrier, "port_in", "2026-03-05") }
     send(zeta, "release", "2026-04-01")
@@ -301,7 +304,7 @@ test "a void undoes a key's events in every block, and leaves those that another
   with_server(() => {
     exchange = set_up_exchange()
     expect exchange.admin.post("/blocks", `{"block":"1212556"}`).status() == 201
-    (stolen, spare) = (exchange.acme, main.issue_key(exchange.admin, "acme"))
+    (stolen, spare) = (exchange.acme, issue_key(exchange.admin, "acme"))
     port = event_json(number, "port_in", "2026-01-01")
     expect submit(stolen, [port]).status() == 200
     expect submit(stolen, [port.replace("1212555", "1212556")], "1212556").status() == 200
@@ -311,7 +314,7 @@ test "a void undoes a key's events in every block, and leaves those that another
     expect service_on(exchange.analyst, "2026-02-01") == "unassigned null"
     expect service_on(exchange.analyst, "2026-02-01", "1212556") == `served "acme"`
 
-    expect exchange.admin.post("{main.key_path(exchange.admin, "acme")}/void", "").status() == 204
+    expect exchange.admin.post("{key_path(exchange.admin, "acme")}/void", "").status() == 204
     for _ in 0..2 {
       expect service_on(exchange.analyst, "2026-02-01") == `served "acme"`
       expect service_on(exchange.analyst, "2026-02-01", "1212556") == "unassigned null"
@@ -338,7 +341,7 @@ test "whatever fails or overlaps it, a void is whole, and nothing from its key o
     exchange = set_up_exchange()
     send(exchange.acme, "port_in", "2026-01-01")
     send(exchange.bell, "port_in", "2026-02-01")
-    path = "{main.key_path(exchange.admin, "bell")}/void"
+    path = "{key_path(exchange.admin, "bell")}/void"
     (reply, _, _) = simulate(
       () => tasks.all(
         () => exchange.admin.post(path, ""),
@@ -356,7 +359,7 @@ test "whatever fails or overlaps it, a void is whole, and nothing from its key o
 }
 
 // A block whose events were corrected and voided, and the moments of its seven steps, from `t[1]`.
-data Audit { exchange: main.Exchange, zeta: TestClient, t: List<Text> }
+data Audit { exchange: Exchange, zeta: TestClient, t: List<Text> }
 
 const march: Str = "from=2026-03-01&until=2026-04-01"
 const long_ago: Str = "2020-01-01T00:00:00Z"
@@ -369,14 +372,14 @@ fn step(carrier: TestClient, events: [(Str, Str, Str)], version: Int = 1) {
 }
 
 fn void_key(admin: TestClient, carrier: Str) -> Text {
-  expect admin.post("{main.key_path(admin, carrier)}/void", "").status() == 204
+  expect admin.post("{key_path(admin, carrier)}/void", "").status() == 204
   scenarios.wait(10ms)
   admin.get("/carriers/{carrier}/keys").text_at("items.0.voided_at")
 }
 
 fn set_up_audit() -> Audit {
   exchange = set_up_exchange()
-  zeta = main.add_carrier(exchange.admin, "zeta")
+  zeta = add_carrier(exchange.admin, "zeta")
   step(exchange.acme, [("001", "port_in", "01-01"), ("002", "port_in", "01-01")])
   step(exchange.bell, [("001", "port_in", "03-20")])
   step(exchange.bell, [("001", "withdraw", "03-20"), ("001", "port_in", "03-10")], version: 2)
@@ -386,14 +389,10 @@ fn set_up_audit() -> Audit {
   step(exchange.acme, [("002", "withdraw", "02-01")])
 
   var t: List<Text> = [long_ago]
-  for nth in [0, 1, 2, 4] {
-    t.push(main.received_at(exchange.analyst, "1212555001", nth))
-  }
+  for nth in [0, 1, 2, 4] { t.push(received_at(exchange.analyst, "1212555001", nth)) }
 
   t.push(voided_at)
-  for nth in [1, 2] {
-    t.push(main.received_at(exchange.analyst, "1212555002", nth))
-  }
+  for nth in [1, 2] { t.push(received_at(exchange.analyst, "1212555002", nth)) }
 
   Audit { exchange, zeta, t }
 }
@@ -630,10 +629,10 @@ test "changes need a moment to start from, which may be later than every event" 
 test "the sheet of changes is a download, whose codes can't be taken for formulas or numbers" {
   with_server(() => {
     exchange = set_up_exchange()
-    send(main.add_carrier(exchange.admin, "0042"), "port_in", "2026-01-01")
+    send(add_carrier(exchange.admin, "0042"), "port_in", "2026-01-01")
     scenarios.wait(10ms)
-    send(main.add_carrier(exchange.admin, "-a1"), "port_in", "2026-02-01")
-    since = main.received_at(exchange.analyst, number, 0)
+    send(add_carrier(exchange.admin, "-a1"), "port_in", "2026-02-01")
+    since = received_at(exchange.analyst, number, 0)
     reply = exchange.analyst.get("/blocks/1212555/changes.csv?since={since}")
     expect reply.header("content-type") == "text/csv; charset=utf-8"
     expect reply.header("content-disposition").contains("1212555-changes.csv")
@@ -645,7 +644,7 @@ test "the sheet of changes is a download, whose codes can't be taken for formula
 }
 
 // Bell's first key was voided by mistake, after March was billed. `path` is that void's.
-data Mistake { exchange: main.Exchange, spare: TestClient, path: Text, billed: Text }
+data Mistake { exchange: Exchange, spare: TestClient, path: Text, billed: Text }
 
 fn send_in_other_block(carrier: TestClient, action: Str, version: Int = 1) -> Reply {
   submit(carrier, [event_json("1313555001", action, "2026-03-10", version)], "1313555")
@@ -661,7 +660,7 @@ fn check_march(analyst: TestClient) -> Reply {
 fn set_up_mistake() -> Mistake {
   exchange = set_up_exchange()
   expect exchange.admin.post("/blocks", `{"block":"1313555"}`).status() == 201
-  spare = main.issue_key(exchange.admin, "bell")
+  spare = issue_key(exchange.admin, "bell")
   step(exchange.acme, [("001", "port_in", "01-01"), ("002", "port_in", "01-01")])
   step(exchange.bell, [("001", "port_in", "03-10")])
   expect send_in_other_block(exchange.bell, "port_in", version: 2).status() == 200
@@ -669,7 +668,7 @@ fn set_up_mistake() -> Mistake {
   billed = check_march(exchange.analyst).text_at("as_of")
   scenarios.wait(10ms)
   _ = void_key(exchange.admin, "bell")
-  Mistake { exchange, spare, path: "{main.key_path(exchange.admin, "bell")}/void", billed }
+  Mistake { exchange, spare, path: "{key_path(exchange.admin, "bell")}/void", billed }
 }
 
 // Who serves 1212555001 and 1313555001 on March 15.
@@ -712,7 +711,7 @@ fn Mistake.check_repaired(self) {
 test "a void that's taken back leaves a key that's only revoked, and can be made again" {
   with_server(() => {
     mistake = set_up_mistake()
-    main.Exchange { admin, analyst, acme, bell } = mistake.exchange
+    Exchange { admin, analyst, acme, bell } = mistake.exchange
     (first_voided_at, stamps) = (mistake.listed("voided_at"), mistake.events("received_at"))
     expect mistake.services() == [`served "acme"`, "unassigned null"]
     expect send_in_other_block(mistake.spare, "release").body
@@ -738,7 +737,7 @@ test "a void that's taken back leaves a key that's only revoked, and can be made
 
     // Neither of these keys is void.
     expect admin.delete(path).status() == 204
-    expect admin.delete("{main.key_path(admin, "acme")}/void").status() == 204
+    expect admin.delete("{key_path(admin, "acme")}/void").status() == 204
     expect not is_replayed(analyst, "2026-03-15")
     mistake.check_repaired()
     expect admin.get("/carriers/acme/keys").json_at("items.0.revoked") == "false"
@@ -758,7 +757,7 @@ test "a void that's taken back leaves a key that's only revoked, and can be made
 test "what was answered while a key was void stays so, and taking it back is a change since then" {
   with_server(() => {
     mistake = set_up_mistake()
-    main.Exchange { admin, analyst, .. } = mistake.exchange
+    Exchange { admin, analyst, .. } = mistake.exchange
     during = analyst.get("/blocks/1212555/days?{march}").text_at("as_of")
     paths = [
       "/blocks/1212555/serving?on=2026-03-15&",
@@ -789,7 +788,7 @@ test "what was answered while a key was void stays so, and taking it back is a c
 test "whatever fails or overlaps it, a void is taken back whole, and its key never submits" {
   with_server(() => {
     mistake = set_up_mistake()
-    main.Exchange { admin, analyst, bell, .. } = mistake.exchange
+    Exchange { admin, analyst, bell, .. } = mistake.exchange
     (replies, _, (asked, answer), _) = simulate(
       () => tasks.all(
         () => tasks.map_index(2, _ => admin.delete(mistake.path)),

@@ -1,0 +1,88 @@
+// The steps that the scenes share. A scene runs the real server on a simulated network, disk and
+// clock.
+import json
+import server/scenarios { Reply, TestClient, anonymous, as_user }
+import ./main
+
+pub fn with_server(scene: fn()) {
+  scenarios.run(main.main, settings: ["ADMIN_NAME=root", "ADMIN_PASSWORD=root password"], scene)
+}
+
+pub fn log_in(name: Str) -> TestClient {
+  as_user(name)
+    .with_login(anonymous().post("/login", "name={name}&password={name}+password", :form))
+}
+
+pub fn add_analyst(admin: TestClient, name: Str) -> TestClient {
+  login = json.object().put("name", name).put("password", "{name} password").finish()
+  expect admin.post("/members", login).status() == 201
+  log_in(name)
+}
+
+// Returns a client that has a new key of this carrier's.
+pub fn issue_key(admin: TestClient, carrier: Str) -> TestClient {
+  issued = admin.post("/carriers/{carrier}/keys", `{"label":"porting system"}`)
+  as_user(carrier).with_login(issued, token_at: "key")
+}
+
+// Registers a carrier, and returns a client that has a key of its own.
+pub fn add_carrier(admin: TestClient, carrier: Str) -> TestClient {
+  expect admin.post("/carriers", json.object().put("carrier", carrier).finish()).status() == 201
+  issue_key(admin, carrier)
+}
+
+// Returns the path of one of a carrier's keys, counting from its oldest.
+pub fn key_path(admin: TestClient, carrier: Str, nth: Int = 0) -> Text {
+  "/carriers/{carrier}/keys/{admin.get("/carriers/{carrier}/keys").text_at("items.{nth}.id")}"
+}
+
+// A server with the block 1212555, an analyst and two carriers.
+pub data Exchange { admin: TestClient, analyst: TestClient, acme: TestClient, bell: TestClient }
+
+pub fn set_up_exchange() -> Exchange {
+  admin = log_in("root")
+  expect admin.post("/blocks", `{"block":"1212555"}`).status() == 201
+  Exchange {
+    admin,
+    analyst: add_analyst(admin, "ann"),
+    acme: add_carrier(admin, "acme"),
+    bell: add_carrier(admin, "bell"),
+  }
+}
+
+pub fn event_json(number: Str, action: Str, effective: Str, version: Int = 1) -> Text {
+  json.object()
+    .put("number", number)
+    .put("action", action)
+    .put("effective", effective)
+    .put("version", version)
+    .finish()
+}
+
+pub fn submit(carrier: TestClient, events: [Text], block: Str = "1212555") -> Reply {
+  carrier.post("/blocks/{block}/events", "\{\"events\":[{events.join(",")}]}")
+}
+
+// Returns the `received_at` of one of a number's events, counting from its oldest.
+pub fn received_at(member: TestClient, number: Str, nth: Int) -> Text {
+  member.get("/numbers/{number}/events").text_at("items.{nth}.received_at")
+}
+
+// March was billed to acme as of `billed`. Bell's first key then ported its number in, and another.
+pub data LatePorts { exchange: Exchange, spare: TestClient, billed: Text }
+
+pub fn set_up_late_ports() -> LatePorts {
+  exchange = set_up_exchange()
+  spare = issue_key(exchange.admin, "bell")
+  expect submit(exchange.acme, [event_json("1212555001", "port_in", "2026-01-01")]).status() == 200
+  scenarios.wait(10ms)
+  bill = exchange.analyst.get("/blocks/1212555/days?from=2026-03-01&until=2026-04-01")
+  scenarios.wait(10ms)
+  ports = [
+    event_json("1212555001", "port_in", "2026-03-10"),
+    event_json("1212555004", "port_in", "2026-05-01"),
+  ]
+  expect submit(exchange.bell, ports).status() == 200
+  scenarios.wait(10ms)
+  LatePorts { exchange, spare, billed: bill.text_at("as_of") }
+}
