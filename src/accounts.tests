@@ -1,6 +1,6 @@
 import tasks
 import server/scenarios { TestClient, anonymous, start }
-import ./helpers { event_json, key_path, set_up_exchange, submit, with_server }
+import ./helpers { key_path, port_in, send, set_up_exchange, with_server }
 import ./main
 
 with scenarios
@@ -68,8 +68,8 @@ test "an admin of higher rank removes another for good, and the keys that they i
       expect root.get("/blocks").status() == 401
       expect anonymous().post("/login", `{"name":"root","password":"root password"}`).status()
         == 401
-      port = event_json("1212555007", "port_in", "2026-03-05")
-      expect submit(exchange.acme, [port]).status() == 200
+      port = port_in("1212555007", "2026-03-05")
+      send(exchange.acme, [port])
       restart_with_admin("root", rank: 3)
     }
 

@@ -3,7 +3,7 @@ import tasks
 import time
 import server/scenarios { TestClient, day, wait }
 import ./helpers {
-  Exchange, LatePorts, add_analyst, add_carrier, event_json, key_path, log_in, set_up_exchange,
+  Exchange, LatePorts, add_analyst, add_carrier, key_path, log_in, port_in, send, set_up_exchange,
   set_up_late_ports, submit, with_server,
 }
 
@@ -104,19 +104,19 @@ test "only an admin voids a key, under its own carrier, and may do so again" {
   with_server(() => {
     exchange = set_up_exchange()
     (admin, path) = (exchange.admin, key_path(exchange.admin, "bell"))
-    port = event_json("1212555007", "port_in", "2026-03-05")
+    port = port_in("1212555007", "2026-03-05")
     expect exchange.analyst.post("{path}/void", "").status() == 403
     expect exchange.bell.post("{path}/void", "").status() == 401
     for wrong in [path.replace("bell", "acme"), path.replace("bell", "cora"), "{path}0"] {
       expect admin.post("{wrong}/void", "").status() == 404
     }
 
-    expect submit(exchange.bell, [port]).status() == 200
+    send(exchange.bell, [port])
 
     if each(true, false) { expect admin.delete(path).status() == 204 }
     for _ in 0..2 { expect admin.post("{path}/void", "").status() == 204 }
     expect submit(exchange.bell, [port]).status() == 401
-    expect submit(exchange.acme, [port]).status() == 200
+    send(exchange.acme, [port])
   })
 }
 
@@ -241,7 +241,7 @@ test "the lists alone tell an auditor whether an event counts, as of any moment"
       match step {
         :port(nth) => {
           number = "1212555{100 + at}"
-          port = event_json(number, "port_in", "2026-03-05")
+          port = port_in(number, "2026-03-05")
           if submit([bell, spare][nth], [port]).status() != 401 { numbers.push(number) }
         }
         :void(nth) => expect admin.post("{keys[nth]}/void", "").status() == 204
@@ -284,7 +284,7 @@ test "revoking a key again succeeds, and changes nothing" {
 
     for path in [second, first] { expect admin.delete(path).status() == 204 }
     expect admin.get("/carriers/bell/keys").body == listed.body
-    expect submit(spare, [event_json("1212555007", "port_in", "2026-03-05")]).status() == 401
+    expect submit(spare, [port_in("1212555007", "2026-03-05")]).status() == 401
     for wrong in ["{second}0", second.replace("bell", "acme")] {
       expect admin.delete(wrong).status() == 404
     }

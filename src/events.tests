@@ -1,26 +1,25 @@
 import tasks
 import server/scenarios { TestClient, anonymous }
 import ./helpers {
-  LatePorts, event_json, issue_key, key_path, set_up_exchange, set_up_late_ports, with_server,
+  Exchange, LatePorts, event_json, issue_key, key_path, port_in, receipt, release, send,
+  set_up_exchange, set_up_late_ports, with_server, withdraw,
 }
 
 with scenarios
 
-fn port(number: Str = "1212555007") -> Text { event_json(number, "port_in", "2026-03-05") }
+const number: Str = "1212555007"
+const port: Text = port_in(number, "2026-03-05")
 
-fn event_count(analyst: TestClient, number: Str = "1212555007") -> Int {
-  analyst.get("/numbers/{number}/events").int_at("items.size")
+fn event_count(analyst: TestClient, of: Str = number) -> Int {
+  analyst.get("/numbers/{of}/events").int_at("items.size")
 }
 
 test "an event is stored once, under the carrier whose key sent it" {
   with_server(() => {
     exchange = set_up_exchange()
-    expect helpers.submit(exchange.bell, [port(), port()]).body
-      == `{"stored":1,"duplicates":1,"overridden":[],"unmatched":[]}`
-    expect helpers.submit(exchange.bell, [port()]).body
-      == `{"stored":0,"duplicates":1,"overridden":[],"unmatched":[]}`
-    expect helpers.submit(exchange.acme, [port()]).body
-      == `{"stored":1,"duplicates":0,"overridden":[],"unmatched":[]}`
+    expect helpers.submit(exchange.bell, [port, port]).body == receipt(stored: 1, duplicates: 1)
+    expect helpers.submit(exchange.bell, [port]).body == receipt(duplicates: 1)
+    expect helpers.submit(exchange.acme, [port]).body == receipt(stored: 1)
 
     listed = exchange.analyst.get("/numbers/1212555007/events")
     expect listed.int_at("items.size") == 2
@@ -37,7 +36,7 @@ test "only a live key submits events, and a key can't read them" {
     id = exchange.admin.get("/carriers/bell/keys").text_at("items.0.id")
     expect exchange.admin.delete("/carriers/bell/keys/{id}").status() == 204
     for client in [anonymous(), exchange.analyst, exchange.admin, exchange.bell] {
-      expect helpers.submit(client, [port()]).status() == 401
+      expect helpers.submit(client, [port]).status() == 401
     }
 
     expect event_count(exchange.analyst) == 0
@@ -49,21 +48,23 @@ test "one bad event refuses its whole batch" {
   with_server(() => {
     exchange = set_up_exchange()
     bad_events = [
-      port("1212556007"),
-      port("12125550007"),
-      port("+1212555007"),
-      event_json("1212555007", "port_in", "2026-02-30"),
+      port_in("1212556007", "2026-03-05"),
+      port_in("12125550007", "2026-03-05"),
+      port_in("+1212555007", "2026-03-05"),
+      port_in("1212555007", "2026-02-30"),
       event_json("1212555007", "port_out", "2026-03-05"),
-      event_json("1212555007", "port_in", "2026-03-05", version: 0),
-      port().replace(`"version":1`, `"carrier":"bell"`),
+      port_in("1212555007", "2026-03-05", version: 0),
+      port.replace(`"version":1`, `"carrier":"bell"`),
     ]
     for bad in bad_events {
-      expect helpers.submit(exchange.acme, [port(), bad]).status() == 400
+      expect helpers.submit(exchange.acme, [port, bad]).status() == 400
     }
 
     expect helpers.submit(exchange.acme, []).status() == 400
-    expect helpers.submit(exchange.acme, List.filled(1001, port())).status() == 400
-    expect helpers.submit(exchange.acme, [port("1212556007")], block: "1212556").status() == 404
+    expect helpers.submit(exchange.acme, List.filled(1001, port)).status() == 400
+    expect helpers.submit(exchange.acme, [port_in("1212556007", "2026-03-05")], block: "1212556")
+        .status()
+      == 404
     expect exchange.analyst.get("/numbers/1212556007/events").status() == 404
     expect event_count(exchange.analyst) == 0
   })
@@ -73,7 +74,7 @@ test "whatever fails, an acknowledged batch is kept whole, and a retry doesn't s
   with_server(() => {
     exchange = set_up_exchange()
     carriers = [exchange.acme, exchange.bell]
-    batch = [port(), port("1212555008")]
+    batch = [port, port_in("1212555008", "2026-03-05")]
     replies = simulate(() => tasks.map_index(2, i => helpers.submit(carriers[i], batch)))
 
     kept = event_count(exchange.analyst)
@@ -91,30 +92,25 @@ test "the log says which block a submission was for" {
   with_server(() => {
     exchange = set_up_exchange()
     since = scenarios.checkpoint()
-    expect helpers.submit(exchange.acme, [port()]).status() == 200
+    send(exchange.acme, [port])
     expect since.was_logged("1212555")
   })
 }
 
-// These are all for one number, on a day in 2026.
-fn said(action: Str, day: Str, version: Int = 1) -> Text {
-  event_json("1212555007", action, "2026-{day}", version)
-}
-
 test "a receipt says when moving a port back does nothing" {
   with_server(() => {
-    exchange = set_up_exchange()
-    expect helpers.submit(exchange.acme, [said("port_in", "03-05")]).json_at("overridden") == "[]"
-    moved = helpers.submit(exchange.acme, [said("withdraw", "03-05"), said("port_in", "03-09")])
-    expect moved.json_at("overridden") == "[]"
-    moved_back =
-      helpers.submit(exchange.acme, [said("withdraw", "03-09"), said("port_in", "03-05")])
-    expect moved_back.status() == 200
-    expect moved_back.body == `{"stored":1,"duplicates":1,"overridden":[1],"unmatched":[]}`
+    Exchange { analyst, acme, .. } = set_up_exchange()
+    expect helpers.submit(acme, [port]).body == receipt(stored: 1)
+    moved = [withdraw(number, "2026-03-05"), port_in(number, "2026-03-09")]
+    expect helpers.submit(acme, moved).body == receipt(stored: 2)
+    moved_back = [withdraw(number, "2026-03-09"), port_in(number, "2026-03-05")]
+    reply = helpers.submit(acme, moved_back)
+    expect reply.status() == 200
+    expect reply.body == receipt(stored: 1, duplicates: 1, overridden: [1])
 
-    restored = helpers.submit(exchange.acme, [said("port_in", "03-05", version: 2)])
-    expect restored.json_at("overridden") == "[]"
-    expect exchange.analyst.get("/numbers/1212555007/history").json_at("periods.1")
+    restored = port_in(number, "2026-03-05", version: 2)
+    expect helpers.submit(acme, [restored]).body == receipt(stored: 1)
+    expect analyst.get("/numbers/1212555007/history").json_at("periods.1")
       == `{"from":"2026-03-05","until":null,"status":"served","carrier":"acme"}`
   })
 }
@@ -123,17 +119,16 @@ test "an event can lose to a later one in its batch, but never to another carrie
   with_server(() => {
     exchange = set_up_exchange()
     if each(true, false) {
-      expect helpers.submit(exchange.bell, [said("port_in", "03-05", version: 9)]).status() == 200
+      send(exchange.bell, [port_in(number, "2026-03-05", version: 9)])
     }
 
     batch = [
-      said("port_in", "03-05"),
-      said("release", "03-05"),
-      said("withdraw", "04-01"),
-      said("port_in", "04-01", version: 2),
+      port_in(number, "2026-03-05"),
+      release(number, "2026-03-05"),
+      withdraw(number, "2026-04-01"),
+      port_in(number, "2026-04-01", version: 2),
     ]
-    expect helpers.submit(exchange.acme, batch).body
-      == `{"stored":4,"duplicates":0,"overridden":[0,2],"unmatched":[]}`
+    expect helpers.submit(exchange.acme, batch).body == receipt(stored: 4, overridden: [0, 2])
   })
 }
 
@@ -142,44 +137,34 @@ test "an event is only a duplicate under the key that sent it, but can lose to a
     exchange = set_up_exchange()
     keys = [exchange.acme, issue_key(exchange.admin, "acme")]
     for key in keys {
-      expect helpers.submit(key, [port()]).body
-        == `{"stored":1,"duplicates":0,"overridden":[],"unmatched":[]}`
+      expect helpers.submit(key, [port]).body == receipt(stored: 1)
     }
 
     expect event_count(exchange.analyst) == 2
 
-    expect helpers.submit(keys[each(0, 1)], [said("withdraw", "03-05")]).status() == 200
+    send(keys[each(0, 1)], [withdraw(number, "2026-03-05")])
     for key in keys {
-      expect helpers.submit(key, [port()]).body
-        == `{"stored":0,"duplicates":1,"overridden":[0],"unmatched":[]}`
+      expect helpers.submit(key, [port]).body == receipt(duplicates: 1, overridden: [0])
     }
   })
-}
-
-// Sends a batch for one number, as actions, days in 2026 and versions, and returns the receipt.
-fn receipt(carrier: TestClient, number: Str, events: [(Str, Str, Int)]) -> Text {
-  batch = events.map(((action, day, version)) => event_json(number, action, "2026-{day}", version))
-  helpers.submit(carrier, batch).body
 }
 
 test "a receipt says when a withdrawal misses, even if another carrier has an event there" {
   with_server(() => {
     LatePorts { exchange, spare, .. } = set_up_late_ports()
-    number: Str = "1212555002"
-    expect receipt(spare, number, [("port_in", "03-05", 1)])
-      == `{"stored":1,"duplicates":0,"overridden":[],"unmatched":[]}`
-    expect receipt(spare, number, [("withdraw", "03-06", 2)])
-      == `{"stored":1,"duplicates":0,"overridden":[],"unmatched":[0]}`
-    expect receipt(spare, number, [("withdraw", "03-06", 2)])
-      == `{"stored":0,"duplicates":1,"overridden":[],"unmatched":[0]}`
-    expect receipt(exchange.acme, number, [("withdraw", "03-05", 1)])
-      == `{"stored":1,"duplicates":0,"overridden":[],"unmatched":[0]}`
+    expect helpers.submit(spare, [port_in("1212555002", "2026-03-05")]).body == receipt(stored: 1)
+    expect helpers.submit(spare, [withdraw("1212555002", "2026-03-06", version: 2)]).body
+      == receipt(stored: 1, unmatched: [0])
+    expect helpers.submit(spare, [withdraw("1212555002", "2026-03-06", version: 2)]).body
+      == receipt(duplicates: 1, unmatched: [0])
+    expect helpers.submit(exchange.acme, [withdraw("1212555002", "2026-03-05")]).body
+      == receipt(stored: 1, unmatched: [0])
     expect exchange.analyst.get("/blocks/1212555/serving?on=2026-03-15").json_at("numbers.2")
       == `{"number":"1212555002","status":"served","carrier":"bell"}`
 
-    expect receipt(exchange.bell, number, [("withdraw", "03-05", 2)])
-      == `{"stored":1,"duplicates":0,"overridden":[],"unmatched":[]}`
-    expect exchange.analyst.get("/numbers/{number}/history").json_at("periods")
+    expect helpers.submit(exchange.bell, [withdraw("1212555002", "2026-03-05", version: 2)]).body
+      == receipt(stored: 1)
+    expect exchange.analyst.get("/numbers/1212555002/history").json_at("periods")
       == `[{"from":null,"until":null,"status":"unassigned","carrier":null}]`
   })
 }
@@ -187,16 +172,16 @@ test "a receipt says when a withdrawal misses, even if another carrier has an ev
 test "a withdrawal is matched at any version, and one that isn't still takes back a later event" {
   with_server(() => {
     spare = set_up_late_ports().spare
-    batch: List<(Str, Str, Int)> = [
-      ("withdraw", "04-01", 1),
-      ("port_in", "04-01", 2),
-      ("withdraw", "04-02", 1),
-      ("withdraw", "04-02", 2),
+    batch = [
+      withdraw("1212555003", "2026-04-01"),
+      port_in("1212555003", "2026-04-01", version: 2),
+      withdraw("1212555003", "2026-04-02"),
+      withdraw("1212555003", "2026-04-02", version: 2),
     ]
-    expect receipt(spare, "1212555003", batch)
-      == `{"stored":4,"duplicates":0,"overridden":[0,2],"unmatched":[2,3]}`
-    expect receipt(spare, "1212555003", [("port_in", "04-02", 1)])
-      == `{"stored":1,"duplicates":0,"overridden":[0],"unmatched":[]}`
+    expect helpers.submit(spare, batch).body
+      == receipt(stored: 4, overridden: [0, 2], unmatched: [2, 3])
+    expect helpers.submit(spare, [port_in("1212555003", "2026-04-02")]).body
+      == receipt(stored: 1, overridden: [0])
   })
 }
 
@@ -205,10 +190,10 @@ test "a void key's event doesn't match a withdrawal, until the void is taken bac
     LatePorts { exchange, spare, .. } = set_up_late_ports()
     path = "{key_path(exchange.admin, "bell")}/void"
     expect exchange.admin.post(path, "").status() == 204
-    expect receipt(spare, "1212555004", [("withdraw", "05-01", 1)])
-      == `{"stored":1,"duplicates":0,"overridden":[],"unmatched":[0]}`
+    expect helpers.submit(spare, [withdraw("1212555004", "2026-05-01")]).body
+      == receipt(stored: 1, unmatched: [0])
     expect exchange.admin.delete(path).status() == 204
-    expect receipt(spare, "1212555004", [("withdraw", "05-01", 1)])
-      == `{"stored":0,"duplicates":1,"overridden":[],"unmatched":[]}`
+    expect helpers.submit(spare, [withdraw("1212555004", "2026-05-01")]).body
+      == receipt(duplicates: 1)
   })
 }

@@ -59,8 +59,41 @@ pub fn event_json(number: Str, action: Str, effective: Str, version: Int = 1) ->
     .finish()
 }
 
+pub fn port_in(number: Str, effective: Str, version: Int = 1) -> Text {
+  event_json(number, "port_in", effective, version)
+}
+
+pub fn release(number: Str, effective: Str, version: Int = 1) -> Text {
+  event_json(number, "release", effective, version)
+}
+
+pub fn withdraw(number: Str, effective: Str, version: Int = 1) -> Text {
+  event_json(number, "withdraw", effective, version)
+}
+
+// Submits a batch, which may be refused.
 pub fn submit(carrier: TestClient, events: [Text], block: Str = "1212555") -> Reply {
   carrier.post("/blocks/{block}/events", "\{\"events\":[{events.join(",")}]}")
+}
+
+// Submits a batch that has to be accepted.
+pub fn send(carrier: TestClient, events: [Text], block: Str = "1212555") {
+  expect submit(carrier, events, block).status() == 200
+}
+
+// Returns the body of a receipt. A test gives only the fields that aren't 0 or empty.
+pub fn receipt(
+  stored: Int = 0,
+  duplicates: Int = 0,
+  overridden: List<Int> = [],
+  unmatched: List<Int> = [],
+) -> Text {
+  json.object()
+    .put("stored", stored)
+    .put("duplicates", duplicates)
+    .put("overridden", overridden)
+    .put("unmatched", unmatched)
+    .finish()
 }
 
 // Returns the `received_at` of one of a number's events, counting from its oldest.
@@ -74,15 +107,12 @@ pub data LatePorts { exchange: Exchange, spare: TestClient, billed: Text }
 pub fn set_up_late_ports() -> LatePorts {
   exchange = set_up_exchange()
   spare = issue_key(exchange.admin, "bell")
-  expect submit(exchange.acme, [event_json("1212555001", "port_in", "2026-01-01")]).status() == 200
+  send(exchange.acme, [port_in("1212555001", "2026-01-01")])
   scenarios.wait(10ms)
   bill = exchange.analyst.get("/blocks/1212555/days?from=2026-03-01&until=2026-04-01")
   scenarios.wait(10ms)
-  ports = [
-    event_json("1212555001", "port_in", "2026-03-10"),
-    event_json("1212555004", "port_in", "2026-05-01"),
-  ]
-  expect submit(exchange.bell, ports).status() == 200
+  ports = [port_in("1212555001", "2026-03-10"), port_in("1212555004", "2026-05-01")]
+  send(exchange.bell, ports)
   scenarios.wait(10ms)
   LatePorts { exchange, spare, billed: bill.text_at("as_of") }
 }

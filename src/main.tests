@@ -5,7 +5,8 @@ import server/request_search
 import server/scenarios { anonymous }
 import server/two_worlds
 import ./helpers {
-  add_analyst, add_carrier, event_json, key_path, log_in, set_up_exchange, submit, with_server,
+  add_analyst, add_carrier, key_path, log_in, port_in, release, send, set_up_exchange, submit,
+  with_server, withdraw,
 }
 
 // A customer here is an analyst and a carrier, who have one event in a block of their own.
@@ -14,7 +15,7 @@ fn set_up_customer(name: Str) -> Customer {
   block: Text = "1212{name.size}55"
   expect admin.post("/blocks", json.object().put("block", block).finish()).status() == 201
   (analyst, carrier) = (add_analyst(admin, "{name}-analyst"), add_carrier(admin, name))
-  expect submit(carrier, [event_json("{block}007", "port_in", "2026-03-05")], block).status() == 200
+  send(carrier, [port_in("{block}007", "2026-03-05")], block)
   for path in [
     "/blocks/{block}/serving?on=2026-03-05",
     "/blocks/{block}/history.csv",
@@ -59,8 +60,8 @@ test "a carrier or a stranger can't tell what another carrier has reported" with
   set_time_limit(120s)
   two_worlds.run(with_server, worlds => {
     exchange = set_up_exchange()
-    port = event_json("1212555007", "port_in", "2026-03-05")
-    marker = event_json("1212555008", "withdraw", "2026-03-05")
+    port = port_in("1212555007", "2026-03-05")
+    marker = withdraw("1212555008", "2026-03-05")
     _ = worlds.secretly(
       owner: exchange.acme,
       outsiders: [exchange.bell, anonymous()],
@@ -76,8 +77,8 @@ test "a carrier or a stranger can't tell what another carrier has reported" with
 
     // Bell's receipts are compared too. It withdraws one secret port, contradicts the other,
     // repeats itself, and releases.
-    _ = submit(exchange.bell, [event_json("1212555009", "withdraw", "2026-03-05")])
-    release = event_json("1212555007", "release", "2026-03-06")
+    _ = submit(exchange.bell, [withdraw("1212555009", "2026-03-05")])
+    release = release("1212555007", "2026-03-06")
     for events in [[port, port], [port, release]] { _ = submit(exchange.bell, events) }
     worlds.also_get(["/blocks/1212555/serving?on=2026-03-05"])
   })

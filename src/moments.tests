@@ -1,7 +1,7 @@
 import tasks
 import server/saved_state
 import server/scenarios { Reply, TestClient, move_clock, run_command, set_disk_fault, start, wait }
-import ./helpers { event_json, key_path, received_at, set_up_exchange, submit, with_server }
+import ./helpers { key_path, port_in, received_at, send, set_up_exchange, submit, with_server }
 import ./main
 import ./ledger
 
@@ -9,10 +9,6 @@ with scenarios
 
 const number: Str = "1212555007"
 const march_days: Str = "/blocks/1212555/days?from=2026-03-01&until=2026-04-01"
-
-fn port_in(carrier: TestClient, effective: Str) {
-  expect submit(carrier, [event_json(number, "port_in", effective)]).status() == 200
-}
 
 // Leaves the data as an older build would have saved it.
 fn forget_latest() {
@@ -31,14 +27,14 @@ test "an older build's events are covered, and new ones come after them, if the 
   admin = ["ADMIN_NAME=root", "ADMIN_PASSWORD=root password"]
   scenarios.run(serve_or_forget, settings: admin, () => {
     exchange = set_up_exchange()
-    port_in(exchange.acme, "2026-01-01")
+    send(exchange.acme, [port_in(number, "2026-01-01")])
     scenarios.send_sigterm()
     expect run_command("FORGET=1").exit_code == 0
     move_clock(-1h)
     start([])
 
     expect exchange.analyst.get(march_days).int_at("carriers.0.served") == 31
-    port_in(exchange.bell, "2026-02-01")
+    send(exchange.bell, [port_in(number, "2026-02-01")])
     expect received_at(exchange.analyst, number, 0) < received_at(exchange.analyst, number, 1)
   })
 }
@@ -50,7 +46,7 @@ fn history_as_of(analyst: TestClient, moment: Str) -> Reply {
 test "an answer stays as it was when the clock is set back, with or without a restart" {
   with_server(() => {
     exchange = set_up_exchange()
-    port_in(exchange.acme, "2026-01-01")
+    send(exchange.acme, [port_in(number, "2026-01-01")])
     wait(10s)
     moment = "{Clock.now()}"
     answer = history_as_of(exchange.analyst, moment)
@@ -60,7 +56,7 @@ test "an answer stays as it was when the clock is set back, with or without a re
     if is_restarted { scenarios.power_loss() }
     move_clock(each(-5s, -1h))
     if is_restarted { start([]) }
-    port_in(exchange.bell, "2026-02-01")
+    send(exchange.bell, [port_in(number, "2026-02-01")])
     expect exchange.admin.post("{key_path(exchange.admin, "acme")}/void", "").status() == 204
     expect history_as_of(exchange.analyst, moment).body == answer.body
 
@@ -78,7 +74,7 @@ test "an answer has an event that was stamped by its moment, but was still being
     exchange = set_up_exchange()
     set_disk_fault(:slow(1s))
     (_, answer) = tasks.all(
-      () => port_in(exchange.acme, "2026-01-01"),
+      () => send(exchange.acme, [port_in(number, "2026-01-01")]),
       () => {
         wait(500ms)
         history_as_of(exchange.analyst, "{Clock.now()}")
@@ -92,11 +88,11 @@ test "an answer has an event that was stamped by its moment, but was still being
 test "whatever fails or overlaps it, an answer that was given as of a moment never changes" {
   with_server(() => {
     exchange = set_up_exchange()
-    port_in(exchange.acme, "2026-01-01")
+    send(exchange.acme, [port_in(number, "2026-01-01")])
     path = "{key_path(exchange.admin, "acme")}/void"
     (_, _, answers) = simulate(
       () => tasks.all(
-        () => submit(exchange.bell, [event_json(number, "port_in", "2026-02-01")]),
+        () => submit(exchange.bell, [port_in(number, "2026-02-01")]),
         () => exchange.admin.post(path, ""),
         () => tasks.map_index(2, i => {
           wait(1ms * i)
@@ -108,7 +104,7 @@ test "whatever fails or overlaps it, an answer that was given as of a moment nev
 
     scenarios.power_loss()
     start([])
-    port_in(exchange.bell, "2026-03-01")
+    send(exchange.bell, [port_in(number, "2026-03-01")])
     for (moment, answer) in answers {
       if answer.end is :status(200) {
         expect history_as_of(exchange.analyst, moment).body == answer.body
@@ -120,7 +116,7 @@ test "whatever fails or overlaps it, an answer that was given as of a moment nev
 test "a moment that can't be saved gets no answer, and one that's settled needs no disk" {
   with_server(() => {
     exchange = set_up_exchange()
-    port_in(exchange.acme, "2026-01-01")
+    send(exchange.acme, [port_in(number, "2026-01-01")])
     settled = received_at(exchange.analyst, number, 0)
     expect history_as_of(exchange.analyst, settled).status() == 200
 
@@ -143,14 +139,14 @@ test "the moment that's picked covers what was acknowledged, and gives the same 
   with_server(() => {
     exchange = set_up_exchange()
     replies = simulate(only: [], () => tasks.map_index(3, line => {
-      port = event_json("121255500{line}", "port_in", "2026-03-01")
-      expect submit(exchange.acme, [port]).status() == 200
+      port = port_in("121255500{line}", "2026-03-01")
+      send(exchange.acme, [port])
       (line, exchange.analyst.get(march_days))
     }))
 
     move_clock(-1h)
     start([])
-    port_in(exchange.bell, "2026-03-01")
+    send(exchange.bell, [port_in(number, "2026-03-01")])
     expect exchange.analyst.get(march_days).text_at("carriers.1.carrier") == "bell"
     for (line, reply) in replies {
       as_of = reply.text_at("as_of")

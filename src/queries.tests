@@ -1,18 +1,14 @@
 import csv
 import tasks
-import server/scenarios { Reply, TestClient, anonymous, checkpoint, kill, start }
+import server/scenarios { Reply, TestClient, anonymous, checkpoint, kill, start, wait }
 import ./helpers {
-  Exchange, add_carrier, event_json, issue_key, key_path, received_at, set_up_exchange, submit,
-  with_server,
+  Exchange, add_carrier, issue_key, key_path, port_in, receipt, received_at, release, send,
+  set_up_exchange, submit, with_server, withdraw,
 }
 
 with scenarios
 
 const number: Str = "1212555007"
-
-fn send(carrier: TestClient, action: Str, effective: Str) {
-  expect submit(carrier, [event_json(number, action, effective)]).status() == 200
-}
 
 fn block_on(analyst: TestClient, date: Str) -> Reply {
   analyst.get("/blocks/1212555/serving?on={date}")
@@ -25,7 +21,7 @@ fn carrier_on(analyst: TestClient, date: Str) -> Text {
 test "a block's answer has each of its numbers, served or not" {
   with_server(() => {
     exchange = set_up_exchange()
-    send(exchange.acme, "port_in", "2026-03-05")
+    send(exchange.acme, [port_in(number, "2026-03-05")])
     answer = block_on(exchange.analyst, "2026-03-05")
     expect answer.int_at("numbers.size") == 1000
     expect answer.json_at("numbers.0")
@@ -39,15 +35,15 @@ test "a block's answer has each of its numbers, served or not" {
 test "a late correction shows from its date on, and not before" {
   with_server(() => {
     exchange = set_up_exchange()
-    send(exchange.acme, "port_in", "2026-01-01")
+    send(exchange.acme, [port_in(number, "2026-01-01")])
     day_before = block_on(exchange.analyst, "2026-03-04").body
     expect carrier_on(exchange.analyst, "2026-03-05") == "acme"
 
-    send(exchange.bell, "port_in", "2026-03-05")
+    send(exchange.bell, [port_in(number, "2026-03-05")])
     expect block_on(exchange.analyst, "2026-03-04").body == day_before
     expect carrier_on(exchange.analyst, "2026-03-05") == "bell"
 
-    send(exchange.bell, "withdraw", "2026-03-05")
+    send(exchange.bell, [withdraw(number, "2026-03-05")])
     expect carrier_on(exchange.analyst, "2026-03-05") == "acme"
   })
 }
@@ -55,10 +51,10 @@ test "a late correction shows from its date on, and not before" {
 test "a number's history covers all of time, out to the first and last dates" {
   with_server(() => {
     exchange = set_up_exchange()
-    send(exchange.acme, "release", "9999-12-31")
-    send(exchange.acme, "port_in", "2026-03-05")
-    send(exchange.bell, "port_in", "2026-03-05")
-    send(exchange.bell, "port_in", "0000-01-01")
+    send(exchange.acme, [release(number, "9999-12-31")])
+    send(exchange.acme, [port_in(number, "2026-03-05")])
+    send(exchange.bell, [port_in(number, "2026-03-05")])
+    send(exchange.bell, [port_in(number, "0000-01-01")])
     periods = [
       `{"from":null,"until":"0000-01-01","status":"unassigned","carrier":null}`,
       `{"from":"0000-01-01","until":"2026-03-05","status":"served","carrier":"bell"}`,
@@ -76,8 +72,8 @@ test "a block whose digits begin another's keeps its own numbers" {
   with_server(() => {
     exchange = set_up_exchange()
     expect exchange.admin.post("/blocks", `{"block":"12125550"}`).status() == 201
-    longer = event_json("12125550007", "port_in", "2026-03-05")
-    expect submit(exchange.acme, [longer], block: "12125550").status() == 200
+    longer = port_in("12125550007", "2026-03-05")
+    send(exchange.acme, [longer], block: "12125550")
     expect not block_on(exchange.analyst, "2026-03-05").contains("acme")
     expect exchange.analyst.get("/blocks/12125550/serving?on=2026-03-05")
         .text_at("numbers.7.carrier")
@@ -113,15 +109,15 @@ fn is_replayed(analyst: TestClient, date: Str) -> Bool {
 test "an answer is remembered until its own block gets a new event" {
   with_server(() => {
     exchange = set_up_exchange()
-    send(exchange.acme, "port_in", "2026-03-01")
+    send(exchange.acme, [port_in(number, "2026-03-01")])
     expect is_replayed(exchange.analyst, "2026-03-05")
     expect not is_replayed(exchange.admin, "2026-03-05")
     expect is_replayed(exchange.analyst, "2026-03-06")
 
     expect exchange.admin.post("/blocks", `{"block":"1212556"}`).status() == 201
-    elsewhere = event_json("1212556007", "port_in", "2026-03-01")
-    expect submit(exchange.bell, [elsewhere], block: "1212556").status() == 200
-    send(exchange.acme, "port_in", "2026-03-01")
+    elsewhere = port_in("1212556007", "2026-03-01")
+    send(exchange.bell, [elsewhere], block: "1212556")
+    send(exchange.acme, [port_in(number, "2026-03-01")])
     expect not is_replayed(exchange.analyst, "2026-03-05")
 
     // The other block is at the same revision, and doesn't get this one's answer.
@@ -130,7 +126,7 @@ test "an answer is remembered until its own block gets a new event" {
       == "bell"
 
     // Even the answers that a correction leaves as they were are worked out again.
-    send(exchange.bell, "port_in", "2026-03-06")
+    send(exchange.bell, [port_in(number, "2026-03-06")])
     expect is_replayed(exchange.analyst, "2026-03-05")
     expect is_replayed(exchange.analyst, "2026-03-06")
 
@@ -143,13 +139,13 @@ test "an answer is remembered until its own block gets a new event" {
 test "a replay that overlaps a correction is never served after it" {
   with_server(() => {
     exchange = set_up_exchange()
-    send(exchange.acme, "port_in", "2026-01-01")
+    send(exchange.acme, [port_in(number, "2026-01-01")])
     corrections = [("2026-02-01", exchange.bell), ("2026-02-02", exchange.acme)]
     simulate(only: [], () => {
       _ = tasks.all(
         () => tasks.map_index(3, _ => carrier_on(exchange.analyst, "2026-03-05")),
         () => for (effective, carrier) in corrections {
-          send(carrier, "port_in", effective)
+          send(carrier, [port_in(number, effective)])
           expect carrier_on(exchange.analyst, "2026-03-05") == carrier.name
         },
       )
@@ -166,7 +162,7 @@ test "one replay that overlaps one correction is never served after it" {
     simulate(only: [], () => {
       _ = tasks.all(
         () => block_on(exchange.analyst, "2026-03-05"),
-        () => send(exchange.bell, "port_in", "2026-02-01"),
+        () => send(exchange.bell, [port_in(number, "2026-02-01")]),
       )
     })
 
@@ -189,13 +185,15 @@ test "a browser or a proxy may not keep an answer, since it wouldn't hear of a c
 test "a revoked key's events still count, and the carrier's next key can correct them" {
   with_server(() => {
     exchange = set_up_exchange()
-    send(exchange.acme, "port_in", "2026-03-05")
+    send(exchange.acme, [port_in(number, "2026-03-05")])
     id = exchange.admin.get("/carriers/acme/keys").text_at("items.0.id")
     expect exchange.admin.delete("/carriers/acme/keys/{id}").status() == 204
     expect carrier_on(exchange.analyst, "2026-03-05") == "acme"
 
     issued = exchange.admin.post("/carriers/acme/keys", `{"label":"replacement"}`)
-    send(scenarios.as_user("acme").with_login(issued, token_at: "key"), "withdraw", "2026-03-05")
+    send(scenarios.as_user("acme").with_login(issued, token_at: "key"), [
+      withdraw(number, "2026-03-05"),
+    ])
     expect block_on(exchange.analyst, "2026-03-05").text_at("numbers.7.status") == "unassigned"
   })
 }
@@ -203,10 +201,10 @@ test "a revoked key's events still count, and the carrier's next key can correct
 test "whatever fails, the answer agrees with the events that were stored" {
   with_server(() => {
     exchange = set_up_exchange()
-    send(exchange.acme, "port_in", "2026-01-01")
+    send(exchange.acme, [port_in(number, "2026-01-01")])
     _ = simulate(
       () => tasks.all(
-        () => submit(exchange.bell, [event_json(number, "port_in", "2026-02-01")]),
+        () => submit(exchange.bell, [port_in(number, "2026-02-01")]),
         () => block_on(exchange.analyst, "2026-03-05"),
       )
     )
@@ -228,8 +226,8 @@ test "the sheet has every period of every number" {
     exchange = set_up_exchange()
     expect exported_rows(exchange.analyst).size == 1001
 
-    send(exchange.bell, "port_in", "2026-03-05")
-    send(exchange.acme, "port_in", "2026-01-01")
+    send(exchange.bell, [port_in(number, "2026-03-05")])
+    send(exchange.acme, [port_in(number, "2026-01-01")])
     rows = exported_rows(exchange.analyst)
     expect rows.size == 1003
     expect rows[0] == "number|from|until|status|carrier"
@@ -246,8 +244,8 @@ test "the sheet has every period of every number" {
 test "a spreadsheet can't take a carrier's code for a formula or a number" {
   with_server(() => {
     exchange = set_up_exchange()
-    send(add_carrier(exchange.admin, "-a1"), "port_in", "2026-01-01")
-    send(add_carrier(exchange.admin, "0042"), "port_in", "2026-02-01")
+    send(add_carrier(exchange.admin, "-a1"), [port_in(number, "2026-01-01")])
+    send(add_carrier(exchange.admin, "0042"), [port_in(number, "2026-02-01")])
     rows = exported_rows(exchange.analyst)
     expect rows[9].ends_with("|'-a1") and rows[10].ends_with("|'0042")
   })
@@ -262,10 +260,13 @@ test "a disputed number passes from one claimant to the next as each releases it
   with_server(() => {
     exchange = set_up_exchange()
     zeta = add_carrier(exchange.admin, "zeta")
-    for carrier in [exchange.acme, exchange.bell, zeta] { send(carrier, "port_in", "2026-03-05") }
-    send(exchange.acme, "release", "2026-04-01")
-    send(zeta, "release", "2026-05-01")
-    send(exchange.bell, "release", "2026-06-01")
+    for carrier in [exchange.acme, exchange.bell, zeta] {
+      send(carrier, [port_in(number, "2026-03-05")])
+    }
+
+    send(exchange.acme, [release(number, "2026-04-01")])
+    send(zeta, [release(number, "2026-05-01")])
+    send(exchange.bell, [release(number, "2026-06-01")])
     periods = [
       `{"from":null,"until":"2026-03-05","status":"unassigned","carrier":null}`,
       `{"from":"2026-03-05","until":"2026-04-01","status":"disputed","carrier":"acme"}`,
@@ -289,13 +290,13 @@ test "a rival's release settles a dispute, and the number never goes back to an 
   with_server(() => {
     exchange = set_up_exchange()
     zeta = add_carrier(exchange.admin, "zeta")
-    send(exchange.bell, "port_in", "2026-01-01")
-    for carrier in [exchange.acme, zeta] { send(carrier, "port_in", "2026-03-05") }
-    send(zeta, "release", "2026-04-01")
+    send(exchange.bell, [port_in(number, "2026-01-01")])
+    for carrier in [exchange.acme, zeta] { send(carrier, [port_in(number, "2026-03-05")]) }
+    send(zeta, [release(number, "2026-04-01")])
     expect service_on(exchange.analyst, "2026-03-31") == `disputed "acme"`
     expect service_on(exchange.analyst, "2026-04-01") == `served "acme"`
 
-    send(exchange.acme, "release", "2026-05-01")
+    send(exchange.acme, [release(number, "2026-05-01")])
     expect service_on(exchange.analyst, "2026-05-01") == "unassigned null"
   })
 }
@@ -305,12 +306,12 @@ test "a void undoes a key's events in every block, and leaves those that another
     exchange = set_up_exchange()
     expect exchange.admin.post("/blocks", `{"block":"1212556"}`).status() == 201
     (stolen, spare) = (exchange.acme, issue_key(exchange.admin, "acme"))
-    port = event_json(number, "port_in", "2026-01-01")
-    expect submit(stolen, [port]).status() == 200
-    expect submit(stolen, [port.replace("1212555", "1212556")], "1212556").status() == 200
+    port = port_in(number, "2026-01-01")
+    send(stolen, [port])
+    send(stolen, [port.replace("1212555", "1212556")], "1212556")
     expect submit(spare, [port]).int_at("stored") == 1
-    last_word = event_json(number, "withdraw", "2026-01-01", Int.max_value())
-    expect submit(stolen, [last_word]).status() == 200
+    last_word = withdraw(number, "2026-01-01", version: Int.max_value())
+    send(stolen, [last_word])
     expect service_on(exchange.analyst, "2026-02-01") == "unassigned null"
     expect service_on(exchange.analyst, "2026-02-01", "1212556") == `served "acme"`
 
@@ -318,8 +319,7 @@ test "a void undoes a key's events in every block, and leaves those that another
     for _ in 0..2 {
       expect service_on(exchange.analyst, "2026-02-01") == `served "acme"`
       expect service_on(exchange.analyst, "2026-02-01", "1212556") == "unassigned null"
-      expect submit(spare, [port]).body
-        == `{"stored":0,"duplicates":1,"overridden":[],"unmatched":[]}`
+      expect submit(spare, [port]).body == receipt(duplicates: 1)
       expect submit(stolen, [port]).status() == 401
 
       events = exchange.analyst.get("/numbers/{number}/events")
@@ -339,13 +339,13 @@ test "a void undoes a key's events in every block, and leaves those that another
 test "whatever fails or overlaps it, a void is whole, and nothing from its key outlasts it" {
   with_server(() => {
     exchange = set_up_exchange()
-    send(exchange.acme, "port_in", "2026-01-01")
-    send(exchange.bell, "port_in", "2026-02-01")
+    send(exchange.acme, [port_in(number, "2026-01-01")])
+    send(exchange.bell, [port_in(number, "2026-02-01")])
     path = "{key_path(exchange.admin, "bell")}/void"
     (reply, _, _) = simulate(
       () => tasks.all(
         () => exchange.admin.post(path, ""),
-        () => submit(exchange.bell, [event_json(number, "port_in", "2026-02-02")]),
+        () => submit(exchange.bell, [port_in(number, "2026-02-02")]),
         () => block_on(exchange.analyst, "2026-03-05"),
       )
     )
@@ -364,29 +364,31 @@ data Audit { exchange: Exchange, zeta: TestClient, t: List<Text> }
 const march: Str = "from=2026-03-01&until=2026-04-01"
 const long_ago: Str = "2020-01-01T00:00:00Z"
 
-fn step(carrier: TestClient, events: [(Str, Str, Str)], version: Int = 1) {
-  batch =
-    events.map(((line, action, day)) => event_json("1212555{line}", action, "2026-{day}", version))
-  expect submit(carrier, batch).status() == 200
-  scenarios.wait(10ms)
-}
-
 fn void_key(admin: TestClient, carrier: Str) -> Text {
   expect admin.post("{key_path(admin, carrier)}/void", "").status() == 204
-  scenarios.wait(10ms)
+  wait(10ms)
   admin.get("/carriers/{carrier}/keys").text_at("items.0.voided_at")
 }
 
 fn set_up_audit() -> Audit {
   exchange = set_up_exchange()
   zeta = add_carrier(exchange.admin, "zeta")
-  step(exchange.acme, [("001", "port_in", "01-01"), ("002", "port_in", "01-01")])
-  step(exchange.bell, [("001", "port_in", "03-20")])
-  step(exchange.bell, [("001", "withdraw", "03-20"), ("001", "port_in", "03-10")], version: 2)
-  step(zeta, [("001", "port_in", "03-10")])
+  send(exchange.acme, [port_in("1212555001", "2026-01-01"), port_in("1212555002", "2026-01-01")])
+  wait(10ms)
+  send(exchange.bell, [port_in("1212555001", "2026-03-20")])
+  wait(10ms)
+  send(exchange.bell, [
+    withdraw("1212555001", "2026-03-20", version: 2),
+    port_in("1212555001", "2026-03-10", version: 2),
+  ])
+  wait(10ms)
+  send(zeta, [port_in("1212555001", "2026-03-10")])
+  wait(10ms)
   voided_at = void_key(exchange.admin, "bell")
-  step(exchange.acme, [("002", "release", "02-01")])
-  step(exchange.acme, [("002", "withdraw", "02-01")])
+  send(exchange.acme, [release("1212555002", "2026-02-01")])
+  wait(10ms)
+  send(exchange.acme, [withdraw("1212555002", "2026-02-01")])
+  wait(10ms)
 
   var t: List<Text> = [long_ago]
   for nth in [0, 1, 2, 4] { t.push(received_at(exchange.analyst, "1212555001", nth)) }
@@ -629,9 +631,9 @@ test "changes need a moment to start from, which may be later than every event" 
 test "the sheet of changes is a download, whose codes can't be taken for formulas or numbers" {
   with_server(() => {
     exchange = set_up_exchange()
-    send(add_carrier(exchange.admin, "0042"), "port_in", "2026-01-01")
-    scenarios.wait(10ms)
-    send(add_carrier(exchange.admin, "-a1"), "port_in", "2026-02-01")
+    send(add_carrier(exchange.admin, "0042"), [port_in(number, "2026-01-01")])
+    wait(10ms)
+    send(add_carrier(exchange.admin, "-a1"), [port_in(number, "2026-02-01")])
     since = received_at(exchange.analyst, number, 0)
     reply = exchange.analyst.get("/blocks/1212555/changes.csv?since={since}")
     expect reply.header("content-type") == "text/csv; charset=utf-8"
@@ -646,10 +648,6 @@ test "the sheet of changes is a download, whose codes can't be taken for formula
 // Bell's first key was voided by mistake, after March was billed. `path` is that void's.
 data Mistake { exchange: Exchange, spare: TestClient, path: Text, billed: Text }
 
-fn send_in_other_block(carrier: TestClient, action: Str, version: Int = 1) -> Reply {
-  submit(carrier, [event_json("1313555001", action, "2026-03-10", version)], "1313555")
-}
-
 fn check_march(analyst: TestClient) -> Reply {
   bill = analyst.get("/blocks/1212555/days?{march}")
   expect bill.json_at("carriers") == "[{days_json("acme", 40)},{days_json("bell", 22)}]"
@@ -661,12 +659,14 @@ fn set_up_mistake() -> Mistake {
   exchange = set_up_exchange()
   expect exchange.admin.post("/blocks", `{"block":"1313555"}`).status() == 201
   spare = issue_key(exchange.admin, "bell")
-  step(exchange.acme, [("001", "port_in", "01-01"), ("002", "port_in", "01-01")])
-  step(exchange.bell, [("001", "port_in", "03-10")])
-  expect send_in_other_block(exchange.bell, "port_in", version: 2).status() == 200
-  scenarios.wait(10ms)
+  send(exchange.acme, [port_in("1212555001", "2026-01-01"), port_in("1212555002", "2026-01-01")])
+  wait(10ms)
+  send(exchange.bell, [port_in("1212555001", "2026-03-10")])
+  wait(10ms)
+  send(exchange.bell, [port_in("1313555001", "2026-03-10", version: 2)], "1313555")
+  wait(10ms)
   billed = check_march(exchange.analyst).text_at("as_of")
-  scenarios.wait(10ms)
+  wait(10ms)
   _ = void_key(exchange.admin, "bell")
   Mistake { exchange, spare, path: "{key_path(exchange.admin, "bell")}/void", billed }
 }
@@ -714,8 +714,8 @@ test "a void that's taken back leaves a key that's only revoked, and can be made
     Exchange { admin, analyst, acme, bell } = mistake.exchange
     (first_voided_at, stamps) = (mistake.listed("voided_at"), mistake.events("received_at"))
     expect mistake.services() == [`served "acme"`, "unassigned null"]
-    expect send_in_other_block(mistake.spare, "release").body
-      == `{"stored":1,"duplicates":0,"overridden":[],"unmatched":[]}`
+    expect submit(mistake.spare, [release("1313555001", "2026-03-10")], "1313555").body
+      == receipt(stored: 1)
 
     path = mistake.path
     expect analyst.delete(path).status() == 403
@@ -731,9 +731,9 @@ test "a void that's taken back leaves a key that's only revoked, and can be made
     expect ["revoked", "void", "voided_at"].map(it => mistake.listed(it))
       == ["true", "false", "null"]
     expect mistake.events("void") == ["false", "false"] and mistake.events("received_at") == stamps
-    expect send_in_other_block(bell, "release").status() == 401
-    expect send_in_other_block(mistake.spare, "release").body
-      == `{"stored":0,"duplicates":1,"overridden":[0],"unmatched":[]}`
+    expect submit(bell, [release("1313555001", "2026-03-10")], "1313555").status() == 401
+    expect submit(mistake.spare, [release("1313555001", "2026-03-10")], "1313555").body
+      == receipt(duplicates: 1, overridden: [0])
 
     // Neither of these keys is void.
     expect admin.delete(path).status() == 204
@@ -741,7 +741,7 @@ test "a void that's taken back leaves a key that's only revoked, and can be made
     expect not is_replayed(analyst, "2026-03-15")
     mistake.check_repaired()
     expect admin.get("/carriers/acme/keys").json_at("items.0.revoked") == "false"
-    expect submit(acme, [event_json("1212555003", "port_in", "2026-05-01")]).int_at("stored") == 1
+    expect submit(acme, [port_in("1212555003", "2026-05-01")]).int_at("stored") == 1
 
     expect admin.post(path, "").status() == 204
     expect mistake.listed("void") == "true" and mistake.listed("voided_at") > first_voided_at
@@ -750,7 +750,7 @@ test "a void that's taken back leaves a key that's only revoked, and can be made
     kill()
     start([])
     expect mistake.services() == [`served "bell"`, `served "bell"`]
-    expect send_in_other_block(bell, "release").status() == 401
+    expect submit(bell, [release("1313555001", "2026-03-10")], "1313555").status() == 401
   })
 }
 
@@ -792,7 +792,7 @@ test "whatever fails or overlaps it, a void is taken back whole, and its key nev
     (replies, _, (asked, answer), _) = simulate(
       () => tasks.all(
         () => tasks.map_index(2, _ => admin.delete(mistake.path)),
-        () => send_in_other_block(bell, "release", version: 3),
+        () => submit(bell, [release("1313555001", "2026-03-10", version: 3)], "1313555"),
         () => {
           path = "/numbers/1212555001/history?as_of={Clock.now()}"
           (copy path, analyst.get(path))
