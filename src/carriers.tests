@@ -4,7 +4,7 @@ import time
 import server/scenarios { TestClient, day, wait }
 import ./helpers {
   Exchange, LatePorts, add_analyst, add_carrier, key_path, log_in, port_in, send, set_up_exchange,
-  set_up_late_ports, submit, with_server,
+  set_up_late_ports, submit, who_serves, with_server,
 }
 
 with scenarios
@@ -136,12 +136,6 @@ test "a key is listed with the moment that it was first voided" {
   })
 }
 
-// Who served 1212555001 on March 15, as of a moment.
-fn served_as_of(analyst: TestClient, moment: Str) -> Text {
-  answer = analyst.get("/blocks/1212555/serving?on=2026-03-15&as_of={moment}")
-  "{answer.text_at("numbers.1.status")} {answer.text_at("numbers.1.carrier")}"
-}
-
 test "a key's list of voids explains an answer from during one that was taken back" {
   with_server(() => {
     Exchange { admin, analyst, .. } = set_up_late_ports().exchange
@@ -165,9 +159,12 @@ test "a key's list of voids explains an answer from during one that was taken ba
     expect first.json_at("items.0.voided_at") == voided_at
     expect second.json_at("items.0.taken_back_at") == "null" and second.json_at("next") == "null"
 
-    expect served_as_of(analyst, first.text_at("items.0.voided_at")) == "served acme"
-    expect served_as_of(analyst, first.text_at("items.0.taken_back_at")) == "served bell"
-    expect served_as_of(analyst, second.text_at("items.0.voided_at")) == "served acme"
+    expect who_serves(analyst, "1212555001", "2026-03-15", first.text_at("items.0.voided_at"))
+      == "served acme"
+    expect who_serves(analyst, "1212555001", "2026-03-15", first.text_at("items.0.taken_back_at"))
+      == "served bell"
+    expect who_serves(analyst, "1212555001", "2026-03-15", second.text_at("items.0.voided_at"))
+      == "served acme"
   })
 }
 

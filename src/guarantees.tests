@@ -1,12 +1,13 @@
 // Compares all that the server sends with the replay's model. That covers what the proofs leave
 // out: reading requests, writing JSON and CSV, the cache, and saving.
-import csv
 import json { Json }
 import server/saved_state
 import server/scenarios { Reply, TestClient, as_user, kill, start }
 import ./ledger { Report }
-import ./helpers { event_json, set_up_exchange, submit, with_server }
-import ./queries
+import ./helpers {
+  add_block, changes_json, days_json, event_json, periods_json, set_up_exchange, sheet_rows, submit,
+  with_server,
+}
 import ./replay { Action, Sample, SampleCarrier, SampleDay, SampleVersion, model }
 
 with scenarios
@@ -124,13 +125,14 @@ table words_for(service: replay.Service) -> (Text, Text) {
   :disputed(carrier) => ("disputed", carrier)
 }
 
-// Each period's first date, end, status and carrier, with "" for none.
-fn model_periods(samples: [Sample]) -> List<[Text; 4]> {
+// Each period as a row of its first date, end, status and carrier.
+fn model_periods(samples: [Sample]) -> List<Text> {
   starts = [0, 1, 2, 3, 4].filter(day => day == 0 or model(samples, day) != model(samples, day - 1))
   List.filled_by(starts.size, i => {
     (status, carrier) = words_for(model(samples, starts[i]))
     from = if i == 0 { "" } else { date_text(starts[i]) }
-    [from, starts.get(i + 1).map(day => date_text(day)) else "", status, carrier]
+    until = starts.get(i + 1).map(day => date_text(day)) else ""
+    "{from}|{until}|{status}|{carrier}"
   })
 }
 
@@ -155,27 +157,21 @@ fn check_history(
   line: Int,
   query: Str = "",
 ) {
-  periods = model_periods(samples_of(sent, block, line)).map(period => {
-    [from, until, status, carrier] =
-      period.map(cell => quoted_or_null(cell)) else panic("a period has four cells")
-    "\{\"from\":{from},\"until\":{until},\"status\":{status},\"carrier\":{carrier}}"
-  })
-
+  periods = periods_json(model_periods(samples_of(sent, block, line)))
   number = number_text(block, line)
   expect analyst.get("/numbers/{number}/history?{query}").body
-    == "\{\"number\":\"{number}\",\"periods\":[{periods.join(",")}]}"
+    == "\{\"number\":\"{number}\",\"periods\":{periods}}"
 }
 
 fn check_sheet(analyst: TestClient, sent: [Batch], block: SampleBlock, query: Str = "") {
   var expected: List<Text> = ["number|from|until|status|carrier"]
   for line in 0..1000 {
     for period in model_periods(samples_of(sent, block, line)) {
-      expected.push("{number_text(block, line)}|{period.join("|")}")
+      expected.push("{number_text(block, line)}|{period}")
     }
   }
 
-  sheet = analyst.get("/blocks/{block.digits}/history.csv?{query}").body
-  expect csv.rows(sheet, ',').map(cells => cells.join("|")) == expected
+  expect sheet_rows(analyst.get("/blocks/{block.digits}/history.csv?{query}")) == expected
 }
 
 // The dates that an audit is about, as days of March.
@@ -199,7 +195,7 @@ fn check_days(analyst: TestClient, known: Snapshot, block: SampleBlock, dates: D
   carriers = SampleCarrier.all.filter_map(carrier => {
     served = services.count(it => it == :served(carrier.name))
     disputed = services.count(it => it == :disputed(carrier.name))
-    if served + disputed == 0 { none } else { queries.days_json(carrier.name, served, disputed) }
+    if served + disputed == 0 { none } else { days_json(carrier.name, served, disputed) }
   })
 
   query = "from={date_text(from)}&until={date_text(until)}&as_of={known.as_of}"
@@ -244,9 +240,8 @@ fn check_changes(
 
   rows = model_changes(was.sent, now.sent, block, dates)
   expect analyst.get("/blocks/{block.digits}/changes?{query}").json_at("changes")
-    == "[{rows.map(row => queries.change_json(row)).join(",")}]"
-  sheet = analyst.get("/blocks/{block.digits}/changes.csv?{query}").body
-  expect csv.rows(sheet, ',')[1..].map(cells => cells.join("|")) == rows
+    == changes_json(rows)
+  expect sheet_rows(analyst.get("/blocks/{block.digits}/changes.csv?{query}"))[1..] == rows
 }
 
 // The model has no idea of a moment either. It keeps a copy of all that counted at the time.
@@ -267,7 +262,7 @@ test "each receipt, answer, history, sheet and audit agrees with the model" (
   set_time_limit(120s)
   with_server(() => {
     exchange = set_up_exchange()
-    expect exchange.admin.post("/blocks", `{"block":"12125550"}`).status() == 201
+    add_block(exchange.admin, "12125550")
     expect exchange.admin.post("/carriers", `{"carrier":"cora"}`).status() == 201
     var so_far = Model {}, keys = Map<(SampleCarrier, SampleKey), Reply>()
     var snapshots: List<Snapshot> = [snapshot(exchange.analyst, [])]

@@ -1,8 +1,10 @@
 // The steps that the scenes share. A scene runs the real server on a simulated network, disk and
 // clock.
+import csv
 import json
 import server/scenarios { Reply, TestClient, anonymous, as_user }
 import ./main
+import ./numbering
 
 pub fn with_server(scene: fn()) {
   scenarios.run(main.main, settings: ["ADMIN_NAME=root", "ADMIN_PASSWORD=root password"], scene)
@@ -17,6 +19,10 @@ pub fn add_analyst(admin: TestClient, name: Str) -> TestClient {
   login = json.object().put("name", name).put("password", "{name} password").finish()
   expect admin.post("/members", login).status() == 201
   log_in(name)
+}
+
+pub fn add_block(admin: TestClient, block: Str) {
+  expect admin.post("/blocks", json.object().put("block", block).finish()).status() == 201
 }
 
 // Returns a client that has a new key of this carrier's.
@@ -41,7 +47,7 @@ pub data Exchange { admin: TestClient, analyst: TestClient, acme: TestClient, be
 
 pub fn set_up_exchange() -> Exchange {
   admin = log_in("root")
-  expect admin.post("/blocks", `{"block":"1212555"}`).status() == 201
+  add_block(admin, "1212555")
   Exchange {
     admin,
     analyst: add_analyst(admin, "ann"),
@@ -99,6 +105,46 @@ pub fn receipt(
 // Returns the `received_at` of one of a number's events, counting from its oldest.
 pub fn received_at(member: TestClient, number: Str, nth: Int) -> Text {
   member.get("/numbers/{number}/events").text_at("items.{nth}.received_at")
+}
+
+pub fn ask_block(member: TestClient, date: Str) -> Reply {
+  member.get("/blocks/1212555/serving?on={date}")
+}
+
+// Returns a number's status and carrier in its block's answer, as "served acme" or "unassigned".
+pub fn who_serves(member: TestClient, number: Str, date: Str, as_of: Text? = none) -> Text {
+  (block, line) = numbering.split(number)
+  moment = as_of.map(it => "&as_of={it}") else ""
+  answer = member.get("/blocks/{block}/serving?on={date}{moment}")
+  status = answer.text_at("numbers.{line}.status")
+  if answer.json_at("numbers.{line}.carrier") == "null" { return status }
+  "{status} {answer.text_at("numbers.{line}.carrier")}"
+}
+
+// Returns a sheet's rows, each with | between its cells. The helpers below take rows in that form.
+pub fn sheet_rows(sheet: Reply) -> List<Text> {
+  csv.rows(sheet.body, ',').map(cells => cells.join("|"))
+}
+
+// Returns the JSON list that has an object for each row, with null for an empty cell.
+fn rows_json(columns: Str, rows: [Text]) -> Text {
+  names = columns.split('|').list()
+  objects = rows.map(row => {
+    cells = row.split('|').map(cell => if cell.is_empty() { "null" } else { json.quote(cell) })
+    "\{{List.filled_by(names.size, i => "\"{names[i]}\":{cells[i]}").join(",")}}"
+  })
+
+  "[{objects.join(",")}]"
+}
+
+pub fn periods_json(rows: [Text]) -> Text { rows_json("from|until|status|carrier", rows) }
+
+pub const change_columns: Str = "number|from|until|was_status|was_carrier|status|carrier"
+
+pub fn changes_json(rows: [Text]) -> Text { rows_json(change_columns, rows) }
+
+pub fn days_json(carrier: Str, served: Int, disputed: Int = 0) -> Text {
+  "\{\"carrier\":\"{carrier}\",\"served\":{served},\"disputed\":{disputed}}"
 }
 
 // March was billed to acme as of `billed`. Bell's first key then ported its number in, and another.

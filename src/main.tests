@@ -1,19 +1,18 @@
 // The tests that cover every route.
-import json
 import server/access_test { Customer }
 import server/request_search
 import server/scenarios { anonymous }
 import server/two_worlds
 import ./helpers {
-  add_analyst, add_carrier, key_path, log_in, port_in, release, send, set_up_exchange, submit,
-  with_server, withdraw,
+  add_analyst, add_block, add_carrier, key_path, log_in, port_in, release, send, set_up_exchange,
+  submit, with_server, withdraw,
 }
 
 // A customer here is an analyst and a carrier, who have one event in a block of their own.
 fn set_up_customer(name: Str) -> Customer {
   admin = log_in("root")
   block: Text = "1212{name.size}55"
-  expect admin.post("/blocks", json.object().put("block", block).finish()).status() == 201
+  add_block(admin, block)
   (analyst, carrier) = (add_analyst(admin, "{name}-analyst"), add_carrier(admin, name))
   send(carrier, [port_in("{block}007", "2026-03-05")], block)
   for path in [

@@ -1,6 +1,8 @@
 import json { Json }
 import server/scenarios { Reply, TestClient, anonymous }
-import ./helpers { LatePorts, key_path, set_up_exchange, set_up_late_ports, with_server }
+import ./helpers {
+  LatePorts, key_path, periods_json, set_up_exchange, set_up_late_ports, with_server,
+}
 
 with scenarios
 
@@ -14,13 +16,13 @@ fn is_refused_for(reply: Reply, name: Str) -> Bool {
 test "a misspelt as_of is refused, and doesn't get today's answer" {
   with_server(() => {
     LatePorts { exchange, billed, .. } = set_up_late_ports()
-    periods = [
-      `{"from":null,"until":"2026-01-01","status":"unassigned","carrier":null}`,
-      `{"from":"2026-01-01","until":null,"status":"served","carrier":"acme"}`,
-    ]
+    periods = periods_json([
+      "|2026-01-01|unassigned|",
+      "2026-01-01||served|acme",
+    ])
     for name in ["as_of", "as%5Fof"] {
       expect exchange.analyst.get("/numbers/1212555001/history?{name}={billed}").json_at("periods")
-        == "[{periods.join(",")}]"
+        == periods
     }
 
     for path in [

@@ -1,28 +1,20 @@
-import csv
 import tasks
 import server/scenarios { Reply, TestClient, anonymous, checkpoint, kill, start, wait }
 import ./helpers {
-  Exchange, add_carrier, issue_key, key_path, port_in, receipt, received_at, release, send,
-  set_up_exchange, submit, with_server, withdraw,
+  Exchange, add_block, add_carrier, ask_block, change_columns, changes_json, days_json, issue_key,
+  key_path, periods_json, port_in, receipt, received_at, release, send, set_up_exchange, sheet_rows,
+  submit, who_serves, with_server, withdraw,
 }
 
 with scenarios
 
 const number: Str = "1212555007"
 
-fn block_on(analyst: TestClient, date: Str) -> Reply {
-  analyst.get("/blocks/1212555/serving?on={date}")
-}
-
-fn carrier_on(analyst: TestClient, date: Str) -> Text {
-  block_on(analyst, date).text_at("numbers.7.carrier")
-}
-
 test "a block's answer has each of its numbers, served or not" {
   with_server(() => {
     exchange = set_up_exchange()
     send(exchange.acme, [port_in(number, "2026-03-05")])
-    answer = block_on(exchange.analyst, "2026-03-05")
+    answer = ask_block(exchange.analyst, "2026-03-05")
     expect answer.int_at("numbers.size") == 1000
     expect answer.json_at("numbers.0")
       == `{"number":"1212555000","status":"unassigned","carrier":null}`
@@ -36,15 +28,15 @@ test "a late correction shows from its date on, and not before" {
   with_server(() => {
     exchange = set_up_exchange()
     send(exchange.acme, [port_in(number, "2026-01-01")])
-    day_before = block_on(exchange.analyst, "2026-03-04").body
-    expect carrier_on(exchange.analyst, "2026-03-05") == "acme"
+    day_before = ask_block(exchange.analyst, "2026-03-04").body
+    expect who_serves(exchange.analyst, number, "2026-03-05") == "served acme"
 
     send(exchange.bell, [port_in(number, "2026-03-05")])
-    expect block_on(exchange.analyst, "2026-03-04").body == day_before
-    expect carrier_on(exchange.analyst, "2026-03-05") == "bell"
+    expect ask_block(exchange.analyst, "2026-03-04").body == day_before
+    expect who_serves(exchange.analyst, number, "2026-03-05") == "served bell"
 
     send(exchange.bell, [withdraw(number, "2026-03-05")])
-    expect carrier_on(exchange.analyst, "2026-03-05") == "acme"
+    expect who_serves(exchange.analyst, number, "2026-03-05") == "served acme"
   })
 }
 
@@ -55,14 +47,13 @@ test "a number's history covers all of time, out to the first and last dates" {
     send(exchange.acme, [port_in(number, "2026-03-05")])
     send(exchange.bell, [port_in(number, "2026-03-05")])
     send(exchange.bell, [port_in(number, "0000-01-01")])
-    periods = [
-      `{"from":null,"until":"0000-01-01","status":"unassigned","carrier":null}`,
-      `{"from":"0000-01-01","until":"2026-03-05","status":"served","carrier":"bell"}`,
-      `{"from":"2026-03-05","until":"9999-12-31","status":"disputed","carrier":"acme"}`,
-      `{"from":"9999-12-31","until":null,"status":"served","carrier":"bell"}`,
-    ]
-    expect exchange.analyst.get("/numbers/{number}/history").json_at("periods")
-      == "[{periods.join(",")}]"
+    periods = periods_json([
+      "|0000-01-01|unassigned|",
+      "0000-01-01|2026-03-05|served|bell",
+      "2026-03-05|9999-12-31|disputed|acme",
+      "9999-12-31||served|bell",
+    ])
+    expect exchange.analyst.get("/numbers/{number}/history").json_at("periods") == periods
     expect exchange.analyst.get("/numbers/1212555008/history").json_at("periods")
       == `[{"from":null,"until":null,"status":"unassigned","carrier":null}]`
   })
@@ -71,13 +62,11 @@ test "a number's history covers all of time, out to the first and last dates" {
 test "a block whose digits begin another's keeps its own numbers" {
   with_server(() => {
     exchange = set_up_exchange()
-    expect exchange.admin.post("/blocks", `{"block":"12125550"}`).status() == 201
+    add_block(exchange.admin, "12125550")
     longer = port_in("12125550007", "2026-03-05")
     send(exchange.acme, [longer], block: "12125550")
-    expect not block_on(exchange.analyst, "2026-03-05").contains("acme")
-    expect exchange.analyst.get("/blocks/12125550/serving?on=2026-03-05")
-        .text_at("numbers.7.carrier")
-      == "acme"
+    expect not ask_block(exchange.analyst, "2026-03-05").contains("acme")
+    expect who_serves(exchange.analyst, "12125550007", "2026-03-05") == "served acme"
   })
 }
 
@@ -95,14 +84,14 @@ test "a question needs a member, a registered block and a real date" {
     }
 
     for date in ["", "2026-02-29", "5/3/2026"] {
-      expect block_on(exchange.analyst, date).status() == 400
+      expect ask_block(exchange.analyst, date).status() == 400
     }
   })
 }
 
 fn is_replayed(analyst: TestClient, date: Str) -> Bool {
   since = checkpoint()
-  expect block_on(analyst, date).status() == 200
+  expect ask_block(analyst, date).status() == 200
   since.was_logged("replay block")
 }
 
@@ -114,16 +103,14 @@ test "an answer is remembered until its own block gets a new event" {
     expect not is_replayed(exchange.admin, "2026-03-05")
     expect is_replayed(exchange.analyst, "2026-03-06")
 
-    expect exchange.admin.post("/blocks", `{"block":"1212556"}`).status() == 201
+    add_block(exchange.admin, "1212556")
     elsewhere = port_in("1212556007", "2026-03-01")
     send(exchange.bell, [elsewhere], block: "1212556")
     send(exchange.acme, [port_in(number, "2026-03-01")])
     expect not is_replayed(exchange.analyst, "2026-03-05")
 
     // The other block is at the same revision, and doesn't get this one's answer.
-    expect exchange.analyst.get("/blocks/1212556/serving?on=2026-03-05")
-        .text_at("numbers.7.carrier")
-      == "bell"
+    expect who_serves(exchange.analyst, "1212556007", "2026-03-05") == "served bell"
 
     // Even the answers that a correction leaves as they were are worked out again.
     send(exchange.bell, [port_in(number, "2026-03-06")])
@@ -132,7 +119,7 @@ test "an answer is remembered until its own block gets a new event" {
 
     kill()
     start([])
-    expect carrier_on(exchange.analyst, "2026-03-06") == "bell"
+    expect who_serves(exchange.analyst, number, "2026-03-06") == "served bell"
   })
 }
 
@@ -143,15 +130,15 @@ test "a replay that overlaps a correction is never served after it" {
     corrections = [("2026-02-01", exchange.bell), ("2026-02-02", exchange.acme)]
     simulate(only: [], () => {
       _ = tasks.all(
-        () => tasks.map_index(3, _ => carrier_on(exchange.analyst, "2026-03-05")),
+        () => tasks.map_index(3, _ => who_serves(exchange.analyst, number, "2026-03-05")),
         () => for (effective, carrier) in corrections {
           send(carrier, [port_in(number, effective)])
-          expect carrier_on(exchange.analyst, "2026-03-05") == carrier.name
+          expect who_serves(exchange.analyst, number, "2026-03-05") == "served {carrier.name}"
         },
       )
     })
 
-    expect carrier_on(exchange.analyst, "2026-03-05") == "acme"
+    expect who_serves(exchange.analyst, number, "2026-03-05") == "served acme"
   })
 }
 
@@ -161,12 +148,12 @@ test "one replay that overlaps one correction is never served after it" {
     exchange = set_up_exchange()
     simulate(only: [], () => {
       _ = tasks.all(
-        () => block_on(exchange.analyst, "2026-03-05"),
+        () => ask_block(exchange.analyst, "2026-03-05"),
         () => send(exchange.bell, [port_in(number, "2026-02-01")]),
       )
     })
 
-    expect carrier_on(exchange.analyst, "2026-03-05") == "bell"
+    expect who_serves(exchange.analyst, number, "2026-03-05") == "served bell"
   })
 }
 
@@ -188,13 +175,13 @@ test "a revoked key's events still count, and the carrier's next key can correct
     send(exchange.acme, [port_in(number, "2026-03-05")])
     id = exchange.admin.get("/carriers/acme/keys").text_at("items.0.id")
     expect exchange.admin.delete("/carriers/acme/keys/{id}").status() == 204
-    expect carrier_on(exchange.analyst, "2026-03-05") == "acme"
+    expect who_serves(exchange.analyst, number, "2026-03-05") == "served acme"
 
     issued = exchange.admin.post("/carriers/acme/keys", `{"label":"replacement"}`)
     send(scenarios.as_user("acme").with_login(issued, token_at: "key"), [
       withdraw(number, "2026-03-05"),
     ])
-    expect block_on(exchange.analyst, "2026-03-05").text_at("numbers.7.status") == "unassigned"
+    expect who_serves(exchange.analyst, number, "2026-03-05") == "unassigned"
   })
 }
 
@@ -205,12 +192,13 @@ test "whatever fails, the answer agrees with the events that were stored" {
     _ = simulate(
       () => tasks.all(
         () => submit(exchange.bell, [port_in(number, "2026-02-01")]),
-        () => block_on(exchange.analyst, "2026-03-05"),
+        () => ask_block(exchange.analyst, "2026-03-05"),
       )
     )
 
     is_stored = exchange.analyst.get("/numbers/{number}/events").contains("bell")
-    expect carrier_on(exchange.analyst, "2026-03-05") == if is_stored { "bell" } else { "acme" }
+    expect who_serves(exchange.analyst, number, "2026-03-05")
+      == if is_stored { "served bell" } else { "served acme" }
   })
 }
 
@@ -218,7 +206,7 @@ fn exported_rows(analyst: TestClient) -> List<Text> {
   reply = analyst.get("/blocks/1212555/history.csv")
   expect reply.header("content-type") == "text/csv; charset=utf-8"
   expect reply.header("content-disposition").contains("1212555-history.csv")
-  csv.rows(reply.body, ',').map(cells => cells.join("|"))
+  sheet_rows(reply)
 }
 
 test "the sheet has every period of every number" {
@@ -251,11 +239,6 @@ test "a spreadsheet can't take a carrier's code for a formula or a number" {
   })
 }
 
-fn service_on(analyst: TestClient, date: Str, block: Str = "1212555") -> Text {
-  answer = analyst.get("/blocks/{block}/serving?on={date}")
-  "{answer.text_at("numbers.7.status")} {answer.json_at("numbers.7.carrier")}"
-}
-
 test "a disputed number passes from one claimant to the next as each releases it" {
   with_server(() => {
     exchange = set_up_exchange()
@@ -267,15 +250,14 @@ test "a disputed number passes from one claimant to the next as each releases it
     send(exchange.acme, [release(number, "2026-04-01")])
     send(zeta, [release(number, "2026-05-01")])
     send(exchange.bell, [release(number, "2026-06-01")])
-    periods = [
-      `{"from":null,"until":"2026-03-05","status":"unassigned","carrier":null}`,
-      `{"from":"2026-03-05","until":"2026-04-01","status":"disputed","carrier":"acme"}`,
-      `{"from":"2026-04-01","until":"2026-05-01","status":"disputed","carrier":"bell"}`,
-      `{"from":"2026-05-01","until":"2026-06-01","status":"served","carrier":"bell"}`,
-      `{"from":"2026-06-01","until":null,"status":"unassigned","carrier":null}`,
-    ]
-    expect exchange.analyst.get("/numbers/{number}/history").json_at("periods")
-      == "[{periods.join(",")}]"
+    periods = periods_json([
+      "|2026-03-05|unassigned|",
+      "2026-03-05|2026-04-01|disputed|acme",
+      "2026-04-01|2026-05-01|disputed|bell",
+      "2026-05-01|2026-06-01|served|bell",
+      "2026-06-01||unassigned|",
+    ])
+    expect exchange.analyst.get("/numbers/{number}/history").json_at("periods") == periods
     expect exported_rows(exchange.analyst).filter(row => row.starts_with(number)) == [
       "1212555007||2026-03-05|unassigned|",
       "1212555007|2026-03-05|2026-04-01|disputed|acme",
@@ -293,18 +275,18 @@ test "a rival's release settles a dispute, and the number never goes back to an 
     send(exchange.bell, [port_in(number, "2026-01-01")])
     for carrier in [exchange.acme, zeta] { send(carrier, [port_in(number, "2026-03-05")]) }
     send(zeta, [release(number, "2026-04-01")])
-    expect service_on(exchange.analyst, "2026-03-31") == `disputed "acme"`
-    expect service_on(exchange.analyst, "2026-04-01") == `served "acme"`
+    expect who_serves(exchange.analyst, number, "2026-03-31") == "disputed acme"
+    expect who_serves(exchange.analyst, number, "2026-04-01") == "served acme"
 
     send(exchange.acme, [release(number, "2026-05-01")])
-    expect service_on(exchange.analyst, "2026-05-01") == "unassigned null"
+    expect who_serves(exchange.analyst, number, "2026-05-01") == "unassigned"
   })
 }
 
 test "a void undoes a key's events in every block, and leaves those that another key resent" {
   with_server(() => {
     exchange = set_up_exchange()
-    expect exchange.admin.post("/blocks", `{"block":"1212556"}`).status() == 201
+    add_block(exchange.admin, "1212556")
     (stolen, spare) = (exchange.acme, issue_key(exchange.admin, "acme"))
     port = port_in(number, "2026-01-01")
     send(stolen, [port])
@@ -312,13 +294,13 @@ test "a void undoes a key's events in every block, and leaves those that another
     expect submit(spare, [port]).int_at("stored") == 1
     last_word = withdraw(number, "2026-01-01", version: Int.max_value())
     send(stolen, [last_word])
-    expect service_on(exchange.analyst, "2026-02-01") == "unassigned null"
-    expect service_on(exchange.analyst, "2026-02-01", "1212556") == `served "acme"`
+    expect who_serves(exchange.analyst, number, "2026-02-01") == "unassigned"
+    expect who_serves(exchange.analyst, "1212556007", "2026-02-01") == "served acme"
 
     expect exchange.admin.post("{key_path(exchange.admin, "acme")}/void", "").status() == 204
     for _ in 0..2 {
-      expect service_on(exchange.analyst, "2026-02-01") == `served "acme"`
-      expect service_on(exchange.analyst, "2026-02-01", "1212556") == "unassigned null"
+      expect who_serves(exchange.analyst, number, "2026-02-01") == "served acme"
+      expect who_serves(exchange.analyst, "1212556007", "2026-02-01") == "unassigned"
       expect submit(spare, [port]).body == receipt(duplicates: 1)
       expect submit(stolen, [port]).status() == 401
 
@@ -346,7 +328,7 @@ test "whatever fails or overlaps it, a void is whole, and nothing from its key o
       () => tasks.all(
         () => exchange.admin.post(path, ""),
         () => submit(exchange.bell, [port_in(number, "2026-02-02")]),
-        () => block_on(exchange.analyst, "2026-03-05"),
+        () => ask_block(exchange.analyst, "2026-03-05"),
       )
     )
 
@@ -354,7 +336,8 @@ test "whatever fails or overlaps it, a void is whole, and nothing from its key o
     is_void = keys.json_at("items.0.void") == "true"
     if reply.end is :status(204) { expect is_void }
     expect keys.json_at("items.0.revoked") == "{is_void}"
-    expect carrier_on(exchange.analyst, "2026-03-05") == if is_void { "acme" } else { "bell" }
+    expect who_serves(exchange.analyst, number, "2026-03-05")
+      == if is_void { "served acme" } else { "served bell" }
   })
 }
 
@@ -412,35 +395,26 @@ fn Audit.check_for_good(self, check: fn()) {
   check()
 }
 
-fn Audit.sheet(self, path: Str) -> List<Text> {
-  csv.rows(@get(path).body, ',').map(cells => cells.join("|"))
-}
-
-fn Audit.service(self, query: Str) -> Text {
-  answer = @get("serving?on=2026-03-15{query}")
-  "{answer.text_at("numbers.1.status")} {answer.json_at("numbers.1.carrier")}"
-}
-
 test "a block's answer as of a moment is what was known then, in whatever order it's asked" {
   with_server(() => {
     audit = set_up_audit()
     t = audit.t
     just_before_t3 = (time.parse(t[3]) else panic("it's a moment")) - 1ms
     answers: List<(Text, Text)> = [
-      (long_ago, "unassigned null"),
-      (t[2], `served "acme"`),
-      ("{just_before_t3}", `served "acme"`),
-      (t[3], `served "bell"`),
-      (t[4], `disputed "bell"`),
-      (t[5], `served "zeta"`),
+      (long_ago, "unassigned"),
+      (t[2], "served acme"),
+      ("{just_before_t3}", "served acme"),
+      (t[3], "served bell"),
+      (t[4], "disputed bell"),
+      (t[5], "served zeta"),
     ]
     is_reversed = each(true, false)
     audit.check_for_good(() => {
       for (moment, expected) in if is_reversed { answers.reversed() } else { copy answers } {
-        expect audit.service("&as_of={moment}") == expected
+        expect who_serves(audit.exchange.analyst, "1212555001", "2026-03-15", moment) == expected
       }
 
-      expect audit.service("") == `served "zeta"`
+      expect who_serves(audit.exchange.analyst, "1212555001", "2026-03-15") == "served zeta"
     })
   })
 }
@@ -448,15 +422,15 @@ test "a block's answer as of a moment is what was known then, in whatever order 
 test "a history and the sheet as of a moment have the periods that were known then" {
   with_server(() => {
     audit = set_up_audit()
-    periods = [
-      `{"from":null,"until":"2026-01-01","status":"unassigned","carrier":null}`,
-      `{"from":"2026-01-01","until":"2026-03-20","status":"served","carrier":"acme"}`,
-      `{"from":"2026-03-20","until":null,"status":"served","carrier":"bell"}`,
-    ]
+    periods = periods_json([
+      "|2026-01-01|unassigned|",
+      "2026-01-01|2026-03-20|served|acme",
+      "2026-03-20||served|bell",
+    ])
     audit.check_for_good(() => {
       expect audit.exchange.analyst.get("/numbers/1212555001/history?as_of={audit.t[2]}").body
-        == "\{\"number\":\"1212555001\",\"periods\":[{periods.join(",")}]}"
-      expect audit.sheet("history.csv?as_of={audit.t[2]}")
+        == "\{\"number\":\"1212555001\",\"periods\":{periods}}"
+      expect sheet_rows(audit.get("history.csv?as_of={audit.t[2]}"))
           .filter(row => row.starts_with("1212555001"))
         == [
           "1212555001||2026-01-01|unassigned|",
@@ -488,10 +462,6 @@ test "a question as of a moment needs a member, a registered block and a moment 
       for client in [anonymous(), exchange.acme] { expect client.get(valid).status() == 401 }
     }
   })
-}
-
-pub fn days_json(carrier: Str, served: Int, disputed: Int = 0) -> Text {
-  "\{\"carrier\":\"{carrier}\",\"served\":{served},\"disputed\":{disputed}}"
 }
 
 test "a month's days go to the carriers that were known to have served them" {
@@ -549,19 +519,9 @@ test "counting days needs two real dates, in order" {
   })
 }
 
-const change_columns: Str = "number|from|until|was_status|was_carrier|status|carrier"
-
-// Returns the JSON for a row of the sheet of changes.
-pub fn change_json(row: Str) -> Text {
-  names = change_columns.split('|').list()
-  cells = row.split('|').map(cell => if cell.is_empty() { "null" } else { json.quote(cell) })
-  "\{{List.filled_by(names.size, i => "\"{names[i]}\":{cells[i]}").join(",")}}"
-}
-
 fn Audit.check_changes(self, query: Str, rows: [Text]) {
-  expect @get("changes?{query}").json_at("changes")
-    == "[{rows.map(row => change_json(row)).join(",")}]"
-  sheet = @sheet("changes.csv?{query}")
+  expect @get("changes?{query}").json_at("changes") == changes_json(rows)
+  sheet = sheet_rows(@get("changes.csv?{query}"))
   expect sheet[0] == change_columns and sheet[1..] == rows
 }
 
@@ -641,7 +601,7 @@ test "the sheet of changes is a download, whose codes can't be taken for formula
     expect reply.body.starts_with(
       "\u{feff}number,from,until,was_status,was_carrier,status,carrier\r\n"
     )
-    expect csv.rows(reply.body, ',')[1].join("|") == "{number}|2026-02-01||served|'0042|served|'-a1"
+    expect sheet_rows(reply)[1] == "{number}|2026-02-01||served|'0042|served|'-a1"
   })
 }
 
@@ -657,7 +617,7 @@ fn check_march(analyst: TestClient) -> Reply {
 
 fn set_up_mistake() -> Mistake {
   exchange = set_up_exchange()
-  expect exchange.admin.post("/blocks", `{"block":"1313555"}`).status() == 201
+  add_block(exchange.admin, "1313555")
   spare = issue_key(exchange.admin, "bell")
   send(exchange.acme, [port_in("1212555001", "2026-01-01"), port_in("1212555002", "2026-01-01")])
   wait(10ms)
@@ -671,12 +631,8 @@ fn set_up_mistake() -> Mistake {
   Mistake { exchange, spare, path: "{key_path(exchange.admin, "bell")}/void", billed }
 }
 
-// Who serves 1212555001 and 1313555001 on March 15.
-fn Mistake.services(self) -> List<Text> {
-  ["1212555", "1313555"].map(block => {
-    answer = @exchange.analyst.get("/blocks/{block}/serving?on=2026-03-15")
-    "{answer.text_at("numbers.1.status")} {answer.json_at("numbers.1.carrier")}"
-  })
+fn Mistake.in_both_blocks(self) -> List<Text> {
+  ["1212555001", "1313555001"].map(it => who_serves(@exchange.analyst, it, "2026-03-15"))
 }
 
 fn Mistake.listed(self, field: Str) -> Text {
@@ -690,14 +646,13 @@ fn Mistake.events(self, field: Str) -> List<Text> {
 }
 
 fn Mistake.check_repaired(self) {
-  expect @services() == [`served "bell"`, `served "bell"`]
-  periods = [
-    `{"from":null,"until":"2026-01-01","status":"unassigned","carrier":null}`,
-    `{"from":"2026-01-01","until":"2026-03-10","status":"served","carrier":"acme"}`,
-    `{"from":"2026-03-10","until":null,"status":"served","carrier":"bell"}`,
-  ]
-  expect @exchange.analyst.get("/numbers/1212555001/history").json_at("periods")
-    == "[{periods.join(",")}]"
+  expect @in_both_blocks() == ["served bell", "served bell"]
+  periods = periods_json([
+    "|2026-01-01|unassigned|",
+    "2026-01-01|2026-03-10|served|acme",
+    "2026-03-10||served|bell",
+  ])
+  expect @exchange.analyst.get("/numbers/1212555001/history").json_at("periods") == periods
   expect exported_rows(@exchange.analyst).filter(row => row.starts_with("1212555001")) == [
     "1212555001||2026-01-01|unassigned|",
     "1212555001|2026-01-01|2026-03-10|served|acme",
@@ -713,7 +668,7 @@ test "a void that's taken back leaves a key that's only revoked, and can be made
     mistake = set_up_mistake()
     Exchange { admin, analyst, acme, bell } = mistake.exchange
     (first_voided_at, stamps) = (mistake.listed("voided_at"), mistake.events("received_at"))
-    expect mistake.services() == [`served "acme"`, "unassigned null"]
+    expect mistake.in_both_blocks() == ["served acme", "unassigned"]
     expect submit(mistake.spare, [release("1313555001", "2026-03-10")], "1313555").body
       == receipt(stored: 1)
 
@@ -745,11 +700,11 @@ test "a void that's taken back leaves a key that's only revoked, and can be made
 
     expect admin.post(path, "").status() == 204
     expect mistake.listed("void") == "true" and mistake.listed("voided_at") > first_voided_at
-    expect mistake.services()[0] == `served "acme"`
+    expect mistake.in_both_blocks()[0] == "served acme"
     expect admin.delete(path).status() == 204
     kill()
     start([])
-    expect mistake.services() == [`served "bell"`, `served "bell"`]
+    expect mistake.in_both_blocks() == ["served bell", "served bell"]
     expect submit(bell, [release("1313555001", "2026-03-10")], "1313555").status() == 401
   })
 }
@@ -775,7 +730,7 @@ test "what was answered while a key was void stays so, and taking it back is a c
       expect admin.delete(mistake.path).status() == 204
       expect paths.map(path => analyst.get(path).body) == answers
       expect analyst.get("/blocks/1212555/changes?since={during}").json_at("changes")
-        == "[{change_json("1212555001|2026-03-10||served|acme|served|bell")}]"
+        == changes_json(["1212555001|2026-03-10||served|acme|served|bell"])
 
       expect admin.post(mistake.path, "").status() == 204
       scenarios.power_loss()
@@ -797,7 +752,7 @@ test "whatever fails or overlaps it, a void is taken back whole, and its key nev
           path = "/numbers/1212555001/history?as_of={Clock.now()}"
           (copy path, analyst.get(path))
         },
-        () => block_on(analyst, "2026-03-15"),
+        () => ask_block(analyst, "2026-03-15"),
       )
     )
 
@@ -810,12 +765,8 @@ test "whatever fails or overlaps it, a void is taken back whole, and its key nev
       is_void = mistake.listed("void") == "true"
       if replies.any(reply => reply.end is :status(204)) { expect not is_void }
       expect mistake.listed("revoked") == "true"
-      expect mistake.services()
-        == if is_void {
-          [`served "acme"`, "unassigned null"]
-        } else {
-          [`served "bell"`, `served "bell"`]
-        }
+      expect mistake.in_both_blocks()
+        == if is_void { ["served acme", "unassigned"] } else { ["served bell", "served bell"] }
 
       expect analyst.get("/numbers/1313555001/events").int_at("items.size") == 1
       if answer.end is :status(200) { expect analyst.get(asked).body == answer.body }
