@@ -58,7 +58,7 @@ fn submit(caller: SignedIn<Text>, request: Request, block: Block, batch: Batch) 
   database.write(request, caller, (state, tx) => {
     claim if succeeds { ledger.Ledger.record returned _ }
 
-    state.check_registered(block)
+    state.check_has_block(block)
     reports = batch.events.map(event => event.to_report(block))
     submitter = ledger.submitter(tx, caller)
     stored = state.ledger.record(edit tx, submitter, block, reports)
@@ -85,7 +85,7 @@ fn list(
 ) -> paging.Page<ListedEvent> {
   (block, line) = numbering.split(number)
   database.read(request, state => {
-    state.check_registered(block)
+    state.check_has_block(block)
     page = state.ledger.page(block, line, wanted.from, wanted.limit)
     items = page.items.map(entry => {
       Event { effective, carrier, action, version } = entry.event

@@ -12,14 +12,15 @@ import server/mailbox
 import server/members
 import server/saved_state
 import ./accounts
-import ./blocks
-import ./carriers
+import ./carrier_keys
 import ./events
 import ./ledger
 import ./moments
 import ./parameters
 import ./queries
+import ./registers
 import ./state { admin_role, database }
+import ./voids
 
 // Only the route whose claims tie an answer to its block's revision may remember one.
 claim never uses cached.any_answer except [queries.serving]
@@ -28,7 +29,7 @@ claim never uses cached.any_answer except [queries.serving]
 claim never uses ledger.Ledger.record except [events.submit]
 
 // A void holds until it's taken back by this route, which checks the key and its carrier.
-claim never uses ledger.Ledger.take_back_void except [carriers.take_back_void]
+claim never uses ledger.Ledger.take_back_void except [voids.take_back_void]
 
 fn add_routes(edit router: http.Router<Text>) {
   // Every other route needs a session or a key.
@@ -39,8 +40,9 @@ fn add_routes(edit router: http.Router<Text>) {
   }
 
   accounts.add_routes(edit router)
-  blocks.add_routes(edit router)
-  carriers.add_routes(edit router)
+  registers.add_routes(edit router)
+  carrier_keys.add_routes(edit router)
+  voids.add_routes(edit router)
   events.add_routes(edit router)
   queries.add_routes(edit router)
   router.background(moments.keep_settling)

@@ -55,7 +55,7 @@ pub fn state_as_of(block: Block, as_of: Moment?) -> Frozen<State> {
     error.check(moment <= max(Clock.now(), state.ledger.latest), "that moment is in the future")
   }
 
-  state.check_registered(block)
+  state.check_has_block(block)
   if as_of is some(moment) and not state.ledger.is_settled(moment) {
     state_once_settled(moment)
   } else {

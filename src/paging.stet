@@ -15,8 +15,9 @@ pub fn reply<Item: Owned>(take page: store.Page<Item>) -> Page<Item> {
   Page { items: page.items, next: page.next }
 }
 
-// Pages a list that only grows at its end, with a table's cursors. `name` tells it from other
-// lists.
+// Pages a list that only grows at its end. It goes through a throwaway table to get the store's
+// cursors, which say what list they're from, here by `name`. So as in every other list, a `from`
+// that isn't its own gives the first page. With a plain position, such a `from` would skip items.
 pub fn of_list<Item: Copy + Owned>(name: Text, items: [Item], wanted: Wanted) -> Page<Item> {
   var rows = store.Table<(Text, Int), Item, store.Unsaved>()
 

@@ -4,6 +4,7 @@ import server/saved_state { Tx }
 import server/store
 import ./ledger { Ledger }
 import ./numbering { Block }
+import ./replay { Carrier }
 
 // An admin's role is their rank, and this is the lowest. Every other member is an analyst, with
 // role 0.
@@ -11,9 +12,12 @@ pub const admin_role = 1
 
 pub data Registration { registered_at: Moment }
 
+// What an admin has registered, by its name.
+pub type Register = store.Table<Text, Registration>
+
 pub type State {
-  pub blocks: store.Table<Text, Registration> = store.Table(),
-  pub carriers: store.Table<Text, Registration> = store.Table(),
+  pub blocks: Register = store.Table(),
+  pub carriers: Register = store.Table(),
   pub ledger: Ledger = Ledger.empty(),
   // The id of the admin who added each analyst, by the analyst's. It outlasts both accounts.
   pub creators: store.Table<Text, Text> = store.Table(),
@@ -23,8 +27,12 @@ pub State is store.Tables
 
 pub const database = saved_state.Database<State>.new()
 
-pub fn State.check_registered(self, block: Block) {
+pub fn State.check_has_block(self, block: Block) {
   if not @blocks.has(block) { fail error.not_found("that block isn't registered") }
+}
+
+pub fn State.check_has_carrier(self, carrier: Carrier) {
+  if not @carriers.has(carrier) { fail error.not_found() }
 }
 
 pub State is saved_state.Stored {

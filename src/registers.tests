@@ -44,3 +44,15 @@ test "every number of a new block is unassigned, and has no events" {
     expect admin.get("/numbers/1212555000/events").int_at("items.size") == 0
   })
 }
+
+test "an admin registers a carrier once, and an analyst can list it" {
+  with_server(() => {
+    admin = log_in("root")
+    ann = add_analyst(admin, "ann")
+    expect admin.post("/carriers", `{"carrier":"acme"}`).status() == 201
+    expect admin.post("/carriers", `{"carrier":"acme"}`).status() == 409
+    expect admin.post("/carriers", `{"carrier":"Acme"}`).status() == 400
+    expect ann.post("/carriers", `{"carrier":"bell"}`).status() == 403
+    expect ann.get("/carriers").body == `{"items":[{"carrier":"acme"}],"next":null}`
+  })
+}
