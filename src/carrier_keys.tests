@@ -2,8 +2,8 @@ import json
 import tasks
 import server/scenarios { day, wait }
 import ./helpers {
-  LatePorts, add_analyst, add_carrier, key_path, log_in, port_in, set_up_exchange,
-  set_up_late_ports, submit, with_server,
+  LatePorts, add_analyst, add_carrier, key_path, log_in, port_in, send, set_up_exchange,
+  set_up_late_ports, submit, who_serves, with_server, withdraw,
 }
 
 with scenarios
@@ -133,5 +133,21 @@ test "whatever was done to a listed key, a call on it succeeds, even twice at on
       expect listed.json_at("items.0.void") == "{is_void}"
       expect admin.get("{key}/voids").int_at("items.size") == void_count
     }
+  })
+}
+
+test "a revoked key's events still count, and the carrier's next key can correct them" {
+  with_server(() => {
+    exchange = set_up_exchange()
+    send(exchange.acme, [port_in("1212555007", "2026-03-05")])
+    id = exchange.admin.get("/carriers/acme/keys").text_at("items.0.id")
+    expect exchange.admin.delete("/carriers/acme/keys/{id}").status() == 204
+    expect who_serves(exchange.analyst, "1212555007", "2026-03-05") == "served acme"
+
+    issued = exchange.admin.post("/carriers/acme/keys", `{"label":"replacement"}`)
+    send(scenarios.as_user("acme").with_login(issued, token_at: "key"), [
+      withdraw("1212555007", "2026-03-05"),
+    ])
+    expect who_serves(exchange.analyst, "1212555007", "2026-03-05") == "unassigned"
   })
 }

@@ -2,9 +2,12 @@
 // clock.
 import csv
 import json
-import server/scenarios { Reply, TestClient, anonymous, as_user }
+import server/scenarios { Reply, TestClient, anonymous, as_user, checkpoint, wait }
 import ./main
 import ./numbering
+
+pub const march_dates: Str = "from=2026-03-01&until=2026-04-01"
+pub const long_ago: Str = "2020-01-01T00:00:00Z"
 
 pub fn with_server(scene: fn()) {
   scenarios.run(main.main, settings: ["ADMIN_NAME=root", "ADMIN_PASSWORD=root password"], scene)
@@ -40,6 +43,13 @@ pub fn add_carrier(admin: TestClient, carrier: Str) -> TestClient {
 // Returns the path of one of a carrier's keys, counting from its oldest.
 pub fn key_path(admin: TestClient, carrier: Str, nth: Int = 0) -> Text {
   "/carriers/{carrier}/keys/{admin.get("/carriers/{carrier}/keys").text_at("items.{nth}.id")}"
+}
+
+// Voids a carrier's oldest key, lets some time pass, and returns the key's `voided_at`.
+pub fn void_first_key(admin: TestClient, carrier: Str) -> Text {
+  expect admin.post("{key_path(admin, carrier)}/void", "").status() == 204
+  wait(10ms)
+  admin.get("/carriers/{carrier}/keys").text_at("items.0.voided_at")
 }
 
 // A server with the block 1212555, an analyst and two carriers.
@@ -111,6 +121,13 @@ pub fn ask_block(member: TestClient, date: Str) -> Reply {
   member.get("/blocks/1212555/serving?on={date}")
 }
 
+// Asks for a block's answer, and returns false if it was remembered.
+pub fn is_replayed(analyst: TestClient, date: Str) -> Bool {
+  since = checkpoint()
+  expect ask_block(analyst, date).status() == 200
+  since.was_logged("replay block")
+}
+
 // Returns a number's status and carrier in its block's answer, as "served acme" or "unassigned".
 pub fn who_serves(member: TestClient, number: Str, date: Str, as_of: Text? = none) -> Text {
   (block, line) = numbering.split(number)
@@ -124,6 +141,14 @@ pub fn who_serves(member: TestClient, number: Str, date: Str, as_of: Text? = non
 // Returns a sheet's rows, each with | between its cells. The helpers below take rows in that form.
 pub fn sheet_rows(sheet: Reply) -> List<Text> {
   csv.rows(sheet.body, ',').map(cells => cells.join("|"))
+}
+
+// The rows of the history sheet, which has to come as a download.
+pub fn exported_rows(analyst: TestClient) -> List<Text> {
+  reply = analyst.get("/blocks/1212555/history.csv")
+  expect reply.header("content-type") == "text/csv; charset=utf-8"
+  expect reply.header("content-disposition").contains("1212555-history.csv")
+  sheet_rows(reply)
 }
 
 // Returns the JSON list that has an object for each row, with null for an empty cell.
@@ -154,11 +179,11 @@ pub fn set_up_late_ports() -> LatePorts {
   exchange = set_up_exchange()
   spare = issue_key(exchange.admin, "bell")
   send(exchange.acme, [port_in("1212555001", "2026-01-01")])
-  scenarios.wait(10ms)
-  bill = exchange.analyst.get("/blocks/1212555/days?from=2026-03-01&until=2026-04-01")
-  scenarios.wait(10ms)
+  wait(10ms)
+  bill = exchange.analyst.get("/blocks/1212555/days?{march_dates}")
+  wait(10ms)
   ports = [port_in("1212555001", "2026-03-10"), port_in("1212555004", "2026-05-01")]
   send(exchange.bell, ports)
-  scenarios.wait(10ms)
+  wait(10ms)
   LatePorts { exchange, spare, billed: bill.text_at("as_of") }
 }

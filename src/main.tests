@@ -4,8 +4,8 @@ import server/request_search
 import server/scenarios { anonymous }
 import server/two_worlds
 import ./helpers {
-  add_analyst, add_block, add_carrier, key_path, log_in, port_in, release, send, set_up_exchange,
-  submit, with_server, withdraw,
+  add_analyst, add_block, add_carrier, key_path, log_in, long_ago, march_dates, port_in, release,
+  send, set_up_exchange, submit, with_server, withdraw,
 }
 
 // A customer here is an analyst and a carrier, who have one event in a block of their own.
@@ -18,9 +18,9 @@ fn set_up_customer(name: Str) -> Customer {
   for path in [
     "/blocks/{block}/serving?on=2026-03-05",
     "/blocks/{block}/history.csv",
-    "/blocks/{block}/days?from=2026-03-01&until=2026-04-01",
-    "/blocks/{block}/changes?since=2020-01-01T00:00:00Z",
-    "/blocks/{block}/changes.csv?since=2020-01-01T00:00:00Z",
+    "/blocks/{block}/days?{march_dates}",
+    "/blocks/{block}/changes?since={long_ago}",
+    "/blocks/{block}/changes.csv?since={long_ago}",
     "/numbers/{block}007/history",
     "/numbers/{block}007/events",
     "{key_path(admin, name)}/voids",

@@ -1,14 +1,16 @@
 import tasks
 import server/saved_state
 import server/scenarios { Reply, TestClient, move_clock, run_command, set_disk_fault, start, wait }
-import ./helpers { key_path, port_in, received_at, send, set_up_exchange, submit, with_server }
+import ./helpers {
+  key_path, march_dates, port_in, received_at, send, set_up_exchange, submit, with_server,
+}
 import ./main
 import ./ledger
 
 with scenarios
 
 const number: Str = "1212555007"
-const march_days: Str = "/blocks/1212555/days?from=2026-03-01&until=2026-04-01"
+const march_days: Text = "/blocks/1212555/days?{march_dates}"
 
 // Leaves the data as an older build would have saved it.
 fn forget_latest() {
