@@ -172,3 +172,23 @@ test "whatever fails or overlaps it, an analyst is never listed without their cr
     }
   })
 }
+
+test "logging out ends just that session, even after a restart" {
+  with_server(() => {
+    (kept, ended) = (set_up_exchange().analyst, helpers.log_in("ann"))
+    expect ended.post("/logout", "").status() == 204
+    for _ in 0..2 {
+      expect ended.get("/blocks").status() == 401
+      expect kept.get("/blocks").status() == 200
+      start(["ADMIN_NAME=peer", "ADMIN_PASSWORD=peer password", "ADMIN_RANK="])
+    }
+  })
+}
+
+test "an empty rank counts as unset" {
+  with_server(() => {
+    start(["ADMIN_NAME=peer", "ADMIN_PASSWORD=peer password", "ADMIN_RANK="])
+    listed = helpers.log_in("root").get("/members")
+    expect listed.text_at("items.1.name") == "peer" and listed.int_at("items.1.role") == 1
+  })
+}

@@ -2,8 +2,9 @@ import server/saved_state
 import server/scenarios
 import ./audited_block { set_up_audit }
 import ./helpers {
-  add_block, add_carrier, ask_block, exported_rows, long_ago, periods_json, port_in, release, send,
-  set_up_exchange, sheet_rows, who_serves, with_server, withdraw,
+  Exchange, add_block, add_carrier, ask_block, days_json, exported_rows, long_ago, march_dates,
+  periods_json, port_in, receipt, release, send, set_up_exchange, sheet_rows, submit, who_serves,
+  with_server, withdraw,
 }
 import ./ledger { Report }
 import ./replay { Sample, march }
@@ -39,6 +40,42 @@ test "a late correction shows from its date on, and not before" {
 
     send(exchange.bell, [withdraw(number, "2026-03-05")])
     expect who_serves(exchange.analyst, number, "2026-03-05") == "served acme"
+  })
+}
+
+test "a second port-in leaves the first in force, whatever its version, with no warning" {
+  with_server(() => {
+    Exchange { analyst, acme, bell, .. } = set_up_exchange()
+    send(acme, [port_in("1212555001", "2026-03-05")])
+    for (date, version) in [("2026-03-10", 1), ("2026-03-20", 2)] {
+      expect submit(bell, [port_in("1212555001", date, version)]).body == receipt(stored: 1)
+    }
+
+    expect analyst.get("/numbers/1212555001/history").json_at("periods") == periods_json([
+      "|2026-03-05|unassigned|",
+      "2026-03-05|2026-03-10|served|acme",
+      "2026-03-10||served|bell",
+    ])
+    days = analyst.get("/blocks/1212555/days?{march_dates}")
+    expect days.json_at("carriers") == "[{days_json("acme", 5)},{days_json("bell", 22)}]"
+    expect days.int_at("unassigned") == 30_973
+  })
+}
+
+test "a release on its port-in's own date leaves nobody serving, unless its version is higher" {
+  with_server(() => {
+    Exchange { analyst, acme, bell, .. } = set_up_exchange()
+    for (ported, version, expected) in [
+      ("1212555002", 1, "unassigned"),
+      ("1212555003", 2, "served acme"),
+    ] {
+      send(acme, [port_in(ported, "2026-01-01")])
+      batch = [port_in(ported, "2026-03-10"), release(ported, "2026-03-10", version)]
+      expect submit(bell, batch).body == receipt(stored: 2, overridden: [0])
+      for date in ["2026-03-10", "9999-12-31"] {
+        expect who_serves(analyst, ported, date) == expected
+      }
+    }
   })
 }
 

@@ -47,6 +47,7 @@ test "counting days needs two real dates, in order" {
     analyst = set_up_exchange().analyst
     expect analyst.get("/blocks/1212555/days?{march_dates}").int_at("unassigned") == 31_000
     expect analyst.get("/blocks/1999999/days?{march_dates}").status() == 404
+    expect analyst.get("/blocks/1999999/days?from=2026-04-01&until=2026-03-01").status() == 400
     for dates in [
       "from=2026-03-01",
       "until=2026-03-01",

@@ -1,7 +1,7 @@
 import tasks
 import server/scenarios { TestClient, anonymous }
 import ./helpers {
-  Exchange, LatePorts, event_json, issue_key, key_path, port_in, receipt, release, send,
+  Exchange, LatePorts, add_block, event_json, issue_key, key_path, port_in, receipt, release, send,
   set_up_exchange, set_up_late_ports, with_server, withdraw,
 }
 
@@ -195,5 +195,27 @@ test "a void key's event doesn't match a withdrawal, until the void is taken bac
     expect exchange.admin.delete(path).status() == 204
     expect helpers.submit(spare, [withdraw("1212555004", "2026-05-01")]).body
       == receipt(duplicates: 1)
+  })
+}
+
+test "an event with no version is the same as one with version 1" {
+  with_server(() => {
+    Exchange { analyst, acme, .. } = set_up_exchange()
+    send(acme, [`{"number":"1212555001","effective":"2026-03-05","action":"port_in"}`])
+    expect analyst.get("/numbers/1212555001/events").int_at("items.0.version") == 1
+    expect helpers.submit(acme, [port_in("1212555001", "2026-03-05", version: 1)]).body
+      == receipt(duplicates: 1)
+  })
+}
+
+test "a malformed batch gets 400, before 404 for its block, and that before 400 for its numbers" {
+  with_server(() => {
+    Exchange { admin, acme, .. } = set_up_exchange()
+    add_block(admin, "9999")
+    batch = [port_in("1212555001", "2026-03-05")]
+    expect helpers.submit(acme, batch, "1999999").status() == 404
+    expect helpers.submit(acme, [port_in("1212555001", "2026-02-30")], "1999999").status() == 400
+    misplaced = helpers.submit(acme, batch, "9999")
+    expect misplaced.status() == 400 and misplaced.text_at("error") == "wrong_block"
   })
 }

@@ -1,7 +1,7 @@
 // The steps that the scenes share. A scene runs the real server on a simulated network, disk and
 // clock.
 import csv
-import json
+import json { Json }
 import server/scenarios { Reply, TestClient, anonymous, as_user, checkpoint, wait }
 import ./main
 import ./numbering
@@ -170,6 +170,13 @@ pub fn changes_json(rows: [Text]) -> Text { rows_json(change_columns, rows) }
 
 pub fn days_json(carrier: Str, served: Int, disputed: Int = 0) -> Text {
   "\{\"carrier\":\"{carrier}\",\"served\":{served},\"disputed\":{disputed}}"
+}
+
+// A parameter with no name, as in `?=1`, leaves the reply with no `field`.
+data Refusal is Json { field: Text = "" }
+
+pub fn is_refused_for(reply: Reply, name: Str) -> Bool {
+  reply.status() == 400 and json.decode<Refusal>(reply.body).field == name
 }
 
 // March was billed to acme as of `billed`. Bell's first key then ported its number in, and another.

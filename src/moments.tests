@@ -2,7 +2,8 @@ import tasks
 import server/saved_state
 import server/scenarios { Reply, TestClient, move_clock, run_command, set_disk_fault, start, wait }
 import ./helpers {
-  key_path, march_dates, port_in, received_at, send, set_up_exchange, submit, with_server,
+  is_refused_for, key_path, march_dates, port_in, received_at, send, set_up_exchange, submit,
+  with_server,
 }
 import ./main
 import ./ledger
@@ -155,5 +156,22 @@ test "the moment that's picked covers what was acknowledged, and gives the same 
       expect received_at(exchange.analyst, "121255500{line}", 0) <= as_of
       expect exchange.analyst.get("{march_days}&as_of={as_of}").body == reply.body
     }
+  })
+}
+
+test "a new server picks the start of 1970, and a moment in any zone is given back in UTC" {
+  with_server(() => {
+    analyst = set_up_exchange().analyst
+    days = analyst.get(march_days)
+    expect days.text_at("as_of") == "1970-01-01T00:00:00.000Z"
+    expect days.int_at("unassigned") == 31_000 and days.json_at("carriers") == "[]"
+
+    for moment in ["2020-01-01T05:30:00%2B05:30", "2019-12-31T19:00:00-05:00"] {
+      expect analyst.get("{march_days}&as_of={moment}").text_at("as_of")
+        == "2020-01-01T00:00:00.000Z"
+    }
+
+    // In a query, a bare + is a space.
+    expect is_refused_for(analyst.get("{march_days}&as_of=2020-01-01T05:30:00+05:30"), "as_of")
   })
 }

@@ -1,17 +1,10 @@
-import json { Json }
-import server/scenarios { Reply, TestClient, anonymous }
+import server/scenarios { TestClient, anonymous }
 import ./helpers {
-  LatePorts, key_path, periods_json, set_up_exchange, set_up_late_ports, with_server,
+  LatePorts, is_refused_for, key_path, periods_json, set_up_exchange, set_up_late_ports,
+  with_server,
 }
 
 with scenarios
-
-// A parameter with no name, as in `?=1`, leaves the reply with no `field`.
-data Refusal is Json { field: Text = "" }
-
-fn is_refused_for(reply: Reply, name: Str) -> Bool {
-  reply.status() == 400 and json.decode<Refusal>(reply.body).field == name
-}
 
 test "a misspelt as_of is refused, and doesn't get today's answer" {
   with_server(() => {
