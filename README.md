@@ -179,4 +179,4 @@ Only tested:
 - Removing an admin, and `ADMIN_RANK`.
 - That a very large block can still be read, with 1,200,000 events for one number (test/crowded.py), and audited (slow/crowded_audit.py, which the gate doesn't run).
 
-With 300,000 events in one block, a replay or a count of days took about 0.13 s, a remembered answer 2 ms, the changes 0.3 to 0.8 s and the history sheet 1 s (test/run.py).
+With 300,000 events in one block, a replay or a count of days took about 0.13 s, a remembered answer 2 ms, the changes 0.3 to 0.8 s and the history sheet 1 s (test/full_block.py).

@@ -8,7 +8,7 @@ from itertools import islice
 from pathlib import Path
 
 sys.path.append(str(Path(__file__).resolve().parent.parent / "test"))
-from client import BLOCK, LONG_AGO, MAX_EVENTS, call, day, start, timed_get
+from client import BLOCK, LONG_AGO, MAX_EVENTS, Server, call, day, timed_get
 from crowded import CARRIERS, DAYS, LINE, crowd_number, expected_periods
 
 
@@ -40,12 +40,7 @@ def check_void_after_bill(admin):
     assert timed_get(admin, f"{since_bill}&as_of={during['as_of']}") == during
 
 
-server = start()
-try:
-    admin = call(None, "/login", {"name": "root", "password": "a long password"})["token"]
-    call(admin, "/blocks", {"block": BLOCK})
-    crowd_number(admin)
-    check_first_changes(admin)
-    check_void_after_bill(admin)
-finally:
-    server.kill()
+with Server() as server:
+    crowd_number(server.admin)
+    check_first_changes(server.admin)
+    check_void_after_bill(server.admin)

@@ -3,7 +3,7 @@
 from concurrent.futures import ThreadPoolExecutor
 from datetime import datetime, timezone
 
-from client import BLOCK, add_carrier, call, start, submit
+from client import BLOCK, Server, add_analyst, add_carrier, call, submit
 
 MARCH = f"/blocks/{BLOCK}/days?from=2026-03-01&until=2026-04-01"
 NUMBERS = [f"{BLOCK}{line:03}" for line in range(1000)]
@@ -46,13 +46,8 @@ def check_against_stamps(analyst, replies, acknowledged):
         ask_again(analyst, reply)
 
 
-server = start()
-try:
-    admin = call(None, "/login", {"name": "root", "password": "a long password"})["token"]
-    ann = {"name": "ann", "password": "another long password"}
-    call(admin, "/members", ann)
-    call(admin, "/blocks", {"block": BLOCK})
-    analyst, zeta = call(None, "/login", ann)["token"], add_carrier(admin, "zeta")
+with Server() as server:
+    analyst, zeta = add_analyst(server.admin), add_carrier(server.admin, "zeta")
 
     acknowledged = []
     with ThreadPoolExecutor(2) as pool:
@@ -61,9 +56,5 @@ try:
         replies = [reply for asker in askers for reply in asker.result()]
     check_against_stamps(analyst, replies, acknowledged)
 
-    server.kill()
-    server.wait()
-    server = start()
+    server.crash_and_restart()
     check_against_stamps(analyst, replies, acknowledged)
-finally:
-    server.kill()

@@ -3,14 +3,14 @@
 number, which is the costliest place, and then each route that reads events must give its whole reply."""
 from concurrent.futures import ThreadPoolExecutor
 
-from client import BLOCK, MAX_EVENTS, add_carrier, call, day, event, start, submit, timed_get
+from client import BLOCK, MAX_EVENTS, Server, add_carrier, carriers_on, day, event, submit, timed_get
 
 CARRIERS = [f"carrier-{i}".ljust(32, "x") for i in range(12)]
 DAYS = len(CARRIERS) * MAX_EVENTS
 LINE = 7
 
 
-def carrier_on(offset):
+def whose_turn(offset):
     return CARRIERS[offset % len(CARRIERS)]
 
 
@@ -26,16 +26,15 @@ def crowd_number(admin):
 
 
 def check_answer(admin, offset):
-    rows = timed_get(admin, f"/blocks/{BLOCK}/serving?on={day(offset)}")["numbers"]
-    expected = [carrier_on(offset) if line == LINE else None for line in range(1000)]
-    assert [row["carrier"] for row in rows] == expected
+    expected = [whose_turn(offset) if line == LINE else None for line in range(1000)]
+    assert carriers_on(admin, day(offset)) == expected
 
 
 def expected_periods():
     days = [day(offset) for offset in range(DAYS)] + [None]
     yield (None, days[0], "unassigned", None)
     for offset in range(DAYS):
-        yield (days[offset], days[offset + 1], "served", carrier_on(offset))
+        yield (days[offset], days[offset + 1], "served", whose_turn(offset))
 
 
 def check_history(admin):
@@ -64,14 +63,9 @@ def check_events(admin):
 
 
 if __name__ == "__main__":
-    server = start()
-    try:
-        admin = call(None, "/login", {"name": "root", "password": "a long password"})["token"]
-        call(admin, "/blocks", {"block": BLOCK})
-        crowd_number(admin)
-        check_answer(admin, DAYS - 1)
-        check_history(admin)
-        check_sheet(admin)
-        check_events(admin)
-    finally:
-        server.kill()
+    with Server() as server:
+        crowd_number(server.admin)
+        check_answer(server.admin, DAYS - 1)
+        check_history(server.admin)
+        check_sheet(server.admin)
+        check_events(server.admin)

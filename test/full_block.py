@@ -1,10 +1,8 @@
 #!/usr/bin/env python3
 """Runs the built server with a block that three carriers have filled to their limits."""
-import json
-import urllib.error
 from concurrent.futures import ThreadPoolExecutor
 
-from client import BLOCK, LONG_AGO, MAX_EVENTS, add_carrier, call, day, event, start, submit, timed_get
+from client import BLOCK, LONG_AGO, MAX_EVENTS, Server, add_carrier, call, carriers_on, day, event, refusal, submit, timed_get
 
 ACME, BELL, CORA = (name.ljust(32, "x") for name in ("acme", "bell", "cora"))
 
@@ -35,20 +33,13 @@ def fill_block(keys):
     assert all(len(own) == MAX_EVENTS for own in events.values())
     with ThreadPoolExecutor(3) as pool:
         list(pool.map(lambda carrier: submit(keys[carrier], events[carrier]), events))
-    try:
-        submit(keys[ACME], [event(0, 500)])
-        raise AssertionError("an event past the limit was stored")
-    except urllib.error.HTTPError as refusal:
-        assert (refusal.code, json.load(refusal)["error"]) == (409, "too_many_events")
+    assert refusal(keys[ACME], f"/blocks/{BLOCK}/events", {"events": [event(0, 500)]}) == (409, "too_many_events")
 
 
 def check_full_block(admin):
-    def carriers_on(on):
-        return [row["carrier"] for row in timed_get(admin, f"/blocks/{BLOCK}/serving?on={on}")["numbers"]]
-
-    assert carriers_on(day(100)) == [ACME] * 1000
+    assert carriers_on(admin, day(100)) == [ACME] * 1000
     for _ in range(2):  # The second answer is remembered.
-        assert carriers_on("9999-12-31") == [BELL] * 999 + [None]
+        assert carriers_on(admin, "9999-12-31") == [BELL] * 999 + [None]
     assert len(timed_get(admin, f"/numbers/{BLOCK}999/history")["periods"]) == 1 + 200 + 50_000
     assert len(timed_get(admin, f"/numbers/{BLOCK}999/events?limit=1000")["items"]) == 1000
     rows = timed_get(admin, f"/blocks/{BLOCK}/history.csv")
@@ -71,22 +62,13 @@ def check_full_audit(admin):
     assert len(timed_get(admin, f"/blocks/{BLOCK}/changes?since={LONG_AGO}")["changes"]) == 1000 * 200 + 25_000
 
 
-server = start()
-try:
-    admin = call(None, "/login", {"name": "root", "password": "a long password"})["token"]
-    keys = {carrier: add_carrier(admin, carrier) for carrier in (ACME, BELL, CORA)}
-    check_corrections_race_readers(admin, keys)
-    call(admin, "/blocks", {"block": BLOCK})
+with Server() as server:
+    keys = {carrier: add_carrier(server.admin, carrier) for carrier in (ACME, BELL, CORA)}
+    check_corrections_race_readers(server.admin, keys)
     fill_block(keys)
 
     # The events are really on the disk.
-    server.kill()
-    server.wait()
-    server = start()
-    check_full_block(admin)
-    check_full_audit(admin)
-
-    server.terminate()
-    assert server.wait(30) == 0, "the server didn't stop cleanly"
-finally:
-    server.kill()
+    server.crash_and_restart()
+    check_full_block(server.admin)
+    check_full_audit(server.admin)
+    server.stop_cleanly()
