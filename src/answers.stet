@@ -37,11 +37,11 @@ pub data BlockOnDate is Json { block: Block, on: Date, numbers: List<NumberOnDat
 
 fn number_on(ledger: Ledger, block: Block, line: Line, on: Date, as_of: Moment?) -> NumberOnDate {
   claim result.number == numbering.join(block, line)
-  claim is_right_row(result.status, result.carrier, ledger.counted(block, line, as_of), on)
+  claim is_right_row(result.status, result.carrier, ledger.known_events(block, line, as_of), on)
 
   events = ledger.events_of(block, line, as_of)
   service = replay.service_on(events, on)
-  proof porting_rules.stays_right(service, events, ledger.counted(block, line, as_of), on)
+  proof porting_rules.stays_right(service, events, ledger.known_events(block, line, as_of), on)
   NumberOnDate {
     number: numbering.join(block, line),
     status: status_of(service),
@@ -57,7 +57,7 @@ pub fn block_on(ledger: Ledger, block: Block, on: Date, as_of: Moment?) -> Block
 
   // Each row is what the porting rules make of that number's events.
   claim every line, row in result.numbers {
-    is_right_row(row.status, row.carrier, ledger.counted(block, line, as_of), on)
+    is_right_row(row.status, row.carrier, ledger.known_events(block, line, as_of), on)
   }
 
   numbers = List.filled_by(block_size, line => number_on(ledger, block, line, on, as_of))
@@ -116,7 +116,7 @@ pub fn number_history(ledger: Ledger, number: Number, as_of: Moment?) -> NumberH
   claim every row in result.periods {
     every date: Date {
       if row.covers(date) {
-        is_right_row(row.status, row.carrier, ledger.counted(place.0, place.1, as_of), date)
+        is_right_row(row.status, row.carrier, ledger.known_events(place.0, place.1, as_of), date)
       }
     }
   }
@@ -134,7 +134,7 @@ pub fn number_history(ledger: Ledger, number: Number, as_of: Moment?) -> NumberH
   prove every i, row in periods {
     every date: Date {
       if row.covers(date) {
-        is_right(replay.service_after(changes, i), ledger.counted(block, line, as_of), date)
+        is_right(replay.service_after(changes, i), ledger.known_events(block, line, as_of), date)
       }
     }
   } by {
@@ -142,7 +142,7 @@ pub fn number_history(ledger: Ledger, number: Number, as_of: Moment?) -> NumberH
     porting_rules.stays_right(
       replay.service_at(changes, date),
       events,
-      ledger.counted(block, line, as_of),
+      ledger.known_events(block, line, as_of),
       date,
     )
   }

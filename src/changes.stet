@@ -173,8 +173,8 @@ fn number_changes(
   as_of: Moment,
   window: Window,
 ) -> List<Difference> {
-  spec was = ledger.counted(block, line, since)
-  spec now = ledger.counted(block, line, as_of)
+  spec was = ledger.known_events(block, line, since)
+  spec now = ledger.known_events(block, line, as_of)
   claim every row in result {
     row.number == join(block, line) and row.is_right(was, now, window)
   }
@@ -202,8 +202,8 @@ pub fn block_changes(
     any line in 0..1000 {
       row.number == join(block, line)
         and row.is_right(
-          ledger.counted(block, line, since),
-          ledger.counted(block, line, as_of),
+          ledger.known_events(block, line, since),
+          ledger.known_events(block, line, as_of),
           window,
         )
     }
@@ -213,8 +213,8 @@ pub fn block_changes(
     covers_differences(
       result.changes,
       join(block, line),
-      ledger.counted(block, line, since),
-      ledger.counted(block, line, as_of),
+      ledger.known_events(block, line, since),
+      ledger.known_events(block, line, as_of),
       window,
     )
   }
@@ -227,8 +227,8 @@ pub fn block_changes(
       any line in 0..next {
         row.number == join(block, line)
           and row.is_right(
-            ledger.counted(block, line, since),
-            ledger.counted(block, line, as_of),
+            ledger.known_events(block, line, since),
+            ledger.known_events(block, line, as_of),
             window,
           )
       }
@@ -238,8 +238,8 @@ pub fn block_changes(
       covers_differences(
         changes,
         join(block, line),
-        ledger.counted(block, line, since),
-        ledger.counted(block, line, as_of),
+        ledger.known_events(block, line, since),
+        ledger.known_events(block, line, as_of),
         window,
       )
     }

@@ -39,7 +39,7 @@ spec fn block_days(
   as_of: Moment,
 ) -> Int {
   if not (0 < lines <= 1000) { return 0 }
-  events = ledger.counted(block, lines - 1, as_of)
+  events = ledger.known_events(block, lines - 1, as_of)
   block_days(service, ledger, block, lines - 1, from, until, as_of)
     + number_days(service, events, epoch_day(from), epoch_day(until))
 }
@@ -147,7 +147,7 @@ pub fn days_served(
     events = ledger.events_of(block, line, as_of)
     proof same_events_same_days(
       events,
-      ledger.counted(block, line, as_of),
+      ledger.known_events(block, line, as_of),
       epoch_day(from),
       epoch_day(until),
     )

@@ -17,7 +17,7 @@ pub proof fn same_events_same_block_answer(
   as_of: Moment?,
 ) {
   require every line in 0..1000 {
-    agree_through(a.counted(block, line, as_of), b.counted(block, line, as_of), on)
+    agree_through(a.known_events(block, line, as_of), b.known_events(block, line, as_of), on)
   }
 
   claim block_on(a, block, on, as_of) == block_on(b, block, on, as_of)
@@ -29,8 +29,8 @@ pub proof fn same_events_same_block_answer(
       first[line].carrier,
       second[line].status,
       second[line].carrier,
-      a.counted(block, line, as_of),
-      b.counted(block, line, as_of),
+      a.known_events(block, line, as_of),
+      b.known_events(block, line, as_of),
       on,
     )
   }
@@ -47,7 +47,7 @@ pub proof fn same_events_same_periods(
   number = numbering.join(block, line)
 
   require every event: Event {
-    a.counted(block, line, as_of).has(event) == b.counted(block, line, as_of).has(event)
+    a.known_events(block, line, as_of).has(event) == b.known_events(block, line, as_of).has(event)
   }
 
   claim number_history(a, number, as_of) == number_history(b, number, as_of)
@@ -67,7 +67,11 @@ pub proof fn corrections_leave_earlier_periods_alone(
 ) {
   number = numbering.join(block, line)
 
-  require agree_through(before.counted(block, line, as_of), after.counted(block, line, as_of), date)
+  require agree_through(
+    before.known_events(block, line, as_of),
+    after.known_events(block, line, as_of),
+    date,
+  )
 
   claim every i, was in number_history(before, number, as_of).periods {
     if (was.from else date) <= date {
@@ -106,7 +110,11 @@ pub proof fn same_revision_same_answer(
 
   // The block has gained no event, and the voids are the same, so rules 2 and 3 apply.
   prove every line in 0..1000 {
-    agree_through(earlier.counted(block, line, as_of), later.counted(block, line, as_of), on)
+    agree_through(
+      earlier.known_events(block, line, as_of),
+      later.known_events(block, line, as_of),
+      on,
+    )
   } by {
     // Any such change would have raised its revision.
     ledger.same_revision_same_events(earlier, later, block, line, as_of)
@@ -180,7 +188,7 @@ pub proof fn periods_agree_with_block_answers(
     }
   }
 
-  events = ledger.counted(block, line, as_of)
+  events = ledger.known_events(block, line, as_of)
   prove every period in periods {
     if period.covers(on) {
       period.status == row.status and period.carrier == row.carrier

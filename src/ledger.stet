@@ -38,7 +38,7 @@ fn Report.by(self, carrier: Carrier) -> Event {
 pub data Entry { event: Event, key_id: Text, received_at: Moment }
 
 // The block, the line, and an id that's in the order of arrival.
-type Key = (Text, Int, Text)
+type EntryId = (Text, Int, Text)
 
 table precedence(action: Action) -> Int {
   :port_in  => 0
@@ -78,39 +78,41 @@ data EntryIndexes {
   block_and_key: store.Index<(Text, Text)>,
 }
 
-EntryIndexes is store.Indexes<Key, Entry> {
-  fn add_keys(edit self, key: Key, entry: Entry) {
-    (block, line, _) = key
+EntryIndexes is store.Indexes<EntryId, Entry> {
+  fn add_keys(edit self, id: EntryId, entry: Entry) {
+    (block, line, _) = id
     @content.add_unique(content_of(block, line, entry.event, entry.key_id))
     @block_and_carrier.add((block, entry.event.carrier))
     @block_and_key.add((block, entry.key_id))
   }
 }
 
-data VoidKey { carrier: Carrier, voided_at: Moment }
+data CurrentVoid { carrier: Carrier, voided_at: Moment }
+
+// The key's id, and how many voids of any key had been taken back before this one.
+type PastVoidId = (Text, Int)
 
 // A void that was taken back. It still holds as of the moments in between.
 data PastVoid { voided_at: Moment, taken_back_at: Moment }
 
 pub type Ledger {
-  entries: store.Table<Key, Entry, store.InMemory, EntryIndexes> = store.Table(),
+  entries: store.Table<EntryId, Entry, store.InMemory, EntryIndexes> = store.Table(),
   // These are by key id. A void is one small change, however many events the key sent.
-  void_keys: store.Table<Text, VoidKey> = store.Table(),
-  // These are by key id, and then by how many voids of any key had been taken back before.
-  past_voids: store.Table<(Text, Int), PastVoid> = store.Table(),
+  current_voids: store.Table<Text, CurrentVoid> = store.Table(),
+  past_voids: store.Table<PastVoidId, PastVoid> = store.Table(),
   // The latest moment that's been settled, or that anything is stamped with.
   pub readonly latest: Moment = Moment.epoch(),
   // Nothing is ever again stamped with this moment or an earlier one.
   settled_through: Moment = Moment.epoch(),
 }
 
-pub Ledger is store.Tables
+pub Ledger is store.Tables { current_voids as "void_keys" }
 
 pub fn Ledger.empty() -> Ledger { Ledger {} }
 
-pub fn Ledger.is_void(self, key_id: Text) -> Bool { @void_keys.has(key_id) }
+pub fn Ledger.is_void(self, key_id: Text) -> Bool { @current_voids.has(key_id) }
 
-pub fn Ledger.voided_at(self, key_id: Text) -> Moment? { @void_keys.get(key_id)?.voided_at }
+pub fn Ledger.voided_at(self, key_id: Text) -> Moment? { @current_voids.get(key_id)?.voided_at }
 
 pub fn Ledger.is_settled(self, moment: Moment) -> Bool { moment <= @settled_through }
 
@@ -133,20 +135,20 @@ fn Ledger.next_stamp(self, now: Moment) -> Moment {
 // Reads every row, so it's only for data that was saved before the ledger kept `latest`.
 pub fn Ledger.find_latest_stamp(self) -> Moment? {
   stamps = @entries.all().map(row => row.value().received_at)
-    + @void_keys.all().map(row => row.value().voided_at)
+    + @current_voids.all().map(row => row.value().voided_at)
   stamps.max()
 }
 
 // True if the key had been voided by that moment, and that void hadn't been taken back by then.
 pub spec fn Ledger.was_void(self, key_id: Text, moment: Moment) -> Bool {
-  (@void_keys.row(key_id) is some(key) and key.voided_at <= moment)
+  (@current_voids.row(key_id) is some(void) and void.voided_at <= moment)
     or @had_past_void(key_id, moment)
 }
 
 spec fn Ledger.had_past_void(self, key_id: Text, moment: Moment) -> Bool {
-  any key: (Text, Int) {
-    key.0 == key_id
-      and @past_voids.row(key) is some(past)
+  any id: PastVoidId {
+    id.0 == key_id
+      and @past_voids.row(id) is some(past)
       and past.voided_at <= moment < past.taken_back_at
   }
 }
@@ -159,29 +161,29 @@ spec fn Ledger.was_known(self, entry: Entry, as_of: Moment?) -> Bool {
 }
 
 // A number's events that count, now or as of a moment.
-pub spec fn Ledger.counted(self, block: Block, line: Line, as_of: Moment?) -> [Event] {
+pub spec fn Ledger.known_events(self, block: Block, line: Line, as_of: Moment?) -> [Event] {
   opaque
 
   claim every event: Event {
-    result.has(event) == any key: Key {
-      key.0 == block
-        and key.1 == line
-        and @entries.row(key) is some(entry)
+    result.has(event) == any id: EntryId {
+      id.0 == block
+        and id.1 == line
+        and @entries.row(id) is some(entry)
         and entry.event == event
         and @was_known(entry, as_of)
     }
   }
 
   @entries.entries()
-    .filter(((key, entry)) => key.0 == block and key.1 == line and @was_known(entry, as_of))
+    .filter(((id, entry)) => id.0 == block and id.1 == line and @was_known(entry, as_of))
     .map(((_, entry)) => entry.event)
 }
 
-spec fn Ledger.has(self, by: Submitter, block: Block, report: Report) -> Bool {
-  any key: Key {
-    key.0 == block
-      and key.1 == report.line
-      and @entries.row(key) is some(entry)
+spec fn Ledger.has_report(self, by: Submitter, block: Block, report: Report) -> Bool {
+  any id: EntryId {
+    id.0 == block
+      and id.1 == report.line
+      and @entries.row(id) is some(entry)
       and entry.key_id == by.key_id
       and entry.event.carrier == by.carrier
       and entry.event.effective == report.effective
@@ -191,10 +193,10 @@ spec fn Ledger.has(self, by: Submitter, block: Block, report: Report) -> Bool {
 }
 
 spec fn Ledger.was_sent_under(self, key_id: Text, block: Block, line: Line, event: Event) -> Bool {
-  any key: Key {
-    key.0 == block
-      and key.1 == line
-      and @entries.row(key) is some(entry)
+  any id: EntryId {
+    id.0 == block
+      and id.1 == line
+      and @entries.row(id) is some(entry)
       and entry.key_id == key_id
       and entry.event == event
   }
@@ -209,15 +211,15 @@ spec fn is_reported(line: Int, event: Event, carrier: Carrier, reports: [Report]
   }
 }
 
-spec fn Ledger.count_from(self, carrier: Carrier, block: Block) -> Int {
+spec fn Ledger.entry_count(self, carrier: Carrier, block: Block) -> Int {
   @entries.rows_with(it => it.block_and_carrier, (block, carrier)).size()
 }
 
-fn Ledger.void_count_from(self, carrier: Carrier, block: Block) -> Size {
-  @void_keys.all()
+fn Ledger.void_entry_count(self, carrier: Carrier, block: Block) -> Size {
+  @current_voids.all()
     .to_list()
-    .filter(((_, key)) => key.carrier == carrier)
-    .sum(((id, _)) => @entries.count_by(it => it.block_and_key, (block, id)))
+    .filter(((_, void)) => void.carrier == carrier)
+    .sum(((key_id, _)) => @entries.count_by(it => it.block_and_key, (block, key_id)))
 }
 
 // Stores the reports that this key hasn't sent before, and returns how many those were. One that
@@ -233,17 +235,17 @@ pub fn Ledger.record(
 ) -> Int {
   // Every report is stored, nothing is lost, and what's new is this carrier's and in this block.
   claim if succeeds {
-    every report in reports { @has(by, block, report) }
+    every report in reports { @has_report(by, block, report) }
   }
 
-  claim every key: Key {
-    if (old @entries).row(key) is some(entry) { @entries.row(key) == entry }
+  claim every id: EntryId {
+    if (old @entries).row(id) is some(entry) { @entries.row(id) == entry }
   }
 
-  claim every key: Key {
-    if (old @entries).row(key) is none and @entries.row(key) is some(entry) {
-      key.0 == block
-        and is_reported(key.1, entry.event, by.carrier, reports)
+  claim every id: EntryId {
+    if (old @entries).row(id) is none and @entries.row(id) is some(entry) {
+      id.0 == block
+        and is_reported(id.1, entry.event, by.carrier, reports)
         and entry.key_id == by.key_id
     }
   }
@@ -253,8 +255,8 @@ pub fn Ledger.record(
     every other: Block {
       every line: Line {
         every event: Event {
-          @counted(other, line, none).has(event)
-            == ((old self).counted(other, line, none).has(event)
+          @known_events(other, line, none).has(event)
+            == ((old self).known_events(other, line, none).has(event)
               or (other == block
                 and is_reported(line, event, by.carrier, reports)
                 and not @is_void(by.key_id)))
@@ -265,14 +267,14 @@ pub fn Ledger.record(
 
   // A batch is only refused if the carrier has too little room for it.
   spec used =
-    (old self).count_from(by.carrier, block) - (old self).void_count_from(by.carrier, block)
+    (old self).entry_count(by.carrier, block) - (old self).void_entry_count(by.carrier, block)
   claim if used + reports.size <= max_events { succeeds }
 
-  claim identical(@void_keys, old @void_keys) and identical(@past_voids, old @past_voids)
+  claim identical(@current_voids, old @current_voids) and identical(@past_voids, old @past_voids)
 
   // A batch has one stamp, so it counts whole or not at all.
-  claim every key: Key {
-    if (old @entries).row(key) is none and @entries.row(key) is some(entry) {
+  claim every id: EntryId {
+    if (old @entries).row(id) is none and @entries.row(id) is some(entry) {
       entry.received_at == @latest
     }
   }
@@ -281,18 +283,18 @@ pub fn Ledger.record(
   claim @follows(old self)
   claim if succeeds { @revision(block) == (old self).revision(block) + result }
   claim if succeeds and result == 0 {
-    every key: Key { @entries.row(key) == (old @entries).row(key) }
+    every id: EntryId { @entries.row(id) == (old @entries).row(id) }
   }
 
-  void_count = @void_count_from(by.carrier, block)
+  void_count = @void_entry_count(by.carrier, block)
   received_at = @next_stamp(tx.now)
   var stored = 0
   for at, report in reports {
     invariant @follows(old self)
-    invariant @latest <= received_at and identical(@void_keys, old @void_keys)
+    invariant @latest <= received_at and identical(@current_voids, old @current_voids)
     invariant identical(@past_voids, old @past_voids)
-    invariant @count_from(by.carrier, block) <= (old self).count_from(by.carrier, block) + at
-    invariant every done in reports[..at] { @has(by, block, done) }
+    invariant @entry_count(by.carrier, block) <= (old self).entry_count(by.carrier, block) + at
+    invariant every done in reports[..at] { @has_report(by, block, done) }
     invariant @entries.count_in(:under(block)) == (old @entries).count_in(:under(block)) + stored
 
     (line, event) = (report.line, report.by(by.carrier))
@@ -318,18 +320,24 @@ pub fn Ledger.record(
 
 // Makes the key's events count for nothing. The caller checks that it's this carrier's key.
 pub fn Ledger.void(edit self, carrier: Carrier, key_id: Text, now: Moment) {
-  claim every id: Text { @is_void(id) == (id == key_id or (old self).is_void(id)) }
+  claim every any_key: Text {
+    @is_void(any_key) == (any_key == key_id or (old self).is_void(any_key))
+  }
+
   claim identical(@entries, old @entries)
 
   if not @is_void(key_id) {
     @latest = @next_stamp(now)
-    @void_keys.insert(key_id, VoidKey { carrier, voided_at: @latest })
+    @current_voids.insert(key_id, CurrentVoid { carrier, voided_at: @latest })
   }
 }
 
 // Makes the key's events count again from now on, whatever room their carrier has.
 pub fn Ledger.take_back_void(edit self, key_id: Text, now: Moment) {
-  claim every id: Text { @is_void(id) == (id != key_id and (old self).is_void(id)) }
+  claim every any_key: Text {
+    @is_void(any_key) == (any_key != key_id and (old self).is_void(any_key))
+  }
+
   claim identical(@entries, old @entries)
   claim if not (old self).is_void(key_id) { identical(self, old self) }
   claim @follows(old self)
@@ -338,8 +346,8 @@ pub fn Ledger.take_back_void(edit self, key_id: Text, now: Moment) {
   claim every block: Block {
     every line: Line {
       every event: Event {
-        @counted(block, line, none).has(event)
-          == ((old self).counted(block, line, none).has(event)
+        @known_events(block, line, none).has(event)
+          == ((old self).known_events(block, line, none).has(event)
             or @was_sent_under(key_id, block, line, event))
       }
     }
@@ -348,14 +356,20 @@ pub fn Ledger.take_back_void(edit self, key_id: Text, now: Moment) {
   voided_at = @voided_at(key_id) else return
   @latest = @next_stamp(now)
   @past_voids.insert((key_id, @past_voids.size()), PastVoid { voided_at, taken_back_at: @latest })
-  @void_keys.remove(key_id)
+  @current_voids.remove(key_id)
 }
 
 // What a receipt has to know of a carrier's events for a number and a date that aren't void.
-data Standing { top: Rank? = none, has_port_in_or_release: Bool = false }
+data DaySummary { top: Rank? = none, has_port_in_or_release: Bool = false }
 
-fn Ledger.standing(self, block: Block, line: Line, effective: Date, carrier: Carrier) -> Standing {
-  var standing = Standing {}
+fn Ledger.summarize_day(
+  self,
+  block: Block,
+  line: Line,
+  effective: Date,
+  carrier: Carrier,
+) -> DaySummary {
+  var summary = DaySummary {}
   var own = @entries.all_by(it => it.content).under((block, line, effective, carrier))
 
   // This reads just a key's highest version of each action, since one key may have sent 100,000.
@@ -367,12 +381,12 @@ fn Ledger.standing(self, block: Block, line: Line, effective: Date, carrier: Car
     }
 
     rank = rank_of(event)
-    standing.top = max(rank, standing.top else rank)
-    if event.action is :port_in | :release { standing.has_port_in_or_release = true }
+    summary.top = max(rank, summary.top else rank)
+    if event.action is :port_in | :release { summary.has_port_in_or_release = true }
     own = own.before((block, line, effective, carrier, key_id, precedence(event.action)))
   }
 
-  standing
+  summary
 }
 
 // Positions in a batch. An `overridden` report loses to one of the carrier's events that count, and
@@ -380,18 +394,18 @@ fn Ledger.standing(self, block: Block, line: Line, effective: Date, carrier: Car
 pub data Warnings { overridden: List<Int> = [], unmatched: List<Int> = [] }
 
 pub fn Ledger.warnings(self, carrier: Carrier, block: Block, reports: [Report]) -> Warnings {
-  var warnings = Warnings {}, standings = Map<(Line, Date), Standing>()
+  var warnings = Warnings {}, summaries = Map<(Line, Date), DaySummary>()
   for position, report in reports {
     Report { line, effective, action, .. } = report
-    standing = standings.get_or_insert_by(
+    summary = summaries.get_or_insert_by(
       (line, effective),
-      () => @standing(block, line, effective, carrier),
+      () => @summarize_day(block, line, effective, carrier),
     )
-    if standing.top is some(rank) and rank_of(report.by(carrier)) < rank {
+    if summary.top is some(rank) and rank_of(report.by(carrier)) < rank {
       warnings.overridden.push(position)
     }
 
-    if action is :withdraw and not standing.has_port_in_or_release {
+    if action is :withdraw and not summary.has_port_in_or_release {
       warnings.unmatched.push(position)
     }
   }
@@ -400,7 +414,7 @@ pub fn Ledger.warnings(self, carrier: Carrier, block: Block, reports: [Report]) 
 }
 
 // Counts each time that a key was voided, and each time that a void was taken back.
-fn Ledger.void_changes(self) -> Int { @void_keys.size() + 2 * @past_voids.size() }
+fn Ledger.void_changes(self) -> Int { @current_voids.size() + 2 * @past_voids.size() }
 
 // Making a void or taking it back raises every block's revision, so nothing has to find the blocks
 // that its key reached.
@@ -411,22 +425,25 @@ pub fn Ledger.revision(self, block: Block) -> Int { @entries.count_under(block) 
 // moments. State.rules proves that of every change.
 pub spec fn Ledger.follows(self, earlier: Ledger) -> Bool {
   @is_stamped_after(earlier)
-    and (every key: Key {
-      if earlier.entries.row(key) is some(entry) { @entries.row(key) == entry }
+    and (every id: EntryId {
+      if earlier.entries.row(id) is some(entry) { @entries.row(id) == entry }
     })
     and (every block: Text {
       @entries.count_in(:under(block)) >= earlier.entries.count_in(:under(block))
     })
-    and (every id: Text {
+    and (every key_id: Text {
       every moment: Moment {
-        if earlier.is_settled(moment) { @was_void(id, moment) == earlier.was_void(id, moment) }
+        if earlier.is_settled(moment) {
+          @was_void(key_id, moment) == earlier.was_void(key_id, moment)
+        }
       }
     })
     and (@void_changes() > earlier.void_changes()
-      or (identical(@void_keys, earlier.void_keys) and identical(@past_voids, earlier.past_voids)))
-    and every key: Key {
-      if earlier.entries.row(key) is none and @entries.row(key) is not none {
-        @entries.count_in(:under(key.0)) > earlier.entries.count_in(:under(key.0))
+      or (identical(@current_voids, earlier.current_voids)
+        and identical(@past_voids, earlier.past_voids)))
+    and every id: EntryId {
+      if earlier.entries.row(id) is none and @entries.row(id) is not none {
+        @entries.count_in(:under(id.0)) > earlier.entries.count_in(:under(id.0))
       }
     }
 }
@@ -434,18 +451,18 @@ pub spec fn Ledger.follows(self, earlier: Ledger) -> Bool {
 spec fn Ledger.is_stamped_after(self, earlier: Ledger) -> Bool {
   @settled_through >= earlier.settled_through
     and @latest >= earlier.latest
-    and (every key: Key {
-      if earlier.entries.row(key) is none and @entries.row(key) is some(entry) {
+    and (every id: EntryId {
+      if earlier.entries.row(id) is none and @entries.row(id) is some(entry) {
         earlier.settled_through < entry.received_at <= @latest
       }
     })
-    and (every id: Text {
-      if @void_keys.row(id) is some(key) and earlier.void_keys.row(id) != key {
-        earlier.settled_through < key.voided_at <= @latest
+    and (every key_id: Text {
+      if @current_voids.row(key_id) is some(void) and earlier.current_voids.row(key_id) != void {
+        earlier.settled_through < void.voided_at <= @latest
       }
     })
-    and every key: (Text, Int) {
-      if @past_voids.row(key) is some(past) and earlier.past_voids.row(key) != past {
+    and every id: PastVoidId {
+      if @past_voids.row(id) is some(past) and earlier.past_voids.row(id) != past {
         earlier.settled_through < past.taken_back_at <= @latest
       }
     }
@@ -466,7 +483,8 @@ pub proof fn same_revision_same_events(
 ) {
   require later.follows(earlier), later.revision(block) == earlier.revision(block)
   claim every event: Event {
-    earlier.counted(block, line, as_of).has(event) == later.counted(block, line, as_of).has(event)
+    earlier.known_events(block, line, as_of).has(event)
+      == later.known_events(block, line, as_of).has(event)
   }
 }
 
@@ -479,19 +497,20 @@ pub proof fn settled_events_stay(
 ) {
   require later.follows(earlier), earlier.is_settled(as_of)
   claim every event: Event {
-    earlier.counted(block, line, as_of).has(event) == later.counted(block, line, as_of).has(event)
+    earlier.known_events(block, line, as_of).has(event)
+      == later.known_events(block, line, as_of).has(event)
   }
 }
 
 spec fn Ledger.is_all_stamped_by(self, moment: Moment) -> Bool {
-  (every key: Key {
-    if @entries.row(key) is some(entry) { entry.received_at <= moment }
+  (every id: EntryId {
+    if @entries.row(id) is some(entry) { entry.received_at <= moment }
   })
-    and (every id: Text {
-      if @void_keys.row(id) is some(key) { key.voided_at <= moment }
+    and (every key_id: Text {
+      if @current_voids.row(key_id) is some(void) { void.voided_at <= moment }
     })
-    and every key: (Text, Int) {
-      if @past_voids.row(key) is some(past) { past.taken_back_at <= moment }
+    and every id: PastVoidId {
+      if @past_voids.row(id) is some(past) { past.taken_back_at <= moment }
     }
 }
 
@@ -506,23 +525,24 @@ pub proof fn latest_covers_everything(
 ) {
   require first.is_all_stamped_by(first.latest), now.follows(first), as_of >= now.latest
   claim every event: Event {
-    now.counted(block, line, as_of).has(event) == now.counted(block, line, none).has(event)
+    now.known_events(block, line, as_of).has(event)
+      == now.known_events(block, line, none).has(event)
   }
 }
 
 // True if this is what the other ledger would be if the key had sent nothing.
 pub spec fn Ledger.is_without(self, key_id: Text, other: Ledger) -> Bool {
-  (every id: Text {
-    id == key_id or @void_keys.row(id) == other.void_keys.row(id)
+  (every other_key: Text {
+    other_key == key_id or @current_voids.row(other_key) == other.current_voids.row(other_key)
   })
-    and (every key: (Text, Int) {
-      key.0 == key_id or @past_voids.row(key) == other.past_voids.row(key)
+    and (every id: PastVoidId {
+      id.0 == key_id or @past_voids.row(id) == other.past_voids.row(id)
     })
-    and every key: Key {
-      if other.entries.row(key) is some(entry) and entry.key_id == key_id {
-        @entries.row(key) is none
+    and every id: EntryId {
+      if other.entries.row(id) is some(entry) and entry.key_id == key_id {
+        @entries.row(id) is none
       } else {
-        @entries.row(key) == other.entries.row(key)
+        @entries.row(id) == other.entries.row(id)
       }
     }
 }
@@ -530,7 +550,7 @@ pub spec fn Ledger.is_without(self, key_id: Text, other: Ledger) -> Bool {
 // Returns the keys that a past void covered at that moment.
 fn Ledger.past_void_keys(self, as_of: Moment?) -> Set<Text> {
   claim if as_of is some(moment) {
-    every id: Text { result.has(id) == @had_past_void(id, moment) }
+    every key_id: Text { result.has(key_id) == @had_past_void(key_id, moment) }
   }
 
   moment = as_of else return Set()
@@ -539,11 +559,11 @@ fn Ledger.past_void_keys(self, as_of: Moment?) -> Set<Text> {
 
   covering = rows.filter(((_, past)) => past.voided_at <= moment < past.taken_back_at)
   prove every row in covering { @had_past_void(row.0.0, moment) }
-  Set.of(covering.map(((key, _)) => key.0))
+  Set.of(covering.map(((id, _)) => id.0))
 }
 
 // `past_void_keys` are those of this moment. Looking them up for each entry would slow every audit.
-fn Ledger.counts(self, entry: Entry, as_of: Moment?, past_void_keys: Set<Text>) -> Bool {
+fn Ledger.should_replay(self, entry: Entry, as_of: Moment?, past_void_keys: Set<Text>) -> Bool {
   proved require if as_of is some(moment) {
     past_void_keys.has(entry.key_id) == @had_past_void(entry.key_id, moment)
   }
@@ -557,27 +577,28 @@ fn Ledger.counts(self, entry: Entry, as_of: Moment?, past_void_keys: Set<Text>) 
 }
 
 pub fn Ledger.events_of(self, block: Block, line: Line, as_of: Moment?) -> List<Event> {
-  claim every event: Event { result.has(event) == @counted(block, line, as_of).has(event) }
+  claim every event: Event {
+    result.has(event) == @known_events(block, line, as_of).has(event)
+  }
 
   entries = @entries.all().under((block, line)).values()
   prove every entry: Entry {
-    entries.has(entry) == any key: Key {
-      key.0 == block and key.1 == line and @entries.row(key) == entry
-    }
+    entries.has(entry)
+      == any id: EntryId { id.0 == block and id.1 == line and @entries.row(id) == entry }
   }
 
   past_void_keys = @past_void_keys(as_of)
   prove every entry in entries {
-    @counts(entry, as_of, past_void_keys) == @was_known(entry, as_of)
+    @should_replay(entry, as_of, past_void_keys) == @was_known(entry, as_of)
   }
 
   prove every event: Event {
-    @counted(block, line, as_of).has(event)
+    @known_events(block, line, as_of).has(event)
       == any entry in entries { entry.event == event and @was_known(entry, as_of) }
   }
 
   events = entries.filter_map(entry => {
-    if @counts(entry, as_of, past_void_keys) { entry.event } else { none }
+    if @should_replay(entry, as_of, past_void_keys) { entry.event } else { none }
   })
 
   prove every entry in entries {
@@ -593,23 +614,27 @@ pub fn Ledger.page(self, block: Block, line: Line, cursor: Str, limit: Int) -> s
 }
 
 // A void holds from its first moment, up to but not including its second.
-pub data Void { voided_at: Moment, taken_back_at: Moment? }
-pub Void is Json { writes_null = true }
+pub data ListedVoid { voided_at: Moment, taken_back_at: Moment? }
+pub ListedVoid is Json { writes_null = true }
 
-spec fn Void.held_at(self, moment: Moment) -> Bool {
+spec fn ListedVoid.held_at(self, moment: Moment) -> Bool {
   @voided_at <= moment and if @taken_back_at is some(end) { moment < end } else { true }
 }
 
 // Returns every void of this key, oldest first.
-pub fn Ledger.voids_of(self, key_id: Text) -> List<Void> {
+pub fn Ledger.voids_of(self, key_id: Text) -> List<ListedVoid> {
   // Rule 10. Answers leave out a key's events at just the moments that these cover.
   claim every moment: Moment {
     @was_void(key_id, moment) == any void in result { void.held_at(moment) }
   }
 
   past = @past_voids.all().under(key_id).values()
-  var voids = past.map(it => Void { voided_at: it.voided_at, taken_back_at: it.taken_back_at })
-  if @voided_at(key_id) is some(voided_at) { voids.push(Void { voided_at, taken_back_at: none }) }
+  var voids =
+    past.map(it => ListedVoid { voided_at: it.voided_at, taken_back_at: it.taken_back_at })
+  if @voided_at(key_id) is some(voided_at) {
+    voids.push(ListedVoid { voided_at, taken_back_at: none })
+  }
+
   voids
 }
 
@@ -618,18 +643,18 @@ pub fn Ledger.keeps_entries_of(self, before: Ledger) -> Bool {
 }
 
 pub fn Ledger.has_same_voids_as(self, before: Ledger) -> Bool {
-  @void_keys.all_changes(before.void_keys, (_, _, _) => false)
+  @current_voids.all_changes(before.current_voids, (_, _, _) => false)
     and @past_voids.all_changes(before.past_voids, (_, _, _) => false)
 }
 
 // True if a void is only changed by becoming a past void, and past voids change in no other way.
 pub fn Ledger.remembers_voids_of(self, before: Ledger) -> Bool {
   nth = before.past_voids.size()
-  @void_keys.all_changes(before.void_keys, (id, was, now) => {
-    was is none or (now is none and @past_voids.get((id, nth))?.voided_at == was?.voided_at)
+  @current_voids.all_changes(before.current_voids, (key_id, was, now) => {
+    was is none or (now is none and @past_voids.get((key_id, nth))?.voided_at == was?.voided_at)
   })
-    and @past_voids.all_changes(before.past_voids, (key, was, now) => {
-      was is none and now?.voided_at == before.voided_at(key.0) and not @is_void(key.0)
+    and @past_voids.all_changes(before.past_voids, (id, was, now) => {
+      was is none and now?.voided_at == before.voided_at(id.0) and not @is_void(id.0)
     })
 }
 
@@ -641,8 +666,8 @@ pub fn Ledger.keeps_settled_moments_of(self, before: Ledger) -> Bool {
       it => it.received_at,
       at => not before.is_settled(at),
     )
-    and @void_keys.all_new_values(
-      before.void_keys,
+    and @current_voids.all_new_values(
+      before.current_voids,
       it => it.voided_at,
       at => not before.is_settled(at),
     )
@@ -655,7 +680,11 @@ pub fn Ledger.keeps_settled_moments_of(self, before: Ledger) -> Bool {
 
 // True if each new entry names the key that the change is being made with.
 pub fn Ledger.adds_only_by_calling_key(self, before: Ledger, tx: Tx) -> Bool {
-  @entries.all_new_values(before.entries, entry => entry.key_id, id => calling_key(tx) == id)
+  @entries.all_new_values(
+    before.entries,
+    entry => entry.key_id,
+    key_id => calling_key(tx) == key_id,
+  )
 }
 
 // True if each new entry names a key that was issued to its carrier, and hasn't been revoked.
@@ -663,8 +692,8 @@ pub fn Ledger.adds_only_under_own_keys(self, before: Ledger, tx: Tx) -> Bool {
   @entries.all_new_values(
     before.entries,
     entry => (entry.event.carrier, entry.key_id),
-    ((carrier, id)) => {
-      api_keys.list(tx.members, :team(carrier)).any(key => key.id == id and not key.revoked)
+    ((carrier, key_id)) => {
+      api_keys.list(tx.members, :team(carrier)).any(key => key.id == key_id and not key.revoked)
     },
   )
 }

@@ -46,7 +46,7 @@ fn list_voids(
   carrier: Carrier,
   id: Str,
   wanted: Wanted,
-) -> paging.Page<ledger.Void> {
+) -> paging.Page<ledger.ListedVoid> {
   carrier_keys.check_issued_to(database.members(), carrier, id)
   database.read(request, state => paging.of_list(id, state.ledger.voids_of(id), wanted))
 }
