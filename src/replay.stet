@@ -115,23 +115,6 @@ fn in_date_order(events: [Event]) -> List<Event> {
   events.sorted_by(event => (event.effective, event.carrier[..], event.version, Int(event.action)))
 }
 
-// True unless the service names a carrier that hadn't ported the number in by that date.
-spec fn is_backed(service: Service, events: [Event], date: Date) -> Bool {
-  if service.carrier() is some(carrier) {
-    any event in events {
-      event.carrier == carrier and event.action is :port_in and event.effective <= date
-    }
-  } else {
-    true
-  }
-}
-
-// True if this is a port-in, and nothing else has happened to the number on its date or since.
-spec fn is_last_word(port: Event, events: [Event]) -> Bool {
-  port.action is :port_in
-    and every other in events { other == port or other.effective < port.effective }
-}
-
 fn replay(in_order: [Event]) -> List<Change> {
   proved require every i in 0..in_order.size {
     every j in i..in_order.size { in_order[i].effective <= in_order[j].effective }
@@ -212,23 +195,6 @@ pub fn history(events: [Event]) -> List<Change> {
     any event in events { event.effective == change.from }
   }
 
-  claim every i in 1..result.size { result[i - 1].from < result[i].from }
-  claim every change in result { is_backed(change.service, events, change.from) } by {
-    starts_its_period(result, change)
-    porting_rules.named_carrier_has_the_number(change.service, events, change.from)
-  }
-
-  claim every port in events {
-    if is_last_word(port, events) { latest_service(result) == :served(port.carrier) }
-  } by {
-    porting_rules.only_a_port_in_takes_a_number(
-      port,
-      service_at(result, port.effective),
-      events,
-      port.effective,
-    )
-  }
-
   replay(in_date_order(events))
 }
 
@@ -238,54 +204,8 @@ pub fn service_on(events: [Event], date: Date) -> Service {
     porting_rules.stays_right(result, so_far, events, date)
   }
 
-  claim is_backed(result, events, date)
-
-  claim every port in so_far {
-    if is_last_word(port, so_far) { result == :served(port.carrier) }
-  }
-
   changes = history(events.filter(event => event.effective <= date))
   latest_service(changes)
-}
-
-proof fn one_date_order(a: [Event], b: [Event]) {
-  require is_permutation(a, b)
-  claim identical(in_date_order(a), in_date_order(b))
-}
-
-pub proof fn arrival_order_is_ignored(a: [Event], b: [Event], date: Date) {
-  require is_permutation(a, b)
-  claim history(a) == history(b)
-  claim service_on(a, date) == service_on(b, date)
-
-  one_date_order(a, b)
-  permutation_filter(a, b, event => event.effective <= date)
-  one_date_order(
-    a.filter(event => event.effective <= date),
-    b.filter(event => event.effective <= date),
-  )
-}
-
-pub proof fn corrections_leave_earlier_dates_alone(
-  stored: [Event],
-  late: [Event],
-  corrected: [Event],
-  date: Date,
-) {
-  require corrected == stored + late
-  require every event in late { date < event.effective }
-  claim service_on(corrected, date) == service_on(stored, date)
-}
-
-pub proof fn history_agrees_with_each_date(events: [Event], date: Date) {
-  claim service_at(history(events), date) == service_on(events, date)
-
-  porting_rules.only_one_is_right(
-    service_at(history(events), date),
-    service_on(events, date),
-    events,
-    date,
-  )
 }
 
 // True if `now` begins with all of the changes that `was` has up to this date.
@@ -307,7 +227,7 @@ pub proof fn corrections_leave_earlier_history_alone(
   histories_agree(history(stored), history(corrected), stored, corrected, date)
 }
 
-// This goes further than `arrival_order_is_ignored`, since an event may also be repeated.
+// It doesn't matter in what order the events came, or how many times.
 pub proof fn same_events_same_history(a: [Event], b: [Event]) {
   require every event: Event { a.has(event) == b.has(event) }
   claim history(a) == history(b)

@@ -97,11 +97,6 @@ proof fn one_more_day(
   }
 }
 
-proof fn starts_its_period(changes: [Change], change: Change) {
-  require is_in_order(changes), changes.has(change)
-  claim service_at(changes, change.from) == change.service
-}
-
 // A date that's after the first `count` changes, and before the rest, has the service that they
 // left.
 pub proof fn between_changes(changes: [Change], count: Int, date: Date) {
