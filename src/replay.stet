@@ -30,85 +30,32 @@ pub fn Service.carrier(self) -> Carrier? {
 // The number has this service from this date until the next Change.
 pub data Change { from: Date, service: Service }
 
-fn Event.replaces(self, other: Event) -> Bool {
-  @carrier == other.carrier
-    and @effective == other.effective
-    and (@version > other.version
-      or (@version == other.version and @action is :withdraw and other.action is not :withdraw))
-}
-
-// Returns those of one date's events that their carriers haven't replaced or withdrawn.
-fn standing(day: [Event]) -> List<Event> {
-  proved require every event in day { event.effective == day[0].effective }
-  claim every event in result { day.has(event) }
-  claim every event in day {
-    result.has(event) == every other in day { not overrides(other, event) }
+pub fn service_on(events: [Event], date: Date) -> Service {
+  spec so_far = events.filter(event => event.effective <= date)
+  claim is_right(result, events, date) by {
+    porting_rules.stays_right(result, so_far, events, date)
   }
 
-  var latest = Map<Text, Event>()
-  for at, event in day {
-    invariant every carrier, top in latest { top.carrier == carrier and day.has(top) }
-    invariant every seen in day[..at] {
-      latest.get(seen.carrier) is some(top) and not seen.replaces(top)
-    }
+  changes = history(events.filter(event => event.effective <= date))
+  latest_service(changes)
+}
 
-    if not (latest.get(event.carrier) is some(other) and other.replaces(event)) {
-      latest[event.carrier] = event
+// Returns each change in the number's service, oldest first. It's unassigned before the first.
+pub fn history(events: [Event]) -> List<Change> {
+  claim is_history_of(result, events) by {
+    prove every date: Date { is_right(service_at(result, date), events, date) } by {
+      porting_rules.stays_right(service_at(result, date), in_date_order(events), events, date)
     }
   }
 
-  day.filter(event => not latest[event.carrier].replaces(event))
-}
+  claim every change in result {
+    any event in events { event.effective == change.from }
+  }
 
-// Returns the claimants at the end of a date, given the events that stand for it. A release only
-// takes its own carrier out, since one that lost a number often reports that after the port.
-fn after_day(before: [Carrier], day: [Event]) -> List<Carrier> {
-  claim is_next(before, day, result)
-
-  released = day.filter(event => event.action is :release).map(event => event.carrier)
-  ported_in = day.filter(event => event.action is :port_in).map(event => event.carrier)
-  prove every carrier: Carrier { released.has(carrier) == says(carrier, :release, day) }
-  prove every carrier: Carrier { ported_in.has(carrier) == says(carrier, :port_in, day) }
-  prove ported_in.is_empty() == not has_port_in(day)
-
-  contenders = if ported_in.is_empty() { before } else { ported_in[..] }
-  contenders.filter(carrier => not released.has(carrier))
-}
-
-fn service_of(claimants: [Carrier]) -> Service {
-  claim is_service_of(result, claimants)
-
-  first = claimants.min() else return :unassigned
-  if claimants.all(carrier => carrier == first) { :served(first) } else { :disputed(first) }
+  replay(in_date_order(events))
 }
 
 pub fn latest_service(changes: [Change]) -> Service { changes.last()?.service else :unassigned }
-
-// What a history says about a date.
-pub spec fn service_at(changes: [Change], date: Date) -> Service {
-  last = changes.last() else return :unassigned
-  if last.from <= date { last.service } else { service_at(changes[..changes.size - 1], date) }
-}
-
-pub spec fn is_in_order(changes: [Change]) -> Bool {
-  every i in 1..changes.size { changes[i - 1].from < changes[i].from }
-}
-
-// The service once the first `count` changes have happened.
-pub spec fn service_after(changes: [Change], count: Int) -> Service {
-  if 0 < count <= changes.size { changes[count - 1].service } else { :unassigned }
-}
-
-spec fn has_only_real_changes(changes: [Change]) -> Bool {
-  every i, change in changes { change.service != service_after(changes, i) }
-}
-
-// True if these changes give the right answer for every date, and none of them could be left out.
-pub spec fn is_history_of(changes: [Change], events: [Event]) -> Bool {
-  is_in_order(changes)
-    and has_only_real_changes(changes)
-    and every date: Date { is_right(service_at(changes, date), events, date) }
-}
 
 // No two different events tie, so the order that they came in leaves no trace.
 fn in_date_order(events: [Event]) -> List<Event> {
@@ -183,54 +130,54 @@ fn replay(in_order: [Event]) -> List<Change> {
   changes
 }
 
-// Returns each change in the number's service, oldest first. It's unassigned before the first.
-pub fn history(events: [Event]) -> List<Change> {
-  claim is_history_of(result, events) by {
-    prove every date: Date { is_right(service_at(result, date), events, date) } by {
-      porting_rules.stays_right(service_at(result, date), in_date_order(events), events, date)
+// Returns those of one date's events that their carriers haven't replaced or withdrawn.
+fn standing(day: [Event]) -> List<Event> {
+  proved require every event in day { event.effective == day[0].effective }
+  claim every event in result { day.has(event) }
+  claim every event in day {
+    result.has(event) == every other in day { not overrides(other, event) }
+  }
+
+  var latest = Map<Text, Event>()
+  for at, event in day {
+    invariant every carrier, top in latest { top.carrier == carrier and day.has(top) }
+    invariant every seen in day[..at] {
+      latest.get(seen.carrier) is some(top) and not seen.replaces(top)
+    }
+
+    if not (latest.get(event.carrier) is some(other) and other.replaces(event)) {
+      latest[event.carrier] = event
     }
   }
 
-  claim every change in result {
-    any event in events { event.effective == change.from }
-  }
-
-  replay(in_date_order(events))
+  day.filter(event => not latest[event.carrier].replaces(event))
 }
 
-pub fn service_on(events: [Event], date: Date) -> Service {
-  spec so_far = events.filter(event => event.effective <= date)
-  claim is_right(result, events, date) by {
-    porting_rules.stays_right(result, so_far, events, date)
-  }
-
-  changes = history(events.filter(event => event.effective <= date))
-  latest_service(changes)
+fn Event.replaces(self, other: Event) -> Bool {
+  @carrier == other.carrier
+    and @effective == other.effective
+    and (@version > other.version
+      or (@version == other.version and @action is :withdraw and other.action is not :withdraw))
 }
 
-// True if `now` begins with all of the changes that `was` has up to this date.
-spec fn begins_with(now: [Change], was: [Change], date: Date) -> Bool {
-  every i, change in was {
-    if change.from <= date { now.get(i) == change }
-  }
+// Returns the claimants at the end of a date, given the events that stand for it. A release only
+// takes its own carrier out, since one that lost a number often reports that after the port.
+fn after_day(before: [Carrier], day: [Event]) -> List<Carrier> {
+  claim is_next(before, day, result)
+
+  released = day.filter(event => event.action is :release).map(event => event.carrier)
+  ported_in = day.filter(event => event.action is :port_in).map(event => event.carrier)
+  prove every carrier: Carrier { released.has(carrier) == says(carrier, :release, day) }
+  prove every carrier: Carrier { ported_in.has(carrier) == says(carrier, :port_in, day) }
+  prove ported_in.is_empty() == not has_port_in(day)
+
+  contenders = if ported_in.is_empty() { before } else { ported_in[..] }
+  contenders.filter(carrier => not released.has(carrier))
 }
 
-// Events that are dated later leave a history as it was up to this date, change for change.
-pub proof fn corrections_leave_earlier_history_alone(
-  stored: [Event],
-  corrected: [Event],
-  date: Date,
-) {
-  require porting_rules.agree_through(stored, corrected, date)
-  claim begins_with(history(corrected), history(stored), date)
+fn service_of(claimants: [Carrier]) -> Service {
+  claim is_service_of(result, claimants)
 
-  histories_agree(history(stored), history(corrected), stored, corrected, date)
-}
-
-// It doesn't matter in what order the events came, or how many times.
-pub proof fn same_events_same_history(a: [Event], b: [Event]) {
-  require every event: Event { a.has(event) == b.has(event) }
-  claim history(a) == history(b)
-
-  only_one_history(history(a), history(b), a, b)
+  first = claimants.min() else return :unassigned
+  if claimants.all(carrier => carrier == first) { :served(first) } else { :disputed(first) }
 }

@@ -1,5 +1,32 @@
-// Why replaying one date at a time gives the answers that porting_rules.stet defines.
+// What makes a history right, and why replaying one date at a time gives the answers that
+// porting_rules.stet defines.
 part of replay
+
+// What a history says about a date.
+pub spec fn service_at(changes: [Change], date: Date) -> Service {
+  last = changes.last() else return :unassigned
+  if last.from <= date { last.service } else { service_at(changes[..changes.size - 1], date) }
+}
+
+pub spec fn is_in_order(changes: [Change]) -> Bool {
+  every i in 1..changes.size { changes[i - 1].from < changes[i].from }
+}
+
+// The service once the first `count` changes have happened.
+pub spec fn service_after(changes: [Change], count: Int) -> Service {
+  if 0 < count <= changes.size { changes[count - 1].service } else { :unassigned }
+}
+
+spec fn has_only_real_changes(changes: [Change]) -> Bool {
+  every i, change in changes { change.service != service_after(changes, i) }
+}
+
+// True if these changes give the right answer for every date, and none of them could be left out.
+pub spec fn is_history_of(changes: [Change], events: [Event]) -> Bool {
+  is_in_order(changes)
+    and has_only_real_changes(changes)
+    and every date: Date { is_right(service_at(changes, date), events, date) }
+}
 
 spec fn says(carrier: Carrier, action: Action, day: [Event]) -> Bool {
   any event in day { event.carrier == carrier and event.action == action }
@@ -168,4 +195,31 @@ proof fn only_one_history(first: [Change], second: [Change], a: [Event], b: [Eve
   prove every i in 0..second.size { first.get(i) == second[i] } by {
     histories_agree(second, first, b, a, second[i].from)
   }
+}
+
+// True if `now` begins with all of the changes that `was` has up to this date.
+spec fn begins_with(now: [Change], was: [Change], date: Date) -> Bool {
+  every i, change in was {
+    if change.from <= date { now.get(i) == change }
+  }
+}
+
+// Events that are dated later leave a history as it was up to this date, change for change.
+pub proof fn corrections_leave_earlier_history_alone(
+  stored: [Event],
+  corrected: [Event],
+  date: Date,
+) {
+  require porting_rules.agree_through(stored, corrected, date)
+  claim begins_with(history(corrected), history(stored), date)
+
+  histories_agree(history(stored), history(corrected), stored, corrected, date)
+}
+
+// It doesn't matter in what order the events came, or how many times.
+pub proof fn same_events_same_history(a: [Event], b: [Event]) {
+  require every event: Event { a.has(event) == b.has(event) }
+  claim history(a) == history(b)
+
+  only_one_history(history(a), history(b), a, b)
 }
