@@ -7,10 +7,11 @@ import server/members
 import server/verbs { Verbs }
 import ./paging { Wanted }
 import ./state { database }
+import ./parameters
 
 pub fn add_routes(edit router: http.Router<Text>) {
   router.write("POST /logout", log_out)
-  router.read("GET /members", list)
+  parameters.add_read(edit router, "GET /members", list)
   router.write("DELETE /members/:id", remove)
 
   // These hash a password, so they get a longer time limit.

@@ -12,10 +12,11 @@ import server/saved_state { Tx }
 import server/verbs { Verbs }
 import ./replay { Carrier }
 import ./state { database }
+import ./parameters
 
 pub fn add_routes(edit router: http.Router<Text>) {
   router.with(members.slow, group => group.write("POST /carriers/:carrier/keys", issue_key))
-  router.read("GET /carriers/:carrier/keys", list_keys)
+  parameters.add_read(edit router, "GET /carriers/:carrier/keys", list_keys)
   router.write("DELETE /carriers/:carrier/keys/:id", revoke_key)
 }
 

@@ -1,8 +1,8 @@
 import server/scenarios { wait }
 import ./audited_block { Audit, set_up_audit }
 import ./helpers {
-  add_carrier, change_columns, changes_json, port_in, received_at, send, set_up_exchange,
-  sheet_rows, with_server,
+  add_carrier, change_columns, changes_json, is_refused_for, long_ago, port_in, received_at, send,
+  set_up_exchange, sheet_rows, with_server,
 }
 
 with scenarios
@@ -91,5 +91,19 @@ test "the sheet of changes is a download, whose codes can't be taken for formula
       "\u{feff}number,from,until,was_status,was_carrier,status,carrier\r\n"
     )
     expect sheet_rows(reply)[1] == "{number}|2026-02-01||served|'0042|served|'-a1"
+  })
+}
+
+test "of several bad parameters, the reply names the first of since, as_of, from and until" {
+  with_server(() => {
+    analyst = set_up_exchange().analyst
+    refusals: List<(Text, Text)> = [
+      ("until=x&from=x&as_of=x&since=x", "since"),
+      ("until=x&from=x&as_of=x&since={long_ago}", "as_of"),
+      ("until=x&from=x&since={long_ago}", "from"),
+    ]
+    for (query, name) in refusals {
+      expect is_refused_for(analyst.get("/blocks/1212555/changes?{query}"), name)
+    }
   })
 }

@@ -9,6 +9,7 @@ import ./numbering { Block, Number }
 import ./paging { Wanted }
 import ./replay { Action, Carrier, Event, Version }
 import ./state { database }
+import ./parameters
 
 pub fn add_routes(edit router: http.Router<Text>) {
   // This is the only route that takes a carrier's key, and it takes nothing else.
@@ -16,7 +17,7 @@ pub fn add_routes(edit router: http.Router<Text>) {
     group.write("POST /blocks/:block/events", submit)
   })
 
-  router.read("GET /numbers/:number/events", list)
+  parameters.add_read(edit router, "GET /numbers/:number/events", list)
 }
 
 data SentEvent { number: Number, effective: Date, action: Action, version: Version = 1 }

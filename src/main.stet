@@ -31,6 +31,12 @@ claim never uses ledger.Ledger.record except [events.submit]
 // A void holds until it's taken back by this route, which checks the key and its carrier.
 claim never uses ledger.Ledger.take_back_void except [voids.take_back_void]
 
+// Rule 15. Only a read that's added this way refuses the parameters that it doesn't take.
+claim never uses http.Router.reads except [parameters.add_read]
+claim never uses http.Router.reads_with_access
+claim never uses http.Router.streams
+claim never uses http.Router.streams_with_access
+
 fn add_routes(edit router: http.Router<Text>) {
   // Every other route needs a session or a key.
   claim before http.Router.adds(_, route, _) {
@@ -78,7 +84,6 @@ fn main() {
         http.coded_errors,
         add_routes,
         store: database.upkeep(),
-        order: parameters.CheckedAfterCaller {},
       )
     })
   }

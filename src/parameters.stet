@@ -1,43 +1,63 @@
-// Refuses a read that's given a parameter that it doesn't take. The library would ignore that, and
-// today's answer could then pass for the one as of a moment.
+// Refuses a read that's given a parameter that it doesn't take, which is rule 15. The library would
+// ignore that, and today's answer could then pass for the one as of a moment.
 import error
+import format
+import json
+import serving
 import url
-import server/http
+import server/http { Input }
+import server/marks
+import server/verbs { Caller, Route, Verbs }
 
-// A read that isn't listed takes none.
-table taken_by(route: Str) -> List<Str> {
-  "/blocks" or "/carriers" or "/members" => ["from", "limit"]
-  "/numbers/:number/events"              => ["from", "limit"]
-  "/carriers/:carrier/keys/:id/voids"    => ["from", "limit"]
-  "/numbers/:number/history"             => ["as_of"]
-  "/blocks/:block/history.csv"           => ["as_of"]
-  "/blocks/:block/serving"               => ["on", "as_of"]
-  "/blocks/:block/days"                  => ["from", "until", "as_of"]
-  "/blocks/:block/changes"               => ["since", "from", "until", "as_of"]
-  "/blocks/:block/changes.csv"           => ["since", "from", "until", "as_of"]
-  else                                   => []
+// Adds a read as `router.read` does. It takes just the parameters that are fields of its handler's
+// `http.Query` inputs, so a handler that has no such input takes none.
+pub inline fn add_read<Who: Caller<Text>, Inputs: record of Input + HasParameters, Result: http.Reply>(
+  edit router: http.Router<Text>,
+  route: Route<http.Reads, Text, Checked<Who, Inputs>, Inputs, Result>,
+  handler: exposed fn(
+    Who,
+    ..Inputs,
+  ) -> Result fails error.Error | json.Error allowing serving.Traceless and marks.InRead and marks.Markup,
+) {
+  from handler
+
+  router.read(route, (checked, ..inputs) => handler(checked.caller, ..inputs))
 }
 
-fn check(route: Str, target: Str) {
-  query = target.cut('?').1 else return
-  taken = taken_by(route)
+pub trait HasParameters { const names: List<Str> }
+
+every http.Query is HasParameters {
+  names = format.names_of<Self, http.InQuery>()
+}
+
+every other type is HasParameters {
+  names = []
+}
+
+fn check_parameters<Inputs: record of Input + HasParameters>(request: http.Request) {
+  query = request.target().cut('?').1 else return
+  var taken = List<Str>()
+  for _<One> in Inputs { taken.extend(One.names) }
   if url.parse_query(query).first_where(it => not taken.has(it.name)) is some(other) {
     fail error.with_field(error.bad_request("isn't a parameter of this route"), other.name)
   }
 }
 
-// The usual order of refusals, with that one after 401 and 403, and before a route's own 404.
-pub data CheckedAfterCaller {}
+// The handler's own caller, once the parameters are checked. The check is made here since a caller
+// enters after 401 and 403, and before any input is read, which could give 404.
+pub check Checked<Who, Inputs> { caller: Who }
 
-pub CheckedAfterCaller is http.Order<Text> {
-  fn answer(self, edit arrived: http.Arrived<Text>, steps: http.OrderSteps<Text>) -> http.Response {
-    arrived.require_path()
-    route = arrived.require_route()
-    if not route.writes {
-      arrived.require_caller()
-      check(arrived.pattern(route), arrived.request().target())
-    }
+pub Checked<Who: Caller<Text>, Inputs: record of Input + HasParameters> is Caller<Text> {
+  checks = Who.checks
+  role = Who.role
+  never_refuses = Who.never_refuses
 
-    arrived.run(steps, route)
+  fn enter(by: Who.By, request: http.Request) {
+    Who.enter(by, request)
+    check_parameters<Inputs>(request)
+  }
+
+  fn admit(take by: Who.By, given: Who.Given, edit tx: Who.Tx) -> Self {
+    Checked { caller: Who.admit(by, given, edit tx) }
   }
 }

@@ -1,5 +1,6 @@
 // The routes by which analysts ask who served a number.
 import error
+import format { Flat }
 import json { Json }
 import logging
 import system
@@ -8,32 +9,46 @@ import server/cached
 import server/http { Request, Response, SignedIn }
 import server/saved_state
 import server/sheets
-import server/verbs { Verbs }
 import ./answers { BlockOnDate, NumberHistory }
 import ./changes { BlockChanges, Window }
 import ./days
 import ./ledger { Ledger }
 import ./moments
 import ./numbering { Block, Number }
+import ./parameters
 
 pub fn add_routes(edit router: http.Router<Text>) {
   // These need memory in proportion to the stored events, and can't be asked for in parts. A fixed
   // limit would make a large enough block unreadable for good, so only the process's applies.
   router.with(http.Options { memory: system.no_limit }, group => {
-    group.read("GET /blocks/:block/serving", serving)
-    group.read("GET /numbers/:number/history", history)
-    group.read("GET /blocks/:block/history.csv", export_history)
-    group.read("GET /blocks/:block/days", count_days)
-    group.read("GET /blocks/:block/changes", list_changes)
-    group.read("GET /blocks/:block/changes.csv", export_changes)
+    parameters.add_read(edit group, "GET /blocks/:block/serving", serving)
+    parameters.add_read(edit group, "GET /numbers/:number/history", history)
+    parameters.add_read(edit group, "GET /blocks/:block/history.csv", export_history)
+    parameters.add_read(edit group, "GET /blocks/:block/days", count_days)
+    parameters.add_read(edit group, "GET /blocks/:block/changes", list_changes)
+    parameters.add_read(edit group, "GET /blocks/:block/changes.csv", export_changes)
   })
 }
 
+// A route takes just the parameters that are fields of its handler's inputs, which are these.
 data OnDate is http.Query { on: Date }
+data Dates is http.Query { from: Date, until: Date }
 
 // An empty one is refused, since today's answer mustn't pass for an earlier one by mistake.
 data AsOf { as_of: Moment? }
 AsOf is http.Query { null_is_none = false }
+
+data OptionalDates { from: Date?, until: Date? }
+OptionalDates is http.Query { null_is_none = false }
+
+data Comparison { since: Moment, known: Flat<AsOf>, dates: Flat<OptionalDates> }
+Comparison is http.Query { null_is_none = false }
+
+fn check_date_order(from: Date?, until: Date?) {
+  if from is some(first) and until is some(end) {
+    error.check(first < end, "until must be after from")
+  }
+}
 
 // What an answer is remembered under. A new event in the block raises its revision, as does any
 // void that's made or taken back. So what was remembered before is never asked for again, and the
@@ -125,8 +140,6 @@ fn export_history(_: SignedIn<Text>, request: Request, block: Block, known: AsOf
   })
 }
 
-data Dates is http.Query { from: Date, until: Date }
-
 fn count_days(
   _: SignedIn<Text>,
   request: Request,
@@ -134,29 +147,24 @@ fn count_days(
   dates: Dates,
   known: AsOf,
 ) -> days.DaysServed {
-  error.check(dates.from < dates.until, "until must be after from")
+  check_date_order(dates.from, dates.until)
   as_of = known.as_of else moments.latest()
   saved_state.read(request, moments.state_as_of(block, as_of), state => {
     days.days_served(state.ledger, block, dates.from, dates.until, as_of)
   })
 }
 
-data Comparison { since: Moment, as_of: Moment?, from: Date?, until: Date? }
-Comparison is http.Query { null_is_none = false }
-
 // Checks the request, and returns the moment that `since` is compared with.
 fn Comparison.checked_as_of(self) -> Moment {
-  if @from is some(from) and @until is some(until) {
-    error.check(from < until, "until must be after from")
-  }
-
-  as_of = @as_of else max(moments.latest(), @since)
+  check_date_order(@dates.value.from, @dates.value.until)
+  as_of = @known.value.as_of else max(moments.latest(), @since)
   error.check(@since <= as_of, "since can't be after as_of")
   as_of
 }
 
 fn Comparison.changes(self, ledger: Ledger, block: Block, as_of: Moment) -> BlockChanges {
-  changes.block_changes(ledger, block, @since, as_of, Window { from: @from, until: @until })
+  OptionalDates { from, until } = @dates.value
+  changes.block_changes(ledger, block, @since, as_of, Window { from, until })
 }
 
 fn list_changes(_: SignedIn<Text>, request: Request, block: Block, wanted: Comparison) -> Response {

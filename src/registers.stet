@@ -8,12 +8,13 @@ import ./numbering { Block }
 import ./paging { Page, Wanted }
 import ./replay { Carrier }
 import ./state { Register, Registration, database }
+import ./parameters
 
 pub fn add_routes(edit router: http.Router<Text>) {
   router.write("POST /blocks", register_block)
-  router.read("GET /blocks", list_blocks)
+  parameters.add_read(edit router, "GET /blocks", list_blocks)
   router.write("POST /carriers", register_carrier)
-  router.read("GET /carriers", list_carriers)
+  parameters.add_read(edit router, "GET /carriers", list_carriers)
 }
 
 data NamedBlock is Json { block: Block }

@@ -7,11 +7,12 @@ import ./ledger
 import ./paging { Wanted }
 import ./replay { Carrier }
 import ./state { database }
+import ./parameters
 
 pub fn add_routes(edit router: http.Router<Text>) {
   router.write("POST /carriers/:carrier/keys/:id/void", void_key)
   router.write("DELETE /carriers/:carrier/keys/:id/void", take_back_void)
-  router.read("GET /carriers/:carrier/keys/:id/voids", list_voids)
+  parameters.add_read(edit router, "GET /carriers/:carrier/keys/:id/voids", list_voids)
 }
 
 fn void_key(admin: Staff<Text>, request: Request, carrier: Carrier, id: Str) -> Response {
