@@ -40,57 +40,78 @@ pub State is saved_state.Stored {
 
   fn rules(before: State, after: State, edit tx: Tx) {
     // A new table won't compile until it's listed here.
-    State { blocks, carriers, ledger: _, creators } = after
-
+    State { blocks, carriers, ledger, creators } = after
     is_admin = tx.role >= admin_role
-    blocks_by_admin = blocks.all_changes(before.blocks, (_, was, _) => is_admin and was is none)
-    kept_blocks_by_admin =
-      tx.keeps_rule("a block is registered by an admin, and for good", blocks_by_admin)
-    proved require kept_blocks_by_admin
 
-    carriers_by_admin =
-      carriers.all_changes(before.carriers, (_, was, _) => is_admin and was is none)
-    kept_carriers_by_admin =
-      tx.keeps_rule("a carrier is registered by an admin, and for good", carriers_by_admin)
-    proved require kept_carriers_by_admin
+    proved_rule(
+      edit tx,
+      "a block is registered by an admin, and for good",
+      blocks.all_changes(before.blocks, (_, was, _) => is_admin and was is none),
+    )
+    proved_rule(
+      edit tx,
+      "a carrier is registered by an admin, and for good",
+      carriers.all_changes(before.carriers, (_, was, _) => is_admin and was is none),
+    )
+    proved_rule(
+      edit tx,
+      "a creator is the admin who's calling, and for good",
+      creators.all_changes(before.creators, (_, was, now) => {
+        is_admin and was is none and now == tx.caller_id
+      }),
+    )
 
-    creators_by_admin = creators.all_changes(before.creators, (_, was, now) => {
-      is_admin and was is none and now == tx.caller_id
-    })
+    // Rule 6.
+    proved_rule(
+      edit tx,
+      "an event is never edited or removed",
+      ledger.keeps_entries_of(before.ledger),
+    )
 
-    kept_creators_by_admin =
-      tx.keeps_rule("a creator is the admin who's calling, and for good", creators_by_admin)
-    proved require kept_creators_by_admin
+    // Rule 5. The second can't be proved, since the key library doesn't say whose a key is.
+    proved_rule(
+      edit tx,
+      "an event is added by the key that it names",
+      ledger.adds_only_by_calling_key(before.ledger, tx),
+    )
+    tx.guard_rule(
+      "an event's key is one of its carrier's",
+      ledger.adds_only_under_own_keys(before.ledger, tx),
+    )
 
-    only_added = after.ledger.keeps_entries_of(before.ledger)
-    kept_only_added = tx.keeps_rule("an event is never edited or removed", only_added)
-    proved require kept_only_added
+    // Rule 14.
+    proved_rule(
+      edit tx,
+      "a void is made or taken back by an admin",
+      is_admin or ledger.has_same_voids_as(before.ledger),
+    )
 
-    // These two are rule 5. The key library doesn't tell a proof whose a key is.
-    by_calling_key = after.ledger.adds_only_by_calling_key(before.ledger, tx)
-    kept_by_calling_key =
-      tx.keeps_rule("an event is added by the key that it names", by_calling_key)
-    proved require kept_by_calling_key
+    // Rule 11, since an answer is only given as of a settled moment.
+    proved_rule(
+      edit tx,
+      "a void is never edited or forgotten",
+      ledger.remembers_voids_of(before.ledger),
+    )
+    proved_rule(
+      edit tx,
+      "nothing is stamped with a settled moment",
+      ledger.keeps_settled_moments_of(before.ledger),
+    )
 
-    under_own_key = after.ledger.adds_only_under_own_keys(before.ledger, tx)
-    tx.guard_rule("an event's key is one of its carrier's", under_own_key)
-
-    voids_by_admin = is_admin or after.ledger.has_same_voids_as(before.ledger)
-    kept_voids_by_admin = tx.keeps_rule("a void is made or taken back by an admin", voids_by_admin)
-    proved require kept_voids_by_admin
-
-    // These two are rule 11, since an answer is only given as of a settled moment.
-    voids_remembered = after.ledger.remembers_voids_of(before.ledger)
-    kept_voids_remembered = tx.keeps_rule("a void is never edited or forgotten", voids_remembered)
-    proved require kept_voids_remembered
-
-    past_is_final = after.ledger.keeps_settled_moments_of(before.ledger)
-    kept_past_is_final = tx.keeps_rule("nothing is stamped with a settled moment", past_is_final)
-    proved require kept_past_is_final
-
-    // This is what makes it safe to remember answers under a block's revision.
+    // Rules 4 and 11 rest on this. It's about every row, so it can only be proved, and never runs.
+    // The `if` leaves out the tests' changes, as `proved_rule` does.
     if not tx.skips_proof {
-      proved require after.ledger.follows(before.ledger)
+      proved require ledger.follows(before.ledger)
     }
   }
+}
+
+// Enforces a rule twice. A change that breaks it is refused as the server runs, and `stet prove`
+// shows that no route can make such a change.
+//
+// The proofs leave out a change that has `tx.skips_proof` set. That's only so for the ones in
+// state.tests, which break the rules on purpose, since package.stet lets no route set it.
+inline fn proved_rule(edit tx: Tx, name: Literal, holds: Bool) {
+  holds_or_skips_proof = tx.keeps_rule(name, holds)
+  proved require holds_or_skips_proof
 }
