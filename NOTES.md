@@ -56,7 +56,6 @@ None.
 - An empty `ADMIN_RANK` counts as unset.
 
 ### Reads
-- Every member can read every block.
 - A sheet is for spreadsheets: it begins with a byte-order mark, and puts a ' before a number or a
   code that a spreadsheet would change or run. An empty date in it, like a null one, means no limit.
 - A moment may be in any RFC 3339 form, and a reply gives it back in UTC. An empty `as_of` or
